@@ -1,6 +1,7 @@
 // The stored data, and the rules that every change to it has to follow.
 import server/saved_state { Tx }
 import server/store
+import ./access { Role }
 
 const code_characters = ascii_set_where(c => c is 'a'..='z' | '0'..='9' | '-' | '_' | '.')
 
@@ -27,6 +28,10 @@ pub State is saved_state.Stored {
 
   fn rules(before: State, after: State, edit tx: Tx) {
     State { areas } = after  // A new table won't compile until it's listed here.
+
+    only_officers =
+      tx.role >= Role.officer.rank or areas.all_changes(before.areas, (_, _, _) => false)
+    tx.guard_rule("only an officer can change an area", only_officers)
 
     tx.guard_rule(
       "there are at most 10,000 areas",
