@@ -2,8 +2,10 @@
 // dilution test turned positive.
 import json { Json }
 
+pub type Per100Ml = Decimal(6)
+
 // Bacteria in 100 mL. Zero isn't one, so nothing can be treated as zero.
-pub type Density = Decimal(6) where 0.000001 <= it <= 1_000_000_000
+pub type Density = Per100Ml where 0.000001 <= it <= 1_000_000_000
 
 // The millilitres of the original water that went into each tube.
 pub type Volume = Decimal(6) where 0.000001 <= it <= 1_000
@@ -79,7 +81,7 @@ fn to_two_figures(per_100_ml: F64) -> Density {
   millionths = per_100_ml * 1e6
   step = second_figure(millionths.to_int() else panic("an estimate is finite"))
   steps = (millionths / F64(step)).round().to_int() else panic("an estimate is finite")
-  Density.units(steps * step)
+  Per100Ml.units(steps * step)
 }
 
 // Returns what a 1 in the number's second significant figure is worth, such as 100 for 1600.
@@ -89,6 +91,16 @@ fn second_figure(number: Int) -> Int {
   var step = 1
   while number / step >= 100 { step *= 10 }
   step
+}
+
+// What a result counts as in a mean. One beyond the range errs toward dirty water: <1.8 counts as
+// 1.8, and >1600 as 1700, which is the next number with two figures.
+pub fn Estimate.counts_as(self) -> Per100Ml {
+  claim result > 0
+  claim if @mark == :above_range { result > @density } else { result == @density }
+
+  extra = if @mark == :above_range { second_figure(@density.units) } else { 0 }
+  Per100Ml.units(@density.units + extra)
 }
 
 // The result as a laboratory writes it, such as "49", "<1.8" or ">1600".

@@ -101,3 +101,13 @@ test "one more positive tube never lowers the estimate" {
   expect estimate(decimal_series(5, a, min(b + 1, 5), c)).density >= before
   expect estimate(decimal_series(5, a, b, min(c + 1, 5))).density >= before
 }
+
+fn counted(mark: Mark, density: Density) -> Per100Ml { Estimate { mark, density }.counts_as() }
+
+test counted {
+  :in_range, 49      => 49
+  :below_range, 1.8  => 1.8
+  :above_range, 1600 => 1700
+  :above_range, 99   => 100
+  :above_range, 100  => 110
+}

@@ -1,0 +1,96 @@
+// Whether one station's results meet its limits.
+import big { Nat }
+import json { Json }
+import ./mpn { Density, Estimate, Per100Ml }
+
+pub type Percent = Decimal(2) where 0 <= it <= 100
+pub type SampleCount = Int where 1 <= it <= 10_000
+
+// No field has a default, so that a limit which is left out is refused.
+pub data Limits {
+  min_samples: SampleCount,
+  max_geometric_mean: Density,
+  high_above: Density,
+  max_high_percent: Percent,
+}
+
+pub Limits is Json
+
+pub type Failure = too_few_samples | mean_too_high | too_many_high
+pub Failure is Json
+
+// What it means for a station to pass, in exact arithmetic.
+pub spec fn meets(results: [Estimate], limits: Limits) -> Bool {
+  results.size >= limits.min_samples
+    and meets_mean(results, limits)
+    and meets_share(results, limits)
+}
+
+// The nth root of a product is within a limit just when the product is within its nth power.
+pub spec fn meets_mean(results: [Estimate], limits: Limits) -> Bool {
+  product_of(results) <= big.power(limits.max_geometric_mean.units, results.size)
+}
+
+pub spec fn meets_share(results: [Estimate], limits: Limits) -> Bool {
+  high = results.count(each => each.mark == :above_range or each.density > limits.high_above)
+  high * 10_000 <= limits.max_high_percent.units * results.size
+}
+
+spec fn product_of(results: [Estimate]) -> Int {
+  last = results.last() else return 1
+  product_of(results[..results.size - 1]) * last.counts_as().units
+}
+
+// Returns each limit that the results miss, so a station passes if there are none.
+pub fn failures(results: [Estimate], limits: Limits) -> List<Failure> {
+  claim result.is_empty() == meets(results, limits)
+  claim result.has(:too_few_samples) == (results.size < limits.min_samples)
+  claim result.has(:mean_too_high) == not meets_mean(results, limits)
+  claim result.has(:too_many_high) == not meets_share(results, limits)
+
+  var missed = List<Failure>()
+  if results.size < limits.min_samples { missed.push(:too_few_samples) }
+
+  // Floats would fail some stations whose mean is exactly at the limit, and pass some just over it.
+  allowed_product = Nat.from_u64(u64(limits.max_geometric_mean.units)).pow(results.size)
+  if product(results).compare(allowed_product) > 0 { missed.push(:mean_too_high) }
+
+  if high_count(results, limits) * 10_000 > limits.max_high_percent.units * results.size {
+    missed.push(:too_many_high)
+  }
+
+  missed
+}
+
+// A result above the test's range is high whatever the range was, since nothing shows that it's
+// low.
+pub fn high_count(results: [Estimate], limits: Limits) -> Int {
+  results.count(each => each.mark == :above_range or each.density > limits.high_above)
+}
+
+// Multiplies by halves, since going one at a time takes quadratic time.
+fn product(results: [Estimate]) -> Nat {
+  claim result.value() == product_of(results)
+
+  if results.is_empty() { return Nat.from_u64(1) }
+  if results.size == 1 { return Nat.from_u64(u64(results[0].counts_as().units)) }
+  middle = results.size / 2
+  proof product_splits(results, middle)
+  product(results[..middle]).mul(product(results[middle..]))
+}
+
+proof fn product_splits(results: [Estimate], at: Int) {
+  require 0 <= at <= results.size
+  claim product_of(results) == product_of(results[..at]) * product_of(results[at..])
+
+  if at < results.size { product_splits(results[..results.size - 1], at) }
+}
+
+// This is only for people to read. `failures` doesn't use it.
+pub fn geometric_mean(results: [Estimate]) -> Per100Ml? {
+  if results.is_empty() { return none }
+  var logs = 0.0
+  for each in results { logs += F64(each.counts_as()).ln() }
+  mean = (logs / F64(results.size)).exp()
+  Per100Ml.from_float(mean, :half_even) else panic("a mean is no larger than its largest result")
+}
