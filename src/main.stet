@@ -29,7 +29,7 @@ fn main() {
   http_config = http.Config {
     max_body: 65_536,
     staff_role: Role.admin.rank,
-    logged_params: ["area"],
+    logged_params: ["area", "station"],
   }
 
   // Check the settings first, since opening the data may upgrade it, and that can't be undone.

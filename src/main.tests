@@ -76,6 +76,45 @@ test "an area is created once, and outlasts a crash" {
     kill()
     start([])
     expect olga.put("/areas/bay", `{"name":"Mussel Bay"}`).status() == 200
+    expect olga.get("/areas").body == `{"areas":[{"area":"bay","name":"Mussel Bay"}]}`
+  })
+}
+
+const limits = `{"min_samples":3,"max_geometric_mean":14,"high_above":43,"max_high_percent":10}`
+
+// Sets up the area "bay" with the station "pier", and returns the officer who did.
+fn set_up_bay() -> TestClient {
+  olga = hire("olga", :officer)
+  expect olga.put("/areas/bay", `{"name":"Oyster Bay"}`).status() == 201
+  expect olga.put("/areas/bay/stations/pier", limits).status() == 201
+  olga
+}
+
+test "an officer stores, replaces and removes a station's limits" {
+  with_server(() => {
+    olga = set_up_bay()
+    expect olga.put("/areas/cove/stations/pier", limits).status() == 404
+    expect olga.get("/areas/cove/stations").status() == 404
+    expect olga.put("/areas/bay/stations/pier", limits.replace(":3,", ":30,")).status() == 200
+    expect olga.get("/areas/bay/stations").int_at("stations.0.limits.min_samples") == 30
+    expect olga.delete("/areas/bay/stations/pier").status() == 204
+    expect olga.get("/areas/bay/stations").int_at("stations.size") == 0
+  })
+}
+
+test "limits that are missing or out of range are refused" {
+  with_server(() => {
+    olga = set_up_bay()
+    mistakes = [
+      (":3,", ":0,"),
+      (":14", ":0"),
+      (":43", ":-1"),
+      (":10", ":100.01"),
+      (`"high_above":43,`, ""),
+    ]
+    for (right, wrong) in mistakes {
+      expect olga.put("/areas/bay/stations/pier", limits.replace(right, wrong)).status() == 400
+    }
   })
 }
 
@@ -91,9 +130,14 @@ fn set_up_people(name: Str) -> Customer {
   expect hire("{name}-spare", :technician).post("/password", passwords.finish()).status() == 200
   expect admin.patch("/members/{name}-spare", `{"role":"officer"}`).status() == 200
   expect officer.put("/areas/{name}", `{"name":"Oyster Bay"}`).status() == 201
+  expect officer.put("/areas/{name}/stations/pier", limits).status() == 201
   Customer {
     people: [admin, officer, technician],
-    refused: [(officer, "/members/*"), (technician, "/members/*"), (technician, "PUT /areas/*")],
+    refused: [
+      (officer, "/members/*"),
+      (technician, "/members/*"),
+      (technician, "PUT DELETE /areas/*"),
+    ],
   }
 }
 

@@ -1,10 +1,16 @@
 // These tests break each rule in `State.rules` on purpose. The routes never do, so nothing else
 // would notice if a rule were weakened or removed.
 
-// Returns whether the rules let this role make this edit, starting from a State that has one area.
+const station = Station {
+  limits: Limits { min_samples: 3, max_geometric_mean: 14, high_above: 43, max_high_percent: 10 },
+}
+
+// Returns whether the rules let this role make this edit, starting from a State that has a row in
+// each table.
 fn is_allowed(role: Role, make_edit: fn(edit State)) -> Bool {
   var before = State {}
   before.areas.put("bay", Area { name: "Oyster Bay" })
+  before.stations.put(("bay", "pier"), station)
   var after = copy before, tx = saved_state.fake_tx("ann", Moment.epoch(), role.rank)
   make_edit(edit after)
   saved_state.run_rules(before, after, edit tx)
@@ -25,6 +31,21 @@ test "only an officer can change an area" {
   code = each("bay", "cove")
   is_saved = is_allowed(role, state => state.areas.put(code, Area { name: "Cove" }))
   expect is_saved == (role != :technician)
+}
+
+test "only an officer can change a station" {
+  role = each(Role.all)
+  is_officer = role != :technician
+  lax = Station { limits: Limits { ..station.limits, min_samples: 1 } }
+  expect is_allowed(role, state => state.stations.put(("bay", "pier"), lax)) == is_officer
+  expect is_allowed(role, state => state.stations.put(("bay", "reef"), station)) == is_officer
+}
+
+test "an area has at most 500 stations" {
+  count = each(500, 501)
+  is_saved =
+    is_allowed(:officer, state => for i in 1..count { state.stations.put(("bay", "{i}"), station) })
+  expect is_saved == (count == 500)
 }
 
 test "there are at most 10,000 areas" {
