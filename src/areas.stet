@@ -1,4 +1,5 @@
 // The routes for growing areas, and their stations' limits.
+import error
 import json { Json }
 import server/http { Request, Response, SignedIn }
 import server/verbs { Verbs }
@@ -64,6 +65,10 @@ fn put_station(
 fn delete_station(officer: Officer, request: Request, area: Code, station: Code) -> Response {
   database.write(request, officer.caller, (state, _) => {
     _ = state.station(area, station)
+    if state.samples.count_under((area, station)) > 0 {
+      fail error.conflict("a station that has samples can't be removed", code: "has_samples")
+    }
+
     state.stations.remove((area, station))
     http.empty(204)
   })

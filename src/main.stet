@@ -10,11 +10,13 @@ import server/saved_state
 import ./access { Role }
 import ./accounts
 import ./areas
+import ./samples
 import ./state { database }
 
 fn add_routes(edit router: http.Router<Text>) {
   accounts.add_routes(edit router)
   areas.add_routes(edit router)
+  samples.add_routes(edit router)
   router.health("/healthz", () => true)
 }
 
@@ -29,7 +31,7 @@ fn main() {
   http_config = http.Config {
     max_body: 65_536,
     staff_role: Role.admin.rank,
-    logged_params: ["area", "station"],
+    logged_params: ["area", "station", "sample"],
   }
 
   // Check the settings first, since opening the data may upgrade it, and that can't be undone.

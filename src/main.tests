@@ -4,6 +4,7 @@ import tasks
 import server/access_test { Customer }
 import server/request_search
 import server/scenarios { Reply, TestClient, anonymous, as_user, kill, start }
+import ./mpn { Dilution }
 
 with scenarios
 
@@ -118,6 +119,115 @@ test "limits that are missing or out of range are refused" {
   })
 }
 
+const pier_samples = "/areas/bay/stations/pier/samples"
+
+// A five-tube test at 10, 1 and 0.1 mL.
+fn sample_body(code: Str, day: Str, positive: [Int; 3]) -> Text {
+  dilutions = [
+    Dilution { ml: 10, tubes: 5, positive: positive[0] },
+    Dilution { ml: 1, tubes: 5, positive: positive[1] },
+    Dilution { ml: 0.1, tubes: 5, positive: positive[2] },
+  ]
+
+  json.object()
+    .put("sample", code)
+    .put("collected_on", day)
+    .put("dilutions", dilutions[..])
+    .finish()
+}
+
+test "a result keeps its mark, even after a crash" {
+  with_server(() => {
+    _ = set_up_bay()
+    tom = hire("tom", :technician)
+    reply = tom.post(pier_samples, sample_body("a", "2026-05-01", [5, 2, 0]))
+    expect reply.status() == 201 and reply.text_at("result.reported") == "49"
+    expect tom.post(pier_samples, sample_body("b", "2026-05-02", [0, 0, 0])).status() == 201
+    expect tom.post(pier_samples, sample_body("c", "2026-05-03", [5, 5, 5])).status() == 201
+
+    kill()
+    start([])
+    expect tom.get("{pier_samples}/b").json_at("result")
+      == `{"reported":"<1.8","mark":"below_range","per_100_ml":1.800000}`
+
+    cursor = tom.get("{pier_samples}?limit=2").text_at("next")
+    rest = tom.get("{pier_samples}?cursor={cursor}")
+    expect rest.int_at("samples.size") == 1 and rest.text_at("samples.0.submitted_by") == "tom"
+    expect rest.text_at("samples.0.result.reported") == ">1600"
+  })
+}
+
+test "an impossible sample is refused" {
+  with_server(() => {
+    olga = set_up_bay()
+    body = sample_body("a", "2026-05-01", [5, 2, 0])
+    mistakes = [
+      (`"positive":2`, `"positive":6`),
+      (`"positive":2`, `"positive":-1`),
+      (`"tubes":5`, `"tubes":0`),
+      ("0.100000", "0"),
+      ("0.100000", "0.1000001"),
+      ("2026-05-01", "2026-02-30"),
+      ("2026-05-01", "2027-03-02"),  // It's 09:00 UTC the day before.
+    ]
+
+    for (right, wrong) in mistakes {
+      expect olga.post(pier_samples, body.replace(right, wrong)).status() == 400
+    }
+
+    expect olga.post("/areas/bay/stations/reef/samples", body).status() == 404
+    expect olga.get(pier_samples).int_at("samples.size") == 0
+    expect olga.post(pier_samples, body.replace("2026-05-01", "2027-03-01")).status() == 201
+  })
+}
+
+test "an officer voids a sample once, and it stays on record" {
+  with_server(() => {
+    (olga, tom) = (set_up_bay(), hire("tom", :technician))
+    expect tom.post(pier_samples, sample_body("a", "2026-05-01", [5, 2, 0])).status() == 201
+    void = "{pier_samples}/a/void"
+    expect tom.post(void, `{"reason":"thawed"}`).status() == 403
+    expect olga.post(void, `{"reason":" "}`).status() == 400
+    expect olga.post(void, `{"reason":"thawed"}`).text_at("voided.by") == "olga"
+    expect olga.post(void, `{"reason":"late"}`).status() == 409
+    expect olga.delete("/areas/bay/stations/pier").status() == 409
+    expect tom.get("{pier_samples}/a").text_at("voided.reason") == "thawed"
+  })
+}
+
+test "when two technicians submit the same sample at once, it's counted once" {
+  with_server(() => {
+    olga = set_up_bay()
+    technicians = [hire("tom", :technician), hire("tess", :technician)]
+    body = sample_body("a", "2026-05-01", [1, 0, 0])
+    statuses = simulate(
+      only: [],
+      () => tasks.map_index(2, i => technicians[i].post(pier_samples, body).status()),
+    )
+    expect statuses.sorted() == [201, 409]
+    expect olga.get(pier_samples).int_at("samples.size") == 1
+  })
+}
+
+// Each run has a different fault: a crash, a power loss, a full disk or a failed sync.
+test "whatever fails, an acknowledged sample is kept and a retry doesn't save it twice" {
+  with_server(() => {
+    olga = set_up_bay()
+    replies = simulate(() => tasks.map_index(3, i => submit_with_key(olga, i)))
+    for i, reply in replies {
+      if reply.end is :status(201) { expect olga.get("{pier_samples}/s{i}").status() == 200 }
+    }
+
+    expect tasks.map_index(3, i => submit_with_key(olga, i)).all(reply => reply.status() == 201)
+    expect olga.get(pier_samples).int_at("samples.size") == 3
+  })
+}
+
+fn submit_with_key(client: TestClient, i: Int) -> Reply {
+  body = sample_body("s{i}", "2026-05-01", [1, 0, 0])
+  client.with_header("idempotency-key", "key-{i}").post(pier_samples, body)
+}
+
 // The last two tests find each route by themselves. If one of them can't make a request work, send
 // that route one here.
 fn set_up_people(name: Str) -> Customer {
@@ -131,12 +241,21 @@ fn set_up_people(name: Str) -> Customer {
   expect admin.patch("/members/{name}-spare", `{"role":"officer"}`).status() == 200
   expect officer.put("/areas/{name}", `{"name":"Oyster Bay"}`).status() == 201
   expect officer.put("/areas/{name}/stations/pier", limits).status() == 201
+  expect officer.put("/areas/{name}/stations/reef", limits).status() == 201
+  expect officer.delete("/areas/{name}/stations/reef").status() == 204
+  path = "/areas/{name}/stations/pier/samples"
+  for code in ["a", "b"] {
+    expect technician.post(path, sample_body(code, "2026-05-01", [1, 0, 0])).status() == 201
+  }
+
+  expect officer.post("{path}/a/void", `{"reason":"thawed"}`).status() == 200
   Customer {
     people: [admin, officer, technician],
     refused: [
       (officer, "/members/*"),
       (technician, "/members/*"),
       (technician, "PUT DELETE /areas/*"),
+      (technician, "/areas/:area/stations/:station/samples/:sample/void"),
     ],
   }
 }
@@ -150,5 +269,6 @@ test "each route refuses strangers, and the roles that may not use it" {
 // This sends thousands of generated requests, and fails if one breaks a rule in state.stet, causes
 // a panic or gets a 500.
 test "no sequence of requests breaks a rule" (seed: request_search.Seed) {
+  set_time_limit(5m)
   request_search.run(with_server, seed, set_up_people)
 }

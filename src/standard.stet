@@ -69,8 +69,10 @@ pub fn high_count(results: [Estimate], limits: Limits) -> Int {
 }
 
 // Multiplies by halves, since going one at a time takes quadratic time.
+// allow(deep-input): each call halves the list.
 fn product(results: [Estimate]) -> Nat {
   claim result.value() == product_of(results)
+  claim terminates
 
   if results.is_empty() { return Nat.from_u64(1) }
   if results.size == 1 { return Nat.from_u64(u64(results[0].counts_as().units)) }

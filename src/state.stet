@@ -1,8 +1,11 @@
 // The stored data, and the rules that every change to it has to follow.
 import error
+import json { Json }
+import time { Date }
 import server/saved_state { Tx }
 import server/store
 import ./access { Role }
+import ./mpn { Estimate, Series }
 import ./standard { Limits }
 
 const code_characters = ascii_set_where(c => c is 'a'..='z' | '0'..='9' | '-' | '_' | '.')
@@ -21,10 +24,28 @@ pub type Name = Text where not it.is_blank() and it.size <= 200, "must have 1 to
 pub data Area { name: Name }
 pub data Station { limits: Limits }
 
+pub type Reason = Text
+  where not it.is_blank() and it.size <= 500, "must have 1 to 500 bytes of text"
+
+// `by` is a member's name, as `submitted_by` is below.
+pub data Voiding is Json { reason: Reason, by: Text, at: Moment }
+
+// The estimate is stored, so that a result which has been reported never changes.
+pub data Sample {
+  collected_on: Date,
+  dilutions: Series,
+  estimate: Estimate,
+  submitted_by: Text,
+  submitted_at: Moment,
+  voided: Voiding? = none,
+}
+
 // Every key begins with an area's code.
 pub type State {
   pub areas: store.Table<Text, Area> = store.Table(),
   pub stations: store.Table<(Text, Text), Station> = store.Table(),
+  // by area, station and code
+  pub samples: store.Table<(Text, Text, Text), Sample> = store.Table(),
 }
 
 pub State is store.Tables
@@ -39,19 +60,46 @@ pub fn State.station(self, area: Str, station: Str) -> Station {
   @stations.get((area, station)) else fail error.not_found("there is no such station")
 }
 
+pub fn State.sample(self, area: Str, station: Str, sample: Str) -> Sample {
+  @samples.get((area, station, sample)) else fail error.not_found("there is no such sample")
+}
+
 pub State is saved_state.Stored {
   keeps_members = true
 
   // These run after every change, whichever route made it. If one is broken, nothing is saved.
   fn rules(before: State, after: State, edit tx: Tx) {
-    State { areas, stations } = after  // A new table won't compile until it's listed here.
+    State { areas, stations, samples } = after  // A new table won't compile until it's listed here.
 
+    is_officer = tx.role >= Role.officer.rank
     keeps_setup = areas.all_changes(before.areas, (_, _, _) => false)
       and stations.all_changes(before.stations, (_, _, _) => false)
-    tx.guard_rule(
-      "only an officer can change the setup",
-      keeps_setup or tx.role >= Role.officer.rank,
+    tx.guard_rule("only an officer can change the setup", keeps_setup or is_officer)
+
+    samples_are_kept = samples.all_changes(before.samples, (_, old_sample, new_sample) => {
+      was = old_sample else return true
+      now = new_sample else return false
+      was.voided is none and now == Sample { ..was, voided: now.voided }
+    })
+
+    kept_samples =
+      tx.keeps_rule("a sample never changes, except to be voided once", samples_are_kept)
+    proved require kept_samples
+
+    voids_nothing = samples.all_changes(before.samples, (_, _, sample) => sample?.voided is none)
+    tx.guard_rule("only an officer can void a sample", voids_nothing or is_officer)
+
+    // A classification finds samples through their stations, and would miss one that had none.
+    samples_have_stations = samples.all_changes(
+      before.samples,
+      ((area, station, _), _, _) => stations.has((area, station)),
     )
+      and stations.all_changes(
+        before.stations,
+        (key, _, station) => station is not none or samples.count_under(key) == 0,
+      )
+    kept_stations = tx.keeps_rule("every sample has its station", samples_have_stations)
+    proved require kept_stations
 
     guard_quotas(before, after, edit tx)
   }
@@ -72,5 +120,14 @@ fn guard_quotas(before: State, after: State, edit tx: Tx) {
       ((area, _), _, _) => after.stations.count_under(area) <= 500,
     ),
     message: "An area can have at most 500 stations.",
+  )
+
+  tx.guard_rule(
+    "the quota of samples",
+    after.samples.all_changes(before.samples, ((area, station, _), _, _) => {
+      after.samples.count_under((area, station)) <= 10_000
+        and after.samples.count_under(area) <= 100_000
+    }),
+    message: "A station can have at most 10,000 samples, and an area 100,000.",
   )
 }

@@ -5,12 +5,26 @@ const station = Station {
   limits: Limits { min_samples: 3, max_geometric_mean: 14, high_above: 43, max_high_percent: 10 },
 }
 
+const sample = Sample {
+  collected_on: Date { year: 2026, month: 5, day: 1 },
+  dilutions: [mpn.Dilution { ml: 10, tubes: 10, positive: 5 }],
+  estimate: Estimate { mark: :in_range, density: 6.9 },
+  submitted_by: "tom",
+  submitted_at: Moment.epoch(),
+}
+
+fn voided(reason: Reason) -> Sample {
+  Sample { ..sample, voided: Voiding { reason, by: "olga", at: Moment.epoch() } }
+}
+
 // Returns whether the rules let this role make this edit, starting from a State that has a row in
 // each table.
 fn is_allowed(role: Role, make_edit: fn(edit State)) -> Bool {
   var before = State {}
   before.areas.put("bay", Area { name: "Oyster Bay" })
   before.stations.put(("bay", "pier"), station)
+  before.samples.put(("bay", "pier", "good"), sample)
+  before.samples.put(("bay", "pier", "void"), voided("thawed"))
   var after = copy before, tx = saved_state.fake_tx("ann", Moment.epoch(), role.rank)
   make_edit(edit after)
   saved_state.run_rules(before, after, edit tx)
@@ -39,6 +53,35 @@ test "only an officer can change a station" {
   lax = Station { limits: Limits { ..station.limits, min_samples: 1 } }
   expect is_allowed(role, state => state.stations.put(("bay", "pier"), lax)) == is_officer
   expect is_allowed(role, state => state.stations.put(("bay", "reef"), station)) == is_officer
+}
+
+test "only an officer can void a sample" {
+  role = each(Role.all)
+  is_saved = is_allowed(role, state => state.samples.put(("bay", "pier", "good"), voided("late")))
+  expect is_saved == (role != :technician)
+  expect is_allowed(role, state => state.samples.put(("bay", "pier", "new"), sample))
+}
+
+test "nobody can change a sample, remove it or undo its voiding" {
+  cleaner = Sample { ..sample, estimate: Estimate { mark: :in_range, density: 1.1 } }
+  expect not is_allowed(:admin, state => state.samples.put(("bay", "pier", "good"), cleaner))
+  expect not is_allowed(:admin, state => state.samples.remove(("bay", "pier", "good")))
+  expect not is_allowed(:admin, state => state.samples.put(("bay", "pier", "void"), sample))
+  expect not is_allowed(:admin, state => state.samples.put(("bay", "pier", "void"), voided("late")))
+}
+
+test "every sample has its station" {
+  expect not is_allowed(:admin, state => state.samples.put(("bay", "reef", "new"), sample))
+  expect not is_allowed(:admin, state => state.stations.remove(("bay", "pier")))
+}
+
+test "a station has at most 10,000 samples" {
+  count = each(10_000, 10_001)
+  is_saved = is_allowed(
+    :technician,
+    state => for i in 2..count { state.samples.put(("bay", "pier", "{i}"), sample) },
+  )
+  expect is_saved == (count == 10_000)
 }
 
 test "an area has at most 500 stations" {
