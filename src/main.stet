@@ -10,6 +10,7 @@ import server/saved_state
 import ./access { Role }
 import ./accounts
 import ./areas
+import ./rainfall
 import ./samples
 import ./state { database }
 
@@ -17,6 +18,7 @@ fn add_routes(edit router: http.Router<Text>) {
   accounts.add_routes(edit router)
   areas.add_routes(edit router)
   samples.add_routes(edit router)
+  rainfall.add_routes(edit router)
   router.health("/healthz", () => true)
 }
 

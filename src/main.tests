@@ -228,6 +228,42 @@ fn submit_with_key(client: TestClient, i: Int) -> Reply {
   client.with_header("idempotency-key", "key-{i}").post(pier_samples, body)
 }
 
+const bay_rain = "/areas/bay/rainfall"
+
+test "a day without a reading isn't a dry one, and only an officer corrects a reading" {
+  with_server(() => {
+    (olga, tom) = (set_up_bay(), hire("tom", :technician))
+    week = "{bay_rain}?from=2026-04-29&to=2026-05-03"
+    expect tom.post(bay_rain, `{"from":"2026-04-30","mm":[0,12.5]}`).status() == 204
+    expect tom.post(bay_rain, `{"from":"2026-05-01","mm":[12.5,3]}`).status() == 204
+    expect tom.post(bay_rain, `{"from":"2026-04-29","mm":[1,40]}`).status() == 403
+    expect tom.get(week).json_at("mm") == "[null,0.00,12.50,3.00,null]"
+    expect olga.post(bay_rain, `{"from":"2026-04-29","mm":[1,40]}`).status() == 204
+    expect tom.get(week).json_at("mm") == "[1.00,40.00,12.50,3.00,null]"
+  })
+}
+
+test "impossible rainfall and periods are refused" {
+  with_server(() => {
+    olga = set_up_bay()
+    for body in [
+      `{"from":"2026-05-01","mm":[-1]}`,
+      `{"from":"2026-05-01","mm":[]}`,
+      `{"from":"0226-05-01","mm":[1]}`,
+      `{"from":"2027-03-01","mm":[1,1]}`,
+      `{"from":"9999-12-31","mm":[1,1]}`,
+    ] {
+      expect olga.post(bay_rain, body).status() == 400
+    }
+
+    for query in ["", "from=2026-05-02&to=2026-05-01", "from=2026-05-01&to=9999-12-31"] {
+      expect olga.get("{bay_rain}?{query}").status() == 400
+    }
+
+    expect olga.get("{bay_rain}?from=2027-03-01&to=2027-03-01").json_at("mm") == "[null]"
+  })
+}
+
 // The last two tests find each route by themselves. If one of them can't make a request work, send
 // that route one here.
 fn set_up_people(name: Str) -> Customer {
@@ -249,6 +285,9 @@ fn set_up_people(name: Str) -> Customer {
   }
 
   expect officer.post("{path}/a/void", `{"reason":"thawed"}`).status() == 200
+  expect technician.post("/areas/{name}/rainfall", `{"from":"2026-04-30","mm":[30,0,0]}`).status()
+    == 204
+  expect technician.get("/areas/{name}/rainfall?from=2026-05-01&to=2026-05-02").status() == 200
   Customer {
     people: [admin, officer, technician],
     refused: [

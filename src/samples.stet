@@ -1,12 +1,11 @@
 // The routes for samples and their tube counts.
 import error
 import json { Json }
-import time { Date }
 import server/http { Request, Response, SignedIn }
 import server/saved_state { Tx }
 import server/verbs { Verbs }
 import ./access { Officer }
-import ./days { has_begun }
+import ./days { Day, has_begun }
 import ./mpn { Density, Estimate, Mark, Series }
 import ./state { Code, Reason, Sample, Voiding, database }
 
@@ -28,7 +27,7 @@ pub fn result_view(estimate: Estimate) -> ResultView {
 
 data SampleView is Json {
   sample: Text,
-  collected_on: Date,
+  collected_on: Day,
   dilutions: Series,
   result: ResultView,
   submitted_by: Text,
@@ -52,7 +51,7 @@ fn author(tx: Tx) -> Text {
   (tx.members.get(tx.user_id) else panic("the caller is a member")).name
 }
 
-data NewSample is Json { sample: Code, collected_on: Date, dilutions: Series }
+data NewSample is Json { sample: Code, collected_on: Day, dilutions: Series }
 
 fn submit(
   caller: SignedIn<Text>,

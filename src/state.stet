@@ -5,6 +5,8 @@ import time { Date }
 import server/saved_state { Tx }
 import server/store
 import ./access { Role }
+import ./closure { Depth }
+import ./days { Day, Period }
 import ./mpn { Estimate, Series }
 import ./standard { Limits }
 
@@ -32,7 +34,7 @@ pub data Voiding is Json { reason: Reason, by: Text, at: Moment }
 
 // The estimate is stored, so that a result which has been reported never changes.
 pub data Sample {
-  collected_on: Date,
+  collected_on: Day,
   dilutions: Series,
   estimate: Estimate,
   submitted_by: Text,
@@ -46,6 +48,7 @@ pub type State {
   pub stations: store.Table<(Text, Text), Station> = store.Table(),
   // by area, station and code
   pub samples: store.Table<(Text, Text, Text), Sample> = store.Table(),
+  pub rainfall: store.Table<(Text, Date), Depth> = store.Table(),
 }
 
 pub State is store.Tables
@@ -64,12 +67,18 @@ pub fn State.sample(self, area: Str, station: Str, sample: Str) -> Sample {
   @samples.get((area, station, sample)) else fail error.not_found("there is no such sample")
 }
 
+// Returns the rain on each day of the period, or none for a day that has no record.
+pub fn State.rain(self, area: Str, period: Period) -> List<Depth?> {
+  period.from.through(period.to).map(day => @rainfall.get((area, day)))
+}
+
 pub State is saved_state.Stored {
   keeps_members = true
 
   // These run after every change, whichever route made it. If one is broken, nothing is saved.
   fn rules(before: State, after: State, edit tx: Tx) {
-    State { areas, stations, samples } = after  // A new table won't compile until it's listed here.
+    // A new table won't compile until it's listed here.
+    State { areas, stations, samples, rainfall } = after
 
     is_officer = tx.role >= Role.officer.rank
     keeps_setup = areas.all_changes(before.areas, (_, _, _) => false)
@@ -101,6 +110,10 @@ pub State is saved_state.Stored {
     kept_stations = tx.keeps_rule("every sample has its station", samples_have_stations)
     proved require kept_stations
 
+    only_adds_rain =
+      rainfall.all_changes(before.rainfall, (_, was, now) => was is none or was == now)
+    tx.guard_rule("only an officer can correct rainfall", only_adds_rain or is_officer)
+
     guard_quotas(before, after, edit tx)
   }
 }
@@ -129,5 +142,14 @@ fn guard_quotas(before: State, after: State, edit tx: Tx) {
         and after.samples.count_under(area) <= 100_000
     }),
     message: "A station can have at most 10,000 samples, and an area 100,000.",
+  )
+
+  tx.guard_rule(
+    "the quota of rainfall",
+    after.rainfall.all_changes(
+      before.rainfall,
+      ((area, _), _, _) => after.rainfall.count_under(area) <= 50_000,
+    ),
+    message: "An area can have at most 50,000 days of rainfall.",
   )
 }

@@ -25,6 +25,7 @@ fn is_allowed(role: Role, make_edit: fn(edit State)) -> Bool {
   before.stations.put(("bay", "pier"), station)
   before.samples.put(("bay", "pier", "good"), sample)
   before.samples.put(("bay", "pier", "void"), voided("thawed"))
+  before.rainfall.put(("bay", sample.collected_on), 12)
   var after = copy before, tx = saved_state.fake_tx("ann", Moment.epoch(), role.rank)
   make_edit(edit after)
   saved_state.run_rules(before, after, edit tx)
@@ -73,6 +74,13 @@ test "nobody can change a sample, remove it or undo its voiding" {
 test "every sample has its station" {
   expect not is_allowed(:admin, state => state.samples.put(("bay", "reef", "new"), sample))
   expect not is_allowed(:admin, state => state.stations.remove(("bay", "pier")))
+}
+
+test "only an officer can correct rainfall" {
+  role = each(Role.all)
+  is_saved = is_allowed(role, state => state.rainfall.put(("bay", sample.collected_on), 30))
+  expect is_saved == (role != :technician)
+  expect is_allowed(role, state => state.rainfall.put(("bay", Date.from_day_number(0)), 30))
 }
 
 test "a station has at most 10,000 samples" {
