@@ -10,6 +10,7 @@ import server/saved_state
 import ./access { Role }
 import ./accounts
 import ./areas
+import ./closure_rules
 import ./rainfall
 import ./samples
 import ./state { database }
@@ -19,6 +20,7 @@ fn add_routes(edit router: http.Router<Text>) {
   areas.add_routes(edit router)
   samples.add_routes(edit router)
   rainfall.add_routes(edit router)
+  closure_rules.add_routes(edit router)
   router.health("/healthz", () => true)
 }
 
@@ -33,7 +35,7 @@ fn main() {
   http_config = http.Config {
     max_body: 65_536,
     staff_role: Role.admin.rank,
-    logged_params: ["area", "station", "sample"],
+    logged_params: ["area", "station", "sample", "rule"],
   }
 
   // Check the settings first, since opening the data may upgrade it, and that can't be undone.

@@ -264,6 +264,24 @@ test "impossible rainfall and periods are refused" {
   })
 }
 
+fn rule_body(rain_mm: Int, close_days: Int) -> Text {
+  json.object().put("rain_mm", rain_mm).put("over_days", 1).put("close_days", close_days).finish()
+}
+
+test "an officer stores, replaces and removes a closure rule" {
+  with_server(() => {
+    olga = set_up_bay()
+    expect olga.put("/areas/bay/rules/storm", rule_body(0, 7)).status() == 400
+    expect olga.put("/areas/bay/rules/storm", rule_body(25, 0)).status() == 400
+    expect olga.put("/areas/cove/rules/storm", rule_body(25, 7)).status() == 404
+    expect olga.put("/areas/bay/rules/storm", rule_body(25, 7)).status() == 201
+    expect olga.put("/areas/bay/rules/storm", rule_body(25, 5)).status() == 200
+    expect olga.get("/areas/bay/rules").int_at("rules.0.terms.close_days") == 5
+    expect olga.delete("/areas/bay/rules/storm").status() == 204
+    expect olga.delete("/areas/bay/rules/storm").status() == 404
+  })
+}
+
 // The last two tests find each route by themselves. If one of them can't make a request work, send
 // that route one here.
 fn set_up_people(name: Str) -> Customer {
@@ -288,6 +306,7 @@ fn set_up_people(name: Str) -> Customer {
   expect technician.post("/areas/{name}/rainfall", `{"from":"2026-04-30","mm":[30,0,0]}`).status()
     == 204
   expect technician.get("/areas/{name}/rainfall?from=2026-05-01&to=2026-05-02").status() == 200
+  expect officer.put("/areas/{name}/rules/storm", rule_body(25, 2)).status() == 201
   Customer {
     people: [admin, officer, technician],
     refused: [

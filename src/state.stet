@@ -5,7 +5,7 @@ import time { Date }
 import server/saved_state { Tx }
 import server/store
 import ./access { Role }
-import ./closure { Depth }
+import ./closure { Depth, Rule }
 import ./days { Day, Period }
 import ./mpn { Estimate, Series }
 import ./standard { Limits }
@@ -49,6 +49,7 @@ pub type State {
   // by area, station and code
   pub samples: store.Table<(Text, Text, Text), Sample> = store.Table(),
   pub rainfall: store.Table<(Text, Date), Depth> = store.Table(),
+  pub closure_rules: store.Table<(Text, Text), Rule> = store.Table(),
 }
 
 pub State is store.Tables
@@ -67,6 +68,10 @@ pub fn State.sample(self, area: Str, station: Str, sample: Str) -> Sample {
   @samples.get((area, station, sample)) else fail error.not_found("there is no such sample")
 }
 
+pub fn State.closure_rule(self, area: Str, rule: Str) -> Rule {
+  @closure_rules.get((area, rule)) else fail error.not_found("there is no such rule")
+}
+
 // Returns the rain on each day of the period, or none for a day that has no record.
 pub fn State.rain(self, area: Str, period: Period) -> List<Depth?> {
   period.from.through(period.to).map(day => @rainfall.get((area, day)))
@@ -78,11 +83,12 @@ pub State is saved_state.Stored {
   // These run after every change, whichever route made it. If one is broken, nothing is saved.
   fn rules(before: State, after: State, edit tx: Tx) {
     // A new table won't compile until it's listed here.
-    State { areas, stations, samples, rainfall } = after
+    State { areas, stations, samples, rainfall, closure_rules } = after
 
     is_officer = tx.role >= Role.officer.rank
     keeps_setup = areas.all_changes(before.areas, (_, _, _) => false)
       and stations.all_changes(before.stations, (_, _, _) => false)
+      and closure_rules.all_changes(before.closure_rules, (_, _, _) => false)
     tx.guard_rule("only an officer can change the setup", keeps_setup or is_officer)
 
     samples_are_kept = samples.all_changes(before.samples, (_, old_sample, new_sample) => {
@@ -151,5 +157,13 @@ fn guard_quotas(before: State, after: State, edit tx: Tx) {
       ((area, _), _, _) => after.rainfall.count_under(area) <= 50_000,
     ),
     message: "An area can have at most 50,000 days of rainfall.",
+  )
+
+  tx.guard_rule(
+    "the quota of closure rules",
+    after.closure_rules.all_changes(before.closure_rules, ((area, _), _, _) => {
+      after.closure_rules.count_under(area) <= 50
+    }),
+    message: "An area can have at most 50 closure rules.",
   )
 }

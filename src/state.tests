@@ -56,6 +56,14 @@ test "only an officer can change a station" {
   expect is_allowed(role, state => state.stations.put(("bay", "reef"), station)) == is_officer
 }
 
+test "only an officer can add a closure rule, and an area has at most 50" {
+  (role, count) = (each(Role.all), each(50, 51))
+  rule = Rule { rain_mm: 25, over_days: 1, close_days: 7 }
+  is_saved =
+    is_allowed(role, state => for i in 0..count { state.closure_rules.put(("bay", "{i}"), rule) })
+  expect is_saved == (role != :technician and count == 50)
+}
+
 test "only an officer can void a sample" {
   role = each(Role.all)
   is_saved = is_allowed(role, state => state.samples.put(("bay", "pier", "good"), voided("late")))
