@@ -8,6 +8,8 @@ import ./state { Code, database }
 
 pub fn add_routes(edit router: http.Router<Text>) {
   router.read("GET /areas/:area/rules", list)
+
+  // allow(mass-assignment): an officer sets all of a rule's terms.
   router.write("PUT /areas/:area/rules/:rule", put)
   router.write("DELETE /areas/:area/rules/:rule", delete)
 }
