@@ -1,0 +1,126 @@
+// Classifying an area, and finding the closure rule that lets it pass with the fewest closed days.
+import ./assessment { Calendar, Station, all_meet, passes }
+import ./closure { Depth, Rule, max_lead_days }
+import ./days { Period }
+
+// All that's known about an area. `rain` begins `max_lead_days` before the period, and has none for
+// a day with no record.
+pub data Survey { period: Period, stations: List<Station>, rain: List<Depth?> }
+  where rain.size == max_lead_days + period.days()
+
+// The days whose rain could close a day of the period under this rule.
+pub fn Survey.rain_for(self, rule: Rule) -> [Depth?] {
+  claim result == @rain[@rain.size - @period.days() - rule.lead_days()..]
+
+  @rain[max_lead_days - rule.lead_days()..]
+}
+
+// Returns none if a reading is missing, since guessing at it could pass the rule or make it look
+// cheaper than it is.
+pub fn Survey.calendar(self, rule: Rule) -> Calendar? {
+  claim (result is none) == @rain_for(rule).has(none)
+  claim if result is some(calendar) {
+    calendar.period == @period
+      and calendar.closed == closure.closed_days(rule, @rain_for(rule).filter_map(mm => mm))
+  }
+
+  needed = @rain_for(rule)
+  if needed.has(none) { return none }
+  Calendar { period: @period, closed: closure.closed_days(rule, needed.filter_map(mm => mm)) }
+}
+
+pub data Trial { passes: Bool, closed_days: Int }
+
+// Returns none if the rule can't be tried, for lack of a rainfall reading.
+pub fn Survey.try_rule(self, rule: Rule) -> Trial? {
+  claim (result is none) == (@calendar(rule) is none)
+  claim if result is some(trial) and @calendar(rule) is some(calendar) {
+    trial.passes == all_meet(@stations, calendar)
+      and trial.closed_days == calendar.closed.count(closed => closed)
+  }
+
+  calendar = try @calendar(rule)
+  Trial { passes: passes(@stations, calendar), closed_days: calendar.closed_count() }
+}
+
+// A conditional area passes only if it's closed under a rule, whose position this has.
+pub type Class = approved | conditional(Int) | not_approved
+
+// There is a trial for each rule, in their order.
+pub data Classification { class: Class, trials: List<Trial?> }
+
+spec fn Survey.passes_under(self, rule: Rule) -> Bool {
+  @calendar(rule) is some(calendar) and all_meet(@stations, calendar)
+}
+
+spec fn Survey.days_closed_by(self, rule: Rule) -> Int {
+  if @calendar(rule) is some(calendar) { calendar.closed.count(closed => closed) } else { 0 }
+}
+
+pub fn classify(survey: Survey, rules: [Rule]) -> Classification {
+  claim (result.class is :approved)
+    == all_meet(survey.stations, Calendar.always_open(survey.period))
+  claim if result.class is :not_approved {
+    every rule in rules { not survey.passes_under(rule) }
+  }
+
+  claim if result.class is :conditional(best) {
+    0 <= best < rules.size and survey.passes_under(rules[best]) and every rule in rules {
+      if survey.passes_under(rule) {
+        survey.days_closed_by(rules[best]) <= survey.days_closed_by(rule)
+      }
+    }
+  }
+
+  // The harm: whatever is excluded, an area can't qualify with a station that was never sampled
+  // enough, or with no station at all.
+  claim if result.class is not :not_approved {
+    survey.stations.size > 0
+      and every station in survey.stations { station.samples.size >= station.limits.min_samples }
+  }
+
+  trials = rules.map(rule => survey.try_rule(rule))
+  prove every at, rule in rules {
+    (trials[at]?.passes == true) == survey.passes_under(rule)
+      and if trials[at] is some(trial) { trial.closed_days == survey.days_closed_by(rule) }
+  }
+
+  class: Class = if passes(survey.stations, Calendar.always_open(survey.period)) {
+    :approved
+  } else if cheapest_pass(trials) is some(best) {
+    :conditional(best)
+  } else {
+    :not_approved
+  }
+
+  Classification { class, trials }
+}
+
+// Returns the position of the passing trial with the fewest closed days, or the first if several
+// tie.
+fn cheapest_pass(trials: [Trial?]) -> Int? {
+  claim is_cheapest_pass(result, trials)
+
+  var best: (Int, Int)? = none
+  for at, outcome in trials {
+    invariant is_cheapest_pass(best?.0, trials[..at])
+    invariant if best is some((index, fewest)) { trials[index]?.closed_days == fewest }
+
+    trial = outcome else continue
+    if not trial.passes { continue }
+    if best is some((_, fewest)) and fewest <= trial.closed_days { continue }
+    best = (at, trial.closed_days)
+  }
+
+  best?.0
+}
+
+spec fn is_cheapest_pass(choice: Int?, trials: [Trial?]) -> Bool {
+  best = choice else return every trial in trials { trial?.passes != true }
+  0 <= best < trials.size
+    and trials[best] is some(chosen)
+    and chosen.passes
+    and every trial in trials {
+      if trial is some(other) and other.passes { chosen.closed_days <= other.closed_days }
+    }
+}
