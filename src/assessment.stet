@@ -1,4 +1,5 @@
 // Which of a station's samples count, and whether an area's stations pass with those.
+import json { Json }
 import time
 import ./days { Day, Period }
 import ./mpn { Estimate }
@@ -19,6 +20,7 @@ pub fn Calendar.always_open(period: Period) -> Calendar {
 pub fn Calendar.closed_count(self) -> Int { @closed.count(closed => closed) }
 
 pub type Reason = voided | outside_period | closed_after_rain
+pub Reason is Json
 
 // Returns why a sample doesn't count, or none if it does. Its result plays no part in that.
 pub fn exclusion(sample: Sample, calendar: Calendar) -> Reason? {

@@ -1,4 +1,5 @@
 // Days, which are those of the laboratory's own calendar.
+import json { Json }
 import time { Date }
 import server/http
 
@@ -20,4 +21,29 @@ pub fn Period.days(self) -> Int {
   claim 1 <= result <= 36_525
 
   time.days_between(@from, @to) + 1
+}
+
+// A run of days, including both ends. Unlike a Period, it isn't something that a caller asks for.
+pub data Span { from: Date, to: Date }
+pub Span is Json
+
+// This is for a day in a Period, or shortly before one.
+pub fn shifted(day: Date, count: Int) -> Date {
+  day.plus_days(count) else panic("those days are in the calendar")
+}
+
+// Returns the runs of days that are marked, where `marks` begins on the day `first`.
+pub fn spans(first: Date, marks: [Bool]) -> List<Span> {
+  var runs = List<Span>()
+  for offset, is_marked in marks {
+    if not is_marked { continue }
+    day = shifted(first, offset)
+    if offset > 0 and marks[offset - 1] {
+      runs[runs.size - 1].to = day
+    } else {
+      runs.push(Span { from: day, to: day })
+    }
+  }
+
+  runs
 }

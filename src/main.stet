@@ -12,6 +12,7 @@ import ./accounts
 import ./areas
 import ./closure_rules
 import ./rainfall
+import ./reports
 import ./samples
 import ./state { database }
 
@@ -21,6 +22,7 @@ fn add_routes(edit router: http.Router<Text>) {
   samples.add_routes(edit router)
   rainfall.add_routes(edit router)
   closure_rules.add_routes(edit router)
+  reports.add_routes(edit router)
   router.health("/healthz", () => true)
 }
 

@@ -282,6 +282,83 @@ test "an officer stores, replaces and removes a closure rule" {
   })
 }
 
+const first_of_may = "from=2026-05-01&to=2026-05-08"
+const bay_report = "/areas/bay/classification?{first_of_may}"
+
+// Adds a storm on May 3rd, a dirty sample the day after, and three clean ones.
+fn set_up_stormy_bay() -> TestClient {
+  olga = set_up_bay()
+  expect olga.post(bay_rain, `{"from":"2026-04-29","mm":[0,0,0,0,30,0,0,0,0,0]}`).status() == 204
+  for (day, positive) in [(1, [0, 0, 0]), (4, [5, 5, 5]), (7, [1, 0, 0]), (8, [2, 0, 0])] {
+    expect olga.post(pier_samples, sample_body("s{day}", "2026-05-0{day}", positive)).status()
+      == 201
+  }
+
+  olga
+}
+
+test "an area that's dirty after rain qualifies under the shortest closure that covers it" {
+  with_server(() => {
+    olga = set_up_stormy_bay()
+    expect olga.get(bay_report).text_at("classification") == "not_approved"
+    for days in 1..=4 {
+      expect olga.put("/areas/bay/rules/for-{days}", rule_body(25, days)).status() == 201
+    }
+
+    report = olga.get(bay_report)
+    expect report.text_at("classification") == "conditional"
+    expect report.json_at("stations.0.failures") == `["too_many_high"]`
+    expect report.json_at("stations.0.geometric_mean") == "12.882228"  // of 1.8, 1700, 2 and 4.5
+    expect report.int_at("stations.0.below_range") == 1
+      and report.int_at("stations.0.above_range") == 1
+    expect report.text_at("closure.rule") == "for-2" and report.int_at("closure.closed_days") == 2
+    expect report.json_at("closure.closed") == `[{"from":"2026-05-03","to":"2026-05-04"}]`
+    expect report.json_at("closure.stations.0.geometric_mean") == "2.530298"
+    expect report.text_at("closure.stations.0.excluded.0.reason") == "closed_after_rain"
+    expect report.text_at("closure.stations.0.excluded.0.result.reported") == ">1600"
+    expect [0, 1, 2, 3].map(at => report.text_at("rules.{at}.outcome"))
+      == ["fails_limits", "passes", "passes", "rainfall_missing"]
+    expect report.json_at("missing_rainfall") == `[{"from":"2026-04-28","to":"2026-04-28"}]`
+
+    expect olga.get("/areas/bay/rules/for-2/trial?{first_of_may}").body == report.json_at("closure")
+    expect olga.get("/areas/bay/rules/for-1/trial?{first_of_may}").json_at("passes") == "false"
+    expect olga.get("/areas/bay/rules/for-4/trial?{first_of_may}").status() == 409
+  })
+}
+
+test "a voided sample is listed with the officer's words, and a new station withdraws approval" {
+  with_server(() => {
+    olga = set_up_stormy_bay()
+    expect olga.post("{pier_samples}/s4/void", `{"reason":"thawed"}`).status() == 200
+    report = olga.get(bay_report)
+    expect report.text_at("classification") == "approved" and report.json_at("closure") == "null"
+    expect report.text_at("stations.0.excluded.0.reason") == "voided"
+    expect report.text_at("stations.0.excluded.0.note") == "thawed"
+
+    expect olga.put("/areas/bay/stations/pier-2", limits).status() == 201
+    later = olga.get(bay_report)
+    expect later.text_at("classification") == "not_approved"
+    expect later.json_at("stations.1.failures") == `["too_few_samples"]`
+    expect later.json_at("stations.1.geometric_mean") == "null"
+  })
+}
+
+test "an area isn't approved on another area's stations, or on another period's samples" {
+  with_server(() => {
+    olga = set_up_stormy_bay()
+    expect olga.post("{pier_samples}/s4/void", `{"reason":"thawed"}`).status() == 200
+    expect olga.get("/areas/ba/classification?{first_of_may}").status() == 404
+    expect olga.put("/areas/ba", `{"name":"Empty Bay"}`).status() == 201
+    expect olga.get("/areas/ba/classification?{first_of_may}").text_at("classification")
+      == "not_approved"
+    for period in ["from=1900-01-01&to=1900-01-01", "from=9999-12-01&to=9999-12-31"] {
+      report = olga.get("/areas/bay/classification?{period}")
+      expect report.text_at("classification") == "not_approved"
+      expect report.int_at("stations.0.excluded.size") == 4
+    }
+  })
+}
+
 // The last two tests find each route by themselves. If one of them can't make a request work, send
 // that route one here.
 fn set_up_people(name: Str) -> Customer {
@@ -307,6 +384,9 @@ fn set_up_people(name: Str) -> Customer {
     == 204
   expect technician.get("/areas/{name}/rainfall?from=2026-05-01&to=2026-05-02").status() == 200
   expect officer.put("/areas/{name}/rules/storm", rule_body(25, 2)).status() == 201
+  period = "from=2026-05-01&to=2026-05-02"
+  expect technician.get("/areas/{name}/classification?{period}").status() == 200
+  expect technician.get("/areas/{name}/rules/storm/trial?{period}").status() == 200
   Customer {
     people: [admin, officer, technician],
     refused: [

@@ -5,7 +5,7 @@ import server/http { Request, Response, SignedIn }
 import server/verbs { Verbs }
 import ./access { Role }
 import ./closure { Depth }
-import ./days { Day, Period, has_begun }
+import ./days { Day, Period, Span, has_begun }
 import ./state { Code, database }
 
 pub fn add_routes(edit router: http.Router<Text>) {
@@ -49,6 +49,9 @@ data RainfallView is Json { from: Day, mm: List<Depth?> }
 fn show(_: SignedIn<Text>, request: Request, area: Code, period: Period) -> RainfallView {
   database.read(request, state => {
     _ = state.area(area)
-    RainfallView { from: period.from, mm: state.rain(area, period) }
+    RainfallView {
+      from: period.from,
+      mm: state.rain(area, Span { from: period.from, to: period.to }),
+    }
   })
 }

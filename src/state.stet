@@ -6,7 +6,7 @@ import server/saved_state { Tx }
 import server/store
 import ./access { Role }
 import ./closure { Depth, Rule }
-import ./days { Day, Period }
+import ./days { Day, Span }
 import ./mpn { Estimate, Series }
 import ./standard { Limits }
 
@@ -72,9 +72,9 @@ pub fn State.closure_rule(self, area: Str, rule: Str) -> Rule {
   @closure_rules.get((area, rule)) else fail error.not_found("there is no such rule")
 }
 
-// Returns the rain on each day of the period, or none for a day that has no record.
-pub fn State.rain(self, area: Str, period: Period) -> List<Depth?> {
-  period.from.through(period.to).map(day => @rainfall.get((area, day)))
+// Returns the rain on each of these days, or none for a day that has no record.
+pub fn State.rain(self, area: Str, span: Span) -> List<Depth?> {
+  span.from.through(span.to).map(day => @rainfall.get((area, day)))
 }
 
 pub State is saved_state.Stored {
