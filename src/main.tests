@@ -8,7 +8,7 @@ import ./mpn { Dilution }
 
 with scenarios
 
-fn with_server(scene: fn()) {
+pub fn with_server(scene: fn()) {
   scenarios.run(main, settings: ["ADMIN_NAME=ada", "ADMIN_PASSWORD=ada password"], scene)
 }
 
@@ -81,10 +81,10 @@ test "an area is created once, and outlasts a crash" {
   })
 }
 
-const limits = `{"min_samples":3,"max_geometric_mean":14,"high_above":43,"max_high_percent":10}`
+pub const limits = `{"min_samples":3,"max_geometric_mean":14,"high_above":43,"max_high_percent":10}`
 
 // Sets up the area "bay" with the station "pier", and returns the officer who did.
-fn set_up_bay() -> TestClient {
+pub fn set_up_bay() -> TestClient {
   olga = hire("olga", :officer)
   expect olga.put("/areas/bay", `{"name":"Oyster Bay"}`).status() == 201
   expect olga.put("/areas/bay/stations/pier", limits).status() == 201
@@ -122,7 +122,7 @@ test "limits that are missing or out of range are refused" {
 const pier_samples = "/areas/bay/stations/pier/samples"
 
 // A five-tube test at 10, 1 and 0.1 mL.
-fn sample_body(code: Str, day: Str, positive: [Int; 3]) -> Text {
+pub fn sample_body(code: Str, day: Str, positive: [Int; 3]) -> Text {
   dilutions = [
     Dilution { ml: 10, tubes: 5, positive: positive[0] },
     Dilution { ml: 1, tubes: 5, positive: positive[1] },
