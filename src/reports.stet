@@ -15,8 +15,11 @@ import ./standard { Failure, Limits }
 import ./state { Code, State, database }
 
 pub fn add_routes(edit router: http.Router<Text>) {
-  router.read("GET /areas/:area/classification", classify)
-  router.read("GET /areas/:area/rules/:rule/trial", try_rule)
+  // An area that fills its quotas takes up to 10 s. Other requests are served in the meantime.
+  router.with(http.Options { cpu: 60s, time_limit: 120s }, group => {
+    group.read("GET /areas/:area/classification", classify)
+    group.read("GET /areas/:area/rules/:rule/trial", try_rule)
+  })
 }
 
 type Grade = approved | conditional | not_approved
