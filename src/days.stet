@@ -12,7 +12,7 @@ pub fn has_begun(day: Date, now: Moment) -> Bool { day.start_of_day() <= now + 1
 // This includes both ends.
 pub data Period { from: Day, to: Day }
   where 0 <= time.days_between(from, to) < 36_525,
-    "`to` must be from 0 days to 100 years after `from`"
+    "must be a period of at most 100 years, with from no later than to"
 
 pub Period is http.Query
 
