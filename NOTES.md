@@ -8,6 +8,8 @@
   first and last day, and the samples outside it are listed as excluded.
 - **Can a station be retired?** The spec doesn't say, and dropping a failing station would approve
   its area. So a station that has a sample stays for good.
+- **Should an unlikely pattern of tubes be refused?** Some laboratories repeat a test such as 0-0-5.
+  It gets its estimate like any other, and an officer can void it.
 
 ## Rules that must always hold
 1. An area is never approved, outright or under a closure rule, while any of its stations fails or
@@ -18,3 +20,27 @@
 5. A day with no rainfall record is never taken for a dry one.
 6. A submitted sample is never changed or lost. An officer can only void it, with a reason.
 7. Only an officer can change areas, stations, limits or closure rules.
+
+## Other rules
+- Every member can read all of the laboratory's records, and strangers none.
+- An admin sets a member's first password and can reset it, so an admin could sign in as anyone.
+- An admin can change any account but their own. A member is disabled, and never removed.
+- A sample's code is unique at its station, even once it's void, so a correction takes a new code.
+- Samples from the same station and day each count.
+- Voiding can't be undone.
+- A day is a date in the laboratory's calendar, from 1900 on. A sample or a reading is refused if its
+  day hasn't begun anywhere on Earth.
+- A sample from the day that a closure begins is excluded, even if it was taken before the rain.
+- A sample that has several reasons for exclusion gets the first of voided, outside the period and
+  closed after rain.
+- A result below the range is high if its number is, as <180 is against a threshold of 43.
+- Only an officer can change a rainfall reading. Anyone may send the same one again. If one reading
+  in a request is refused, none is saved.
+- Of passing rules with equally few closed days, the one whose code sorts first is chosen.
+- A rule that lacks a reading is left out of that choice, so a later reading may bring a better one.
+- A classification isn't stored. It uses the current limits, rules and readings, whatever its period.
+- A test has 1 to 10 dilutions, each of 1 to 100 tubes of 0.000001 to 1,000 mL, and 2 tubes at least.
+- A rule adds up rain over at most 30 days, and closes for at most 365. A period is at most 36,525
+  days, and one request records at most 3,660 days of rain.
+- The quotas are 10,000 areas, and for each 500 stations, 50 rules, 50,000 days of rain and 100,000
+  samples, of which one station may have 10,000. A write that goes over one gets 409.

@@ -1,4 +1,118 @@
 # Shellfish water classification
 
-An HTTP service that turns laboratory tube counts into bacteria estimates and classifies shellfish
-waters. SPEC.md has the brief.
+An HTTP service for a laboratory that checks oyster waters. Technicians submit tube counts, and it
+computes each sample's most probable number (MPN) of bacteria. Officers store each station's limits
+and some rainfall closure rules. The service classifies each area, and finds the rule that would let
+it pass with the fewest closed days.
+
+## Running it
+
+    stet build
+    ADMIN_NAME=ada ADMIN_PASSWORD='a long password' tmp/main
+
+It listens on 127.0.0.1:8080 and saves its data in data/. HOST, PORT and DATA change those.
+In another shell, this sets up a bay that's dirty the day after a storm:
+
+    token=$(curl -s 127.0.0.1:8080/login --json '{"name":"ada","password":"a long password"}' |
+      sed 's/.*"token":"\([^"]*\)".*/\1/')
+    api() { curl -s -w '\n' -H "Authorization: Bearer $token" -X "$1" "127.0.0.1:8080$2" ${3:+--json} ${3:+"$3"}; }
+    sample() {
+      api POST /areas/bay/stations/pier/samples '{"sample":"'$1'","collected_on":"'$2'","dilutions":[
+        {"ml":10,"tubes":5,"positive":'$3'},{"ml":1,"tubes":5,"positive":'$4'},{"ml":0.1,"tubes":5,"positive":'$5'}]}'
+    }
+
+    api PUT /areas/bay '{"name":"Oyster Bay"}'
+    api PUT /areas/bay/stations/pier '{"min_samples":3,"max_geometric_mean":14,"high_above":43,"max_high_percent":10}'
+    api PUT /areas/bay/rules/two-days '{"rain_mm":25,"over_days":1,"close_days":2}'
+    api PUT /areas/bay/rules/three-days '{"rain_mm":25,"over_days":1,"close_days":3}'
+    api POST /areas/bay/rainfall '{"from":"2026-04-29","mm":[0,0,0,0,30,0,0,0,0,0]}'
+    sample a 2026-05-01 0 0 0
+    sample b 2026-05-04 5 5 5
+    sample c 2026-05-07 1 0 0
+    sample d 2026-05-08 2 0 0
+    api GET '/areas/bay/classification?from=2026-05-01&to=2026-05-08'
+
+The samples come out as <1.8, >1600, 2 and 4.5. The bay is `conditional` under `two-days`, and
+sample b is listed as `closed_after_rain`.
+
+## Routes
+
+The roles are `technician`, `officer` and `admin`, and each may do all that those before it may.
+You choose the codes for areas, stations, samples and rules, from a-z, 0-9, `-`, `_` and `.`.
+
+| Route | Role | Body or query |
+|-|-|-|
+| `POST /login` | anyone | `name`, `password`. The reply has a bearer `token` |
+| `POST /logout` | technician | |
+| `POST /password` | technician | `old_password`, `new_password` |
+| `GET /members` | admin | |
+| `POST /members` | admin | `name`, `password`, `role` |
+| `PATCH /members/:name` | admin | any of `role`, `disabled`, `password` |
+| `GET /areas` | technician | |
+| `PUT /areas/:area` | officer | `name` |
+| `GET /healthz` | anyone | |
+
+These are under `/areas/:area`:
+
+| Route | Role | Body or query |
+|-|-|-|
+| `GET /stations` | technician | |
+| `PUT /stations/:station` | officer | `min_samples`, `max_geometric_mean`, `high_above`, `max_high_percent` |
+| `DELETE /stations/:station` | officer | only while it has no samples |
+| `POST /stations/:station/samples` | technician | `sample`, `collected_on`, `dilutions` of `ml`, `tubes`, `positive` |
+| `GET /stations/:station/samples` | technician | `?limit=`, and `?cursor=` from the last reply's `next` |
+| `GET /stations/:station/samples/:sample` | technician | |
+| `POST /stations/:station/samples/:sample/void` | officer | `reason` |
+| `POST /rainfall` | technician | `from`, and `mm` for that day and those after it |
+| `GET /rainfall` | technician | `?from=&to=` |
+| `GET /rules` | technician | |
+| `PUT /rules/:rule` | officer | `rain_mm`, `over_days`, `close_days` |
+| `DELETE /rules/:rule` | officer | |
+| `GET /classification` | technician | `?from=&to=` |
+| `GET /rules/:rule/trial` | technician | `?from=&to=` |
+
+## How it decides
+
+**A result** is the maximum-likelihood number of bacteria per 100 mL, to two significant figures as
+in the published tables. `ml` is how much of the original water went into each tube. With no positive
+tube it's `below_range`, and with no negative one `above_range`, and its number is then the lowest or
+highest that those tubes could have given. In a mean, <1.8 counts as 1.8 and >1600 as 1700.
+
+**A station passes** with at least `min_samples` counted samples, a geometric mean of at most
+`max_geometric_mean`, and at most `max_high_percent` of its results high. A result is high if its
+number is over `high_above`, or it's above the range.
+
+**A sample is excluded** if it's `voided`, `outside_period` or, under a rule, `closed_after_rain`.
+
+**A rule** closes the area whenever `over_days` days in a row have `rain_mm` or more between them. It
+stays closed for `close_days` days, beginning with the last of those. A rule is tried only if every
+day that could affect the period has a reading, so record dry days as 0. Otherwise its outcome is
+`rainfall_missing`, and `missing_rainfall` lists the days.
+
+**An area** is `approved` if it has stations and all of them pass with no closure. Otherwise it's
+`conditional` if they all pass under some rule, and `closure` then has the full trial of the one with
+the fewest closed days. Otherwise it's `not_approved`. `rules` sums up every rule, and a rule's
+`/trial` shows its stations and excluded samples.
+
+## What's proved, and what isn't
+
+Proved, for every input:
+- An area is approved just when it has stations and each meets all three limits, in exact arithmetic.
+  It's conditional only if each meets them under the chosen rule. No passing rule closes fewer days
+  than that one, and an area that has a passing rule is never left not approved.
+- A rule closes just the days described above, and isn't tried if a reading that it needs is missing.
+- Each sample is either counted or listed as excluded, with the right reason.
+- A result is marked below or above the range just when no tube or every tube is positive, and it
+  never counts as zero.
+- No route can change or remove a sample, apart from voiding it once, or remove its station. This
+  trusts the library's store.
+
+Checked on every change: only an officer changes areas, stations, limits or rules, voids a sample or
+corrects rainfall, and the quotas hold.
+
+Only tested:
+- The MPN's number, against published tables and the likelihood itself.
+- Gathering an area's stored rows for the proved code, and turning its answer into JSON. A plain
+  model checks those through the whole server. The mean that's shown, and which rule wins a tie, are
+  only tested too.
+- Sign-in and roles, simultaneous requests, crashes and disk faults, and an area that fills its quotas.
