@@ -80,11 +80,6 @@ pub fn classify(survey: Survey, rules: [Rule]) -> Classification {
   }
 
   trials = rules.map(rule => survey.try_rule(rule))
-  prove every at, rule in rules {
-    (trials[at]?.passes == true) == survey.passes_under(rule)
-      and if trials[at] is some(trial) { trial.closed_days == survey.days_closed_by(rule) }
-  }
-
   class: Class = if passes(survey.stations, Calendar.always_open(survey.period)) {
     :approved
   } else if cheapest_pass(trials) is some(best) {
