@@ -282,6 +282,20 @@ test "an officer stores, replaces and removes a closure rule" {
   })
 }
 
+test "a write over a quota gets 409, and a full area's rules can still be replaced" {
+  with_server(() => {
+    olga = set_up_bay()
+    for i in 0..50 {
+      expect olga.put("/areas/bay/rules/r{i}", rule_body(25, 7)).status() == 201
+    }
+
+    refused = olga.put("/areas/bay/rules/one-more", rule_body(25, 7))
+    expect refused.status() == 409 and refused.contains("at most 50 closure rules")
+    expect olga.put("/areas/bay/rules/r0", rule_body(25, 5)).status() == 200
+    expect olga.get("/areas/bay/rules").int_at("rules.size") == 50
+  })
+}
+
 const first_of_may = "from=2026-05-01&to=2026-05-08"
 const bay_report = "/areas/bay/classification?{first_of_may}"
 

@@ -17,20 +17,28 @@ fn voided(reason: Reason) -> Sample {
   Sample { ..sample, voided: Voiding { reason, by: "olga", at: Moment.epoch() } }
 }
 
-// Returns whether the rules let this role make this edit, starting from a State that has a row in
-// each table.
-fn is_allowed(role: Role, make_edit: fn(edit State)) -> Bool {
+const rule = Rule { rain_mm: 25, over_days: 1, close_days: 7 }
+
+// Returns the message of the rule that refuses this role's edit, or its name if it has none. The
+// edit starts from a State with two areas, each of which has rows in every table.
+fn refusal(role: Role, make_edit: fn(edit State)) -> Text? {
   var before = State {}
-  before.areas.put("bay", Area { name: "Oyster Bay" })
-  before.stations.put(("bay", "pier"), station)
-  before.samples.put(("bay", "pier", "good"), sample)
-  before.samples.put(("bay", "pier", "void"), voided("thawed"))
-  before.rainfall.put(("bay", sample.collected_on), 12)
+  for area in ["bay", "bay-2"] {
+    before.areas.put(area, Area { name: "Oyster Bay" })
+    before.stations.put((area, "pier"), station)
+    before.samples.put((area, "pier", "good"), sample)
+    before.samples.put((area, "pier", "void"), voided("thawed"))
+    before.rainfall.put((area, sample.collected_on), 12)
+    before.closure_rules.put((area, "storm"), rule)
+  }
+
   var after = copy before, tx = saved_state.fake_tx("ann", Moment.epoch(), role.rank)
   make_edit(edit after)
   saved_state.run_rules(before, after, edit tx)
-  tx.broken_rule is none
+  tx.broken_rule.map(broken => "{broken.text()}")
 }
+
+fn is_allowed(role: Role, make_edit: fn(edit State)) -> Bool { refusal(role, make_edit) is none }
 
 test is_code {
   "bay-2.north_a" => true
@@ -58,16 +66,25 @@ test "only an officer can change a station" {
 
 test "only an officer can add a closure rule, and an area has at most 50" {
   (role, count) = (each(Role.all), each(50, 51))
-  rule = Rule { rain_mm: 25, over_days: 1, close_days: 7 }
   is_saved =
-    is_allowed(role, state => for i in 0..count { state.closure_rules.put(("bay", "{i}"), rule) })
+    is_allowed(role, state => for i in 1..count { state.closure_rules.put(("bay", "{i}"), rule) })
   expect is_saved == (role != :technician and count == 50)
+}
+
+test "only an officer can replace or remove a closure rule" {
+  role = each(Role.all)
+  is_officer = role != :technician
+  lax = Rule { ..rule, close_days: 1 }
+  expect is_allowed(role, state => state.closure_rules.put(("bay", "storm"), lax)) == is_officer
+  expect is_allowed(role, state => state.closure_rules.remove(("bay", "storm"))) == is_officer
 }
 
 test "only an officer can void a sample" {
   role = each(Role.all)
   is_saved = is_allowed(role, state => state.samples.put(("bay", "pier", "good"), voided("late")))
   expect is_saved == (role != :technician)
+  expect is_allowed(role, state => state.samples.put(("bay", "pier", "new"), voided("late")))
+    == is_saved
   expect is_allowed(role, state => state.samples.put(("bay", "pier", "new"), sample))
 }
 
@@ -88,16 +105,42 @@ test "only an officer can correct rainfall" {
   role = each(Role.all)
   is_saved = is_allowed(role, state => state.rainfall.put(("bay", sample.collected_on), 30))
   expect is_saved == (role != :technician)
+  expect is_allowed(role, state => state.rainfall.remove(("bay", sample.collected_on))) == is_saved
   expect is_allowed(role, state => state.rainfall.put(("bay", Date.from_day_number(0)), 30))
+}
+
+test "an area has at most 50,000 days of rainfall" {
+  count = each(50_000, 50_001)
+  found = refusal(
+    :technician,
+    state => for i in 1..count { state.rainfall.put(("bay", Date.from_day_number(-i)), 0) },
+  )
+  expect (found is none) == (count == 50_000)
+  if found is some(message) {
+    expect message == "An area can have at most 50,000 days of rainfall."
+  }
 }
 
 test "a station has at most 10,000 samples" {
   count = each(10_000, 10_001)
-  is_saved = is_allowed(
-    :technician,
-    state => for i in 2..count { state.samples.put(("bay", "pier", "{i}"), sample) },
-  )
+  is_saved = is_allowed(:officer, state => {
+    state.stations.put(("bay", "reef"), station)
+    state.samples.put(("bay", "reef", "good"), sample)
+    for i in 2..count { state.samples.put(("bay", "pier", "{i}"), sample) }
+  })
+
   expect is_saved == (count == 10_000)
+}
+
+test "an area has at most 100,000 samples" {
+  set_time_limit(120s)
+  count = each(100_000, 100_001)
+  is_saved = is_allowed(:officer, state => {
+    for i in 0..20 { state.stations.put(("bay", "{i}"), station) }
+    for i in 2..count { state.samples.put(("bay", "{i % 20}", "{i}"), sample) }
+  })
+
+  expect is_saved == (count == 100_000)
 }
 
 test "an area has at most 500 stations" {
@@ -109,6 +152,6 @@ test "an area has at most 500 stations" {
 
 test "there are at most 10,000 areas" {
   area = Area { name: "Cove" }
-  expect is_allowed(:officer, state => for i in 1..10_000 { state.areas.put("{i}", area) })
-  expect not is_allowed(:officer, state => for i in 1..10_001 { state.areas.put("{i}", area) })
+  expect is_allowed(:officer, state => for i in 2..10_000 { state.areas.put("{i}", area) })
+  expect not is_allowed(:officer, state => for i in 2..10_001 { state.areas.put("{i}", area) })
 }
