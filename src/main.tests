@@ -19,7 +19,7 @@ fn try_login(name: Str, password: Str) -> Reply {
 fn log_in(name: Str) -> TestClient { as_user(name).with_login(try_login(name, "{name} password")) }
 
 // Has the admin add a member, and logs them in.
-fn hire(name: Str, role: Role) -> TestClient {
+pub fn hire(name: Str, role: Role) -> TestClient {
   member = json.object().put("name", name).put("password", "{name} password").put("role", role.name)
   expect log_in("ada").post("/members", member.finish()).status() == 201
   log_in(name)
@@ -81,10 +81,10 @@ test "an area is created once, and outlasts a crash" {
   })
 }
 
-pub const limits = `{"min_samples":3,"max_geometric_mean":14,"high_above":43,"max_high_percent":10}`
+const limits = `{"min_samples":3,"max_geometric_mean":14,"high_above":43,"max_high_percent":10}`
 
 // Sets up the area "bay" with the station "pier", and returns the officer who did.
-pub fn set_up_bay() -> TestClient {
+fn set_up_bay() -> TestClient {
   olga = hire("olga", :officer)
   expect olga.put("/areas/bay", `{"name":"Oyster Bay"}`).status() == 201
   expect olga.put("/areas/bay/stations/pier", limits).status() == 201

@@ -2,35 +2,54 @@
 // the README, and calls none of the server's code. Its days are those of May 2026.
 import random
 import server/scenarios { Reply, TestClient }
-import ./main { limits, sample_body, set_up_bay, with_server }
+import ./main { hire, sample_body, with_server }
 
-const model_count = 30
+const model_count = 40
 const first_day = 6
 const last_day = 17
+const period = "from=2026-05-06&to=2026-05-17"
+
+// The two areas share a server and their stations' codes, and one code begins with the other. So a
+// report that took a row from the wrong place would differ from the model's.
+const area_codes = ["bay", "bay-2"]
 const station_codes = ["pier", "pier-2"]
 
-// `tenths` is what the result counts as, from the published table.
-data Tubes { positive: [Int; 3], tenths: Int }
+// `reported` is from the published table, and `tenths` is what that counts as.
+data Tubes { positive: [Int; 3], reported: Text, tenths: Int }
 
 const clean = [
-  Tubes { positive: [0, 0, 0], tenths: 18 },
-  Tubes { positive: [2, 0, 0], tenths: 45 },
-  Tubes { positive: [3, 2, 0], tenths: 140 },
-  Tubes { positive: [5, 1, 0], tenths: 330 },
+  Tubes { positive: [0, 0, 0], reported: "<1.8", tenths: 18 },
+  Tubes { positive: [2, 0, 0], reported: "4.5", tenths: 45 },
+  Tubes { positive: [3, 2, 0], reported: "14", tenths: 140 },
+  Tubes { positive: [5, 1, 0], reported: "33", tenths: 330 },
 ]
 
 const dirty = [
-  Tubes { positive: [5, 2, 0], tenths: 490 },
-  Tubes { positive: [5, 5, 5], tenths: 17_000 },
+  Tubes { positive: [5, 2, 0], reported: "49", tenths: 490 },
+  Tubes { positive: [5, 5, 5], reported: ">1600", tenths: 17_000 },
 ]
+
+data ModelLimits is Json {
+  min_samples: Int,
+  max_geometric_mean: Int,
+  high_above: Int,
+  max_high_percent: Int,
+}
 
 data ModelSample { code: Text, station: Int, day: Int, tubes: Tubes, is_void: Bool }
 data ModelRule is Json { rain_mm: Int, over_days: Int, close_days: Int }
-data Model { rain: Map<Int, Int>, samples: List<ModelSample>, rules: List<ModelRule> }
+
+// One area. `limits` has an item for each station, and `rules` is in the order of their codes.
+data Model {
+  limits: List<ModelLimits> = [],
+  rain: Map<Int, Int> = Map(),
+  samples: List<ModelSample> = [],
+  rules: List<(Text, ModelRule)> = [],
+}
 
 // Samples tend to be dirty just after rain, so that every classification comes up.
-fn random_model(seed: u64) -> Model {
-  var rng = random.new(seed), model = Model { rain: Map(), samples: [], rules: [] }
+fn random_model(seed: Int) -> Model {
+  var rng = random.new(u64(seed)), model = Model {}
   for day in 1..=18 {
     if rng.below(day * 10) > 0 { model.rain[day] = [0, 0, 0, 0, 10, 20][rng.below(6)] }
   }
@@ -48,35 +67,53 @@ fn random_model(seed: u64) -> Model {
     })
   }
 
-  for _ in 0..5 {
-    model.rules.push(ModelRule {
+  for number in 0..5 {
+    rule = ModelRule {
       rain_mm: 10 + 10 * rng.below(2),
       over_days: 1 + rng.below(2),
       close_days: 1 + rng.below(3),
+    }
+
+    model.rules.push(("r{2 * number + rng.below(2)}", rule))
+  }
+
+  for _ in station_codes {
+    model.limits.push(ModelLimits {
+      min_samples: [3, 3, 7][rng.below(3)],
+      max_geometric_mean: [14, 14, 20][rng.below(3)],
+      high_above: [43, 43, 43, 49, 14][rng.below(5)],
+      max_high_percent: [10, 10, 0, 25][rng.below(4)],
     })
   }
 
   model
 }
 
-fn upload(olga: TestClient, model: Model) {
-  expect olga.put("/areas/bay/stations/pier-2", limits).status() == 201
+fn date(day: Int) -> Text { "2026-05-{day.zero_pad(2)}" }
+
+fn upload(olga: TestClient, area: Str, model: Model) {
+  expect olga.put("/areas/{area}", `{"name":"Oyster Bay"}`).status() == 201
+  for station, limits in model.limits {
+    path = "/areas/{area}/stations/{station_codes[station]}"
+    expect olga.put(path, json.encode(limits)).status() == 201
+  }
+
   for day, mm in model.rain {
-    body = json.object().put("from", "2026-05-{day.zero_pad(2)}").put("mm", [mm][..]).finish()
-    expect olga.post("/areas/bay/rainfall", body).status() == 204
+    body = json.object().put("from", date(day)).put("mm", [mm][..]).finish()
+    expect olga.post("/areas/{area}/rainfall", body).status() == 204
   }
 
   for sample in model.samples {
-    path = "/areas/bay/stations/{station_codes[sample.station]}/samples"
-    body = sample_body(sample.code, "2026-05-{sample.day.zero_pad(2)}", sample.tubes.positive)
+    path = "/areas/{area}/stations/{station_codes[sample.station]}/samples"
+    body = sample_body(sample.code, date(sample.day), sample.tubes.positive)
     expect olga.post(path, body).status() == 201
     if sample.is_void {
       expect olga.post("{path}/{sample.code}/void", `{"reason":"thawed"}`).status() == 200
     }
   }
 
-  for at, rule in model.rules {
-    expect olga.put("/areas/bay/rules/r{at}", json.encode(rule)).status() == 201
+  for (code, rule) in model.rules.reversed() {
+    expect olga.put("/areas/{area}/rules/{code}", json.encode(rule)).status() == 201
   }
 }
 
@@ -100,82 +137,165 @@ fn ModelSample.reason(self, closed: Set<Int>) -> Text? {
   if closed.has(@day) { "closed_after_rain" } else { none }
 }
 
-// The limits are 3 samples, a mean of 14, and 10% above 43.
-fn Model.station_passes(self, station: Int, closed: Set<Int>) -> Bool {
-  kept = @samples.filter(sample => sample.station == station and sample.reason(closed) is none)
-  var product = i128(1), allowed = i128(1)
-  for sample in kept {
-    product *= sample.tubes.tenths
-    allowed *= 140
+// The days that some rule needs, and that have no reading.
+fn Model.missing_rain(self) -> Set<Int> {
+  var missing = Set<Int>()
+  for (_, rule) in @rules {
+    for day in first_day - (rule.close_days - 1) - (rule.over_days - 1)..=last_day {
+      if not @rain.has(day) { missing.add(day) }
+    }
   }
 
-  high = kept.count(sample => sample.tubes.tenths > 430)
-  kept.size >= 3 and product <= allowed and high * 10 <= kept.size
+  missing
+}
+
+// The results that count at a station.
+fn Model.kept(self, station: Int, closed: Set<Int>) -> List<Tubes> {
+  @samples
+    .filter(sample => sample.station == station and sample.reason(closed) is none)
+    .map(sample => sample.tubes)
+}
+
+fn ModelLimits.high(self, kept: [Tubes]) -> Int {
+  kept.count(tubes => tubes.tenths > 10 * @high_above)
+}
+
+fn ModelLimits.failures(self, kept: [Tubes]) -> List<Text> {
+  var product = i128(1), allowed = i128(1), missed = List<Text>()
+  for tubes in kept {
+    product *= tubes.tenths
+    allowed *= 10 * @max_geometric_mean
+  }
+
+  if kept.size < @min_samples { missed.push("too_few_samples") }
+  if product > allowed { missed.push("mean_too_high") }
+  if 100 * @high(kept) > @max_high_percent * kept.size { missed.push("too_many_high") }
+  missed
 }
 
 fn Model.passes(self, closed: Set<Int>) -> Bool {
-  @station_passes(0, closed) and @station_passes(1, closed)
+  [0, 1].all(station => @limits[station].failures(@kept(station, closed)).is_empty())
+}
+
+// Returns the code of the passing rule with the fewest closed days.
+fn Model.best_rule(self) -> Text? {
+  passing = @rules.filter_map(((code, rule)) => {
+    closed = try @closed(rule)
+    if @passes(closed) { some((closed.size, code)) } else { none }
+  })
+
+  passing.min()?.1
+}
+
+fn Model.classification(self) -> Text {
+  if @passes(Set()) { return "approved" }
+  if @best_rule() is none { "not_approved" } else { "conditional" }
+}
+
+// The JSON for these days, as runs that are as long as they can be.
+fn spans_json(marked: Set<Int>) -> Text {
+  starts = marked.keys().sorted().filter(day => not marked.has(day - 1))
+  ends = marked.keys().sorted().filter(day => not marked.has(day + 1))
+  spans = List.filled_by(
+    starts.size,
+    at => json.object().put("from", date(starts[at])).put("to", date(ends[at])).finish(),
+  )
+  "[{spans.join(",")}]"
+}
+
+fn expect_results(report: Reply, path: Str, limits: ModelLimits, kept: [Tubes]) {
+  expect report.json_at("{path}.limits").replace(".000000", "").replace(".00", "")
+    == json.encode(limits)
+  expect report.json_at("{path}.failures") == json.encode(limits.failures(kept))
+  expect report.json_at("{path}.passes") == "{limits.failures(kept).is_empty()}"
+  expect report.int_at("{path}.counted") == kept.size
+  expect report.int_at("{path}.high") == limits.high(kept)
+  expect report.int_at("{path}.below_range") == kept.count(tubes => tubes.positive == [0, 0, 0])
+  expect report.int_at("{path}.above_range") == kept.count(tubes => tubes.positive == [5, 5, 5])
+
+  mean = report.json_at("{path}.geometric_mean").to_float()
+  expect (mean is none) == kept.is_empty()
+  if mean is some(shown) {
+    var product = 1.0
+    for tubes in kept { product *= F64(tubes.tenths) / 10.0 }
+    expect (shown - product.pow(1.0 / F64(kept.size))).abs() <= 0.000001
+  }
 }
 
 fn expect_stations(report: Reply, model: Model, closed: Set<Int>) {
-  for station in 0..2 {
+  expect report.int_at("stations.size") == model.limits.size
+  for station, limits in model.limits {
     path = "stations.{station}"
-    expect report.json_at("{path}.passes") == "{model.station_passes(station, closed)}"
-    listed = Map.of_pairs(List.filled_by(report.int_at("{path}.excluded.size"), at => {
-      (report.text_at("{path}.excluded.{at}.sample"), report.text_at("{path}.excluded.{at}.reason"))
-    }))
+    expect report.text_at("{path}.station") == station_codes[station]
+    expect_results(report, path, limits, model.kept(station, closed))
 
-    own = model.samples.filter(sample => sample.station == station)
-    expect listed
-      == Map.of_pairs(own.filter_map(sample => (sample.code, try sample.reason(closed))))
-    expect report.int_at("{path}.counted") == own.size - listed.size
+    excluded = model.samples
+      .filter(sample => sample.station == station and sample.reason(closed) is not none)
+      .sorted_by(sample => (sample.day, sample.code[..]))
+    expect report.int_at("{path}.excluded.size") == excluded.size
+    for at, sample in excluded {
+      listed = "{path}.excluded.{at}"
+      expect report.text_at("{listed}.sample") == sample.code
+      expect report.text_at("{listed}.collected_on") == date(sample.day)
+      expect report.text_at("{listed}.result.reported") == sample.tubes.reported
+      expect report.text_at("{listed}.reason") == sample.reason(closed)
+      expect report.json_at(listed).contains(`"note":"thawed"`) == sample.is_void
+    }
+  }
+}
+
+fn expect_reports(olga: TestClient, area: Str, model: Model) {
+  report = olga.get("/areas/{area}/classification?{period}")
+  expect report.text_at("area") == area
+  expect report.json_at("period") == `{"from":"2026-05-06","to":"2026-05-17"}`
+  expect report.text_at("classification") == model.classification()
+  expect report.json_at("missing_rainfall") == spans_json(model.missing_rain())
+  expect_stations(report, model, Set())
+
+  chosen = if model.passes(Set()) { none } else { model.best_rule() }
+  expect (report.json_at("closure") == "null") == (chosen is none)
+  expect report.int_at("rules.size") == model.rules.size
+  for at, (code, rule) in model.rules {
+    expect report.text_at("rules.{at}.rule") == code
+    expect report.json_at("rules.{at}.terms").replace(".00", "") == json.encode(rule)
+    trial = olga.get("/areas/{area}/rules/{code}/trial?{period}")
+    outcome = report.text_at("rules.{at}.outcome")
+    closed = model.closed(rule) else {
+      expect outcome == "rainfall_missing" and trial.status() == 409
+      expect report.json_at("rules.{at}.closed_days") == "null"
+      continue
+    }
+
+    expect outcome == if model.passes(closed) { "passes" } else { "fails_limits" }
+    expect report.int_at("rules.{at}.closed_days") == closed.size
+    expect trial.text_at("rule") == code
+    expect trial.json_at("terms") == report.json_at("rules.{at}.terms")
+    expect trial.json_at("passes") == "{model.passes(closed)}"
+    expect trial.int_at("closed_days") == closed.size
+    expect trial.json_at("closed") == spans_json(closed)
+    expect_stations(trial, model, closed)
+    if chosen == code { expect report.json_at("closure") == trial.body }
   }
 }
 
 test "the server agrees with a plain model" with scenarios {
   set_time_limit(5m)
-  model = random_model(u64(each(0..model_count)))
-  period = "from=2026-05-06&to=2026-05-17"
+  first = each(0..model_count / 2) * 2
   with_server(() => {
-    olga = set_up_bay()
-    upload(olga, model)
-    report = olga.get("/areas/bay/classification?{period}")
-    expect_stations(report, model, Set())
-
-    var passing = List<(Int, Int)>()  // Each has its closed days, and then its position.
-    for at, rule in model.rules {
-      outcome = report.text_at("rules.{at}.outcome")
-      closed = model.closed(rule) else {
-        expect outcome == "rainfall_missing"
-        continue
-      }
-
-      expect outcome == if model.passes(closed) { "passes" } else { "fails_limits" }
-      expect report.int_at("rules.{at}.closed_days") == closed.size
-      expect_stations(olga.get("/areas/bay/rules/r{at}/trial?{period}"), model, closed)
-      if model.passes(closed) { passing.push((closed.size, at)) }
-    }
-
-    if model.passes(Set()) {
-      expect report.text_at("classification") == "approved"
-    } else if passing.min() is some((_, best)) {
-      expect report.text_at("classification") == "conditional"
-      expect report.text_at("closure.rule") == "r{best}"
-    } else {
-      expect report.text_at("classification") == "not_approved"
-    }
+    olga = hire("olga", :officer)
+    for at, area in area_codes { upload(olga, area, random_model(first + at)) }
+    for at, area in area_codes { expect_reports(olga, area, random_model(first + at)) }
   })
 }
 
-test "the model's areas have every classification" {
-  var seen = Set<Text>()
-  for seed in 0..model_count {
-    model = random_model(u64(seed))
-    has_rule = model.rules.any(rule => model.closed(rule) is some(closed) and model.passes(closed))
-    seen.add(
-      if model.passes(Set()) { "approved" } else if has_rule { "conditional" } else { "neither" }
-    )
+test "the model's areas have every classification, and the cases that tell mistakes apart" {
+  models = List.filled_by(model_count, seed => random_model(seed))
+  expect Set.of(models.map(model => model.classification())).size == 3
+  expect models.any(model => not model.missing_rain().is_empty())
+  for station in 0..2 {
+    expect models.any(model => {
+      one_standard = Model { ..model, limits: List.filled(2, model.limits[station]) }
+      one_standard.classification() == "approved" and model.classification() != "approved"
+    })
   }
-
-  expect seen.size == 3
 }
