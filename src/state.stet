@@ -91,6 +91,15 @@ pub State is saved_state.Stored {
       and closure_rules.all_changes(before.closure_rules, (_, _, _) => false)
     tx.guard_rule("only an officer can change the setup", keeps_setup or is_officer)
 
+    // This is about new samples alone, so that an old one can be voided if the method changes.
+    results_fit_tubes = samples.all_changes(before.samples, (_, old_sample, new_sample) => {
+      added = new_sample else return true
+      old_sample is not none or added.estimate == mpn.estimate(added.dilutions)
+    })
+
+    kept_results = tx.keeps_rule("a new sample's result is that of its tubes", results_fit_tubes)
+    proved require kept_results
+
     samples_are_kept = samples.all_changes(before.samples, (_, old_sample, new_sample) => {
       was = old_sample else return true
       now = new_sample else return false

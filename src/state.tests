@@ -96,6 +96,16 @@ test "nobody can change a sample, remove it or undo its voiding" {
   expect not is_allowed(:admin, state => state.samples.put(("bay", "pier", "void"), voided("late")))
 }
 
+test "a new sample's result is that of its tubes" {
+  wrong = each(
+    Sample { ..sample, estimate: Estimate { mark: :in_range, density: 6.8 } },
+    Sample { ..sample, estimate: Estimate { mark: :below_range, density: 6.9 } },
+    Sample { ..sample, dilutions: [mpn.Dilution { ml: 10, tubes: 10, positive: 10 }] },
+  )
+  expect refusal(:admin, state => state.samples.put(("bay", "pier", "new"), wrong))
+    == "a new sample's result is that of its tubes"
+}
+
 test "every sample has its station" {
   expect not is_allowed(:admin, state => state.samples.put(("bay", "reef", "new"), sample))
   expect not is_allowed(:admin, state => state.stations.remove(("bay", "pier")))
