@@ -12,6 +12,7 @@ import ./days { Period, Span }
 import ./mpn { Per100Ml }
 import ./samples { ResultView, result_view }
 import ./standard { Failure, Limits }
+import ./surveys
 import ./state { Code, State, database }
 
 pub fn add_routes(edit router: http.Router<Text>) {
@@ -39,8 +40,8 @@ AreaReport is Json { writes_null = true }
 
 fn classify(_: SignedIn<Text>, request: Request, area: Code, period: Period) -> AreaReport {
   database.read(request, state => {
-    survey = read_survey(state, area, period)
-    rules = state.closure_rules.all().under(area).to_list().map((((_, code), rule)) => (code, rule))
+    survey = surveys.read(state, area, period)
+    rules = surveys.read_rules(state, area)
     found = classification.classify(survey, rules.map(((_, rule)) => rule))
     AreaReport {
       area,
@@ -74,37 +75,11 @@ fn try_rule(
 ) -> RuleReport {
   database.read(request, state => {
     terms = state.closure_rule(area, rule)
-    rule_report(read_survey(state, area, period), rule, terms) else fail error.conflict(
+    rule_report(surveys.read(state, area, period), rule, terms) else fail error.conflict(
       "this rule needs the rain on each day of the period, and on the {terms.lead_days()} before it",
       code: "rainfall_missing",
     )
   })
-}
-
-fn read_survey(state: State, area: Str, period: Period) -> Survey {
-  _ = state.area(area)
-  stations = state.stations.all().under(area).to_list().map((((_, code), station)) => {
-    Station { code, limits: station.limits, samples: read_samples(state, area, code) }
-  })
-
-  rain = state.rain(area, Span { from: days.shifted(period.from, -max_lead_days), to: period.to })
-  Survey { period, stations, rain }
-}
-
-fn read_samples(state: State, area: Str, station: Str) -> List<Sample> {
-  var found = List<Sample>()
-  for row in state.samples.all().under((area, station)) {
-    ((_, _, code), sample) = (row.key(), row.value())
-    found.push(Sample {
-      code,
-      collected_on: sample.collected_on,
-      estimate: sample.estimate,
-      void_reason: sample.voided?.reason,
-    })
-  }
-
-  found.sort_by(sample => sample.collected_on)
-  found
 }
 
 // The days that any of these rules needs, and that have no reading.

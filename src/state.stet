@@ -74,6 +74,14 @@ pub fn State.closure_rule(self, area: Str, rule: Str) -> Rule {
 
 // Returns the rain on each of these days, or none for a day that has no record.
 pub fn State.rain(self, area: Str, span: Span) -> List<Depth?> {
+  spec first = span.from.day_number()
+  claim result.size == max(0, span.to.day_number() - first + 1)
+  claim every day: Date {
+    if first <= day.day_number() <= span.to.day_number() {
+      result[day.day_number() - first] == @rainfall.row((area, day))
+    }
+  }
+
   span.from.through(span.to).map(day => @rainfall.get((area, day)))
 }
 
