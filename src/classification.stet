@@ -72,6 +72,17 @@ pub fn classify(survey: Survey, rules: [Rule]) -> Classification {
     }
   }
 
+  // Of the passing rules that tie, it's the first.
+  claim if result.class is :conditional(best) {
+    every rule in rules[..best] {
+      if survey.passes_under(rule) {
+        survey.days_closed_by(rules[best]) < survey.days_closed_by(rule)
+      }
+    }
+  }
+
+  claim result.trials == rules.map(rule => survey.try_rule(rule))
+
   // The harm: whatever is excluded, an area can't qualify with a station that was never sampled
   // enough, or with no station at all.
   claim if result.class is not :not_approved {
@@ -117,5 +128,8 @@ spec fn is_cheapest_pass(choice: Int?, trials: [Trial?]) -> Bool {
     and chosen.passes
     and every trial in trials {
       if trial is some(other) and other.passes { chosen.closed_days <= other.closed_days }
+    }
+    and every trial in trials[..best] {
+      if trial is some(other) and other.passes { chosen.closed_days < other.closed_days }
     }
 }

@@ -114,7 +114,7 @@ fn read_samples(state: State, area: Str, station: Str) -> List<Sample> {
   found
 }
 
-// Returns each of the area's closure rules, with its code.
+// Returns each of the area's closure rules with its code, in the order of those.
 pub fn read_rules(state: State, area: Str) -> List<(Text, Rule)> {
   claim result.size == state.closure_rules.count_in(:under(area))
   claim every (code, rule) in result { state.closure_rules.row((area, code)) == rule }
@@ -122,5 +122,15 @@ pub fn read_rules(state: State, area: Str) -> List<(Text, Rule)> {
     if state.closure_rules.row((area, code)) is some(rule) { result.has((code, rule)) }
   }
 
-  state.closure_rules.all().under(area).to_list().map((((_, code), rule)) => (code, rule))
+  claim every j in 0..result.size {
+    every i in 0..j { result[i].0 < result[j].0 }
+  }
+
+  rows = state.closure_rules.all().under(area).to_list()
+  prove every row in rows { row.0.0 == area }
+  prove every j in 0..rows.size {
+    every i in 0..j { rows[i].0 < rows[j].0 }
+  }
+
+  rows.map((((_, code), rule)) => (code, rule))
 }
