@@ -44,6 +44,7 @@ pub data Assessment { counted: List<Estimate>, excluded: List<Excluded>, failure
 
 pub fn assess(station: Station, calendar: Calendar) -> Assessment {
   claim result.counted == counted(station, calendar)
+  claim result.failures == standard.failures(result.counted, station.limits)
   claim result.failures.is_empty() == standard.meets(result.counted, station.limits)
 
   // No sample is dropped without a word.
@@ -52,6 +53,10 @@ pub fn assess(station: Station, calendar: Calendar) -> Assessment {
     if exclusion(sample, calendar) is some(reason) {
       result.excluded.has(Excluded { sample, reason })
     }
+  }
+
+  claim every each in result.excluded {
+    station.samples.has(each.sample) and exclusion(each.sample, calendar) == each.reason
   }
 
   results = counted(station, calendar)

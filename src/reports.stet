@@ -94,6 +94,10 @@ data RuleSummary { rule: Text, terms: Rule, outcome: Outcome, closed_days: Int? 
 RuleSummary is Json { writes_null = true }
 
 fn rule_summary(rule: Str, terms: Rule, trial: Trial?) -> RuleSummary {
+  claim result.rule == rule and result.terms == terms and result.closed_days == trial?.closed_days
+  claim (result.outcome == :passes) == (trial?.passes == true)
+  claim (result.outcome == :rainfall_missing) == (trial is none)
+
   outcome: Outcome = match trial?.passes {
     some(true) => :passes
     some(false) => :fails_limits
@@ -114,6 +118,15 @@ data RuleReport is Json {
 
 // Returns none if a rainfall reading is missing.
 fn rule_report(survey: Survey, rule: Str, terms: Rule) -> RuleReport? {
+  claim (result is none) == (survey.calendar(terms) is none)
+  claim if result is some(report) and survey.calendar(terms) is some(calendar) {
+    report.rule == rule
+      and report.terms == terms
+      and report.passes == assessment.all_meet(survey.stations, calendar)
+      and report.closed_days == calendar.closed.count(closed => closed)
+      and report.stations == station_reports(survey, calendar)
+  }
+
   calendar = try survey.calendar(terms)
   RuleReport {
     rule,
@@ -142,12 +155,36 @@ data StationReport {
 StationReport is Json { writes_null = true }
 
 fn station_reports(survey: Survey, calendar: Calendar) -> List<StationReport> {
+  claim result.size == survey.stations.size
+  claim every at, station in survey.stations { result[at] == station_report(station, calendar) }
+
   survey.stations.map(station => station_report(station, calendar))
 }
 
 fn station_report(station: Station, calendar: Calendar) -> StationReport {
-  claim result.passes == standard.meets(assessment.counted(station, calendar), station.limits)
+  spec counted = assessment.counted(station, calendar)
+  claim result.station == station.code and result.limits == station.limits
+  claim result.passes == standard.meets(counted, station.limits)
+  claim result.failures == standard.failures(counted, station.limits)
+  claim result.counted == counted.size
+  claim result.high
+    == counted.count(each => each.mark == :above_range or each.density > station.limits.high_above)
+  claim result.below_range == counted.count(each => each.mark == :below_range)
+  claim result.above_range == counted.count(each => each.mark == :above_range)
+
+  // It lists just the samples that are excluded.
   claim result.counted + result.excluded.size == station.samples.size
+  claim every sample in station.samples {
+    if assessment.exclusion(sample, calendar) is some(reason) {
+      any listed in result.excluded { listed.shows(sample) and listed.reason == reason }
+    }
+  }
+
+  claim every listed in result.excluded {
+    any sample in station.samples {
+      listed.shows(sample) and assessment.exclusion(sample, calendar) == listed.reason
+    }
+  }
 
   found = assessment.assess(station, calendar)
   StationReport {
@@ -173,7 +210,17 @@ data ExcludedView is Json {
   note: Text?,
 }
 
+spec fn ExcludedView.shows(self, sample: Sample) -> Bool {
+  @sample == sample.code
+    and @collected_on == sample.collected_on
+    and @result.mark == sample.estimate.mark
+    and @result.per_100_ml == sample.estimate.density
+    and @note == sample.void_reason
+}
+
 fn excluded_view(excluded: Excluded) -> ExcludedView {
+  claim result.shows(excluded.sample) and result.reason == excluded.reason
+
   Excluded { sample, reason } = excluded
   ExcludedView {
     sample: sample.code,
