@@ -49,11 +49,11 @@ pub type Class = approved | conditional(Int) | not_approved
 // There is a trial for each rule, in their order.
 pub data Classification { class: Class, trials: List<Trial?> }
 
-spec fn Survey.passes_under(self, rule: Rule) -> Bool {
+pub spec fn Survey.passes_under(self, rule: Rule) -> Bool {
   @calendar(rule) is some(calendar) and all_meet(@stations, calendar)
 }
 
-spec fn Survey.days_closed_by(self, rule: Rule) -> Int {
+pub spec fn Survey.days_closed_by(self, rule: Rule) -> Int {
   if @calendar(rule) is some(calendar) { calendar.closed.count(closed => closed) } else { 0 }
 }
 

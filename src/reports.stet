@@ -39,31 +39,107 @@ data AreaReport {
 AreaReport is Json { writes_null = true }
 
 fn classify(_: SignedIn<Text>, request: Request, area: Code, period: Period) -> AreaReport {
-  database.read(request, state => {
-    survey = surveys.read(state, area, period)
-    rules = surveys.read_rules(state, area)
-    found = classification.classify(survey, rules.map(((_, rule)) => rule))
-    AreaReport {
-      area,
-      period: Span { from: period.from, to: period.to },
-      classification: match found.class {
-        :approved => :approved
-        :conditional(_) => :conditional
-        :not_approved => :not_approved
-      },
-      stations: station_reports(survey, Calendar.always_open(period)),
-      closure: if found.class is :conditional(best) {
-        rule_report(survey, rules[best].0, rules[best].1)
-      } else {
-        none
-      },
-      rules: List.filled_by(
-        rules.size,
-        at => rule_summary(rules[at].0, rules[at].1, found.trials[at]),
-      ),
-      missing_rainfall: missing_rainfall(survey, rules.map(((_, rule)) => rule)),
+  claim if succeeds {
+    any classify_stored(_, asked, during) returned report {
+      asked == area and during == period and report == result
     }
-  })
+  }
+
+  database.read(request, state => classify_stored(state, area, period))
+}
+
+fn classify_stored(state: State, area: Str, period: Period) -> AreaReport {
+  claim succeeds == (state.areas.row(area) is not none)
+  claim if succeeds {
+    result == area_report(area, surveys.read(state, area, period), surveys.read_rules(state, area))
+  }
+
+  // The harm: an area qualifies, though a station that's stored for it doesn't pass its own limits
+  // or has samples that aren't accounted for.
+  claim if succeeds and result.classification != :not_approved {
+    every code: Text {
+      if state.stations.row((area, code)) is some(stored) {
+        any shown in result.deciding_stations() {
+          shown.clears(code, stored.limits, state.samples.count_in(:under((area, code))))
+        }
+      }
+    }
+  }
+
+  area_report(area, surveys.read(state, area, period), surveys.read_rules(state, area))
+}
+
+// The stations as they stand under the chosen rule, or with the area open if there is none.
+spec fn AreaReport.deciding_stations(self) -> [StationReport] {
+  if @closure is some(chosen) { chosen.stations } else { @stations }
+}
+
+// `rules` has each rule with its code, in the order of those.
+fn area_report(area: Str, survey: Survey, rules: [(Text, Rule)]) -> AreaReport {
+  proved require every j in 0..rules.size {
+    every i in 0..j { rules[i].0 < rules[j].0 }
+  }
+
+  spec open = Calendar.always_open(survey.period)
+  claim result.area == area
+    and result.period == Span { from: survey.period.from, to: survey.period.to }
+  claim result.stations == station_reports(survey, open)
+  claim (result.classification == :approved) == assessment.all_meet(survey.stations, open)
+  claim (result.classification == :conditional) == (result.closure is not none)
+  claim if result.classification == :not_approved {
+    every (_, terms) in rules { not survey.passes_under(terms) }
+  }
+
+  claim if result.closure is some(chosen) {
+    rules.has((chosen.rule, chosen.terms))
+      and chosen.passes
+      and rule_report(survey, chosen.rule, chosen.terms) == chosen
+  }
+
+  claim if result.closure is some(chosen) {
+    every (code, terms) in rules {
+      if survey.passes_under(terms) {
+        chosen.closed_days < survey.days_closed_by(terms)
+          or (chosen.closed_days == survey.days_closed_by(terms) and chosen.rule <= code)
+      }
+    }
+  }
+
+  claim if result.classification != :not_approved {
+    every station in survey.stations {
+      any shown in result.deciding_stations() {
+        shown.clears(station.code, station.limits, station.samples.size)
+      }
+    }
+  }
+
+  claim result.rules.size == rules.size
+  claim every at, (code, terms) in rules {
+    result.rules[at] == rule_summary(code, terms, survey.try_rule(terms))
+  }
+
+  all_terms = rules.map(((_, terms)) => terms)
+  found = classification.classify(survey, all_terms)
+  AreaReport {
+    area,
+    period: Span { from: survey.period.from, to: survey.period.to },
+    classification: match found.class {
+      :approved => :approved
+      :conditional(_) => :conditional
+      :not_approved => :not_approved
+    },
+    stations: station_reports(survey, Calendar.always_open(survey.period)),
+    closure: if found.class is :conditional(best) {
+      rule_report(survey, rules[best].0, rules[best].1)
+    } else {
+      none
+    },
+    rules: List.filled_by(
+      rules.size,
+      at => rule_summary(rules[at].0, rules[at].1, found.trials[at]),
+    ),
+    missing_rainfall: missing_rainfall(survey, all_terms),
+  }
 }
 
 fn try_rule(
@@ -73,13 +149,26 @@ fn try_rule(
   rule: Code,
   period: Period,
 ) -> RuleReport {
-  database.read(request, state => {
-    terms = state.closure_rule(area, rule)
-    rule_report(surveys.read(state, area, period), rule, terms) else fail error.conflict(
-      "this rule needs the rain on each day of the period, and on the {terms.lead_days()} before it",
-      code: "rainfall_missing",
-    )
-  })
+  claim if succeeds {
+    any try_stored_rule(_, asked, code, during) returned report {
+      asked == area and code == rule and during == period and report == result
+    }
+  }
+
+  database.read(request, state => try_stored_rule(state, area, rule, period))
+}
+
+fn try_stored_rule(state: State, area: Str, rule: Str, period: Period) -> RuleReport {
+  claim if succeeds {
+    state.closure_rules.row((area, rule)) is some(terms)
+      and result == rule_report(surveys.read(state, area, period), rule, terms)
+  }
+
+  terms = state.closure_rule(area, rule)
+  rule_report(surveys.read(state, area, period), rule, terms) else fail error.conflict(
+    "this rule needs the rain on each day of the period, and on the {terms.lead_days()} before it",
+    code: "rainfall_missing",
+  )
 }
 
 // The days that any of these rules needs, and that have no reading.
@@ -154,9 +243,23 @@ data StationReport {
 
 StationReport is Json { writes_null = true }
 
+// Whether this shows that station passing those limits, with each of its samples accounted for.
+spec fn StationReport.clears(self, code: Str, limits: Limits, sample_count: Int) -> Bool {
+  @station == code
+    and @limits == limits
+    and @passes
+    and @counted >= limits.min_samples
+    and @counted + @excluded.size == sample_count
+}
+
 fn station_reports(survey: Survey, calendar: Calendar) -> List<StationReport> {
   claim result.size == survey.stations.size
   claim every at, station in survey.stations { result[at] == station_report(station, calendar) }
+  claim if assessment.all_meet(survey.stations, calendar) {
+    every at, station in survey.stations {
+      result[at].clears(station.code, station.limits, station.samples.size)
+    }
+  }
 
   survey.stations.map(station => station_report(station, calendar))
 }
