@@ -66,6 +66,11 @@ fn classify_stored(state: State, area: Str, period: Period) -> AreaReport {
     }
   }
 
+  // Or it qualifies as if a day with no reading had been dry.
+  claim if succeeds and result.closure is some(chosen) {
+    surveys.is_rain_recorded(state, area, period, chosen.terms)
+  }
+
   area_report(area, surveys.read(state, area, period), surveys.read_rules(state, area))
 }
 
@@ -163,6 +168,9 @@ fn try_stored_rule(state: State, area: Str, rule: Str, period: Period) -> RuleRe
     state.closure_rules.row((area, rule)) is some(terms)
       and result == rule_report(surveys.read(state, area, period), rule, terms)
   }
+
+  // The harm: a rule is judged as if a day with no reading had been dry.
+  claim if succeeds { surveys.is_rain_recorded(state, area, period, result.terms) }
 
   terms = state.closure_rule(area, rule)
   rule_report(surveys.read(state, area, period), rule, terms) else fail error.conflict(

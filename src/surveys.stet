@@ -20,7 +20,17 @@ pub fn read(state: State, area: Str, period: Period) -> Survey {
   Survey { period, stations: read_stations(state, area), rain }
 }
 
-pub spec fn has_rain_of(survey: Survey, state: State, area: Str) -> Bool {
+// Whether there is a reading for each day whose rain could close a day of the period.
+pub spec fn is_rain_recorded(state: State, area: Str, period: Period, rule: Rule) -> Bool {
+  first = period.from.day_number() - (rule.close_days - 1) - (rule.over_days - 1)
+  every day: Date {
+    if first <= day.day_number() <= period.to.day_number() {
+      state.rainfall.row((area, day)) is not none
+    }
+  }
+}
+
+spec fn has_rain_of(survey: Survey, state: State, area: Str) -> Bool {
   first = survey.period.from.day_number() - max_lead_days
   every day: Date {
     if first <= day.day_number() <= survey.period.to.day_number() {
@@ -29,7 +39,7 @@ pub spec fn has_rain_of(survey: Survey, state: State, area: Str) -> Bool {
   }
 }
 
-pub spec fn are_stations_of(stations: [Station], state: State, area: Str) -> Bool {
+spec fn are_stations_of(stations: [Station], state: State, area: Str) -> Bool {
   stations.size == state.stations.count_in(:under(area))
     and every station in stations { is_stored_station(station, state, area) }
     and every code: Text {
@@ -69,7 +79,7 @@ fn read_stations(state: State, area: Str) -> List<Station> {
   found
 }
 
-pub spec fn are_samples_of(samples: [Sample], state: State, area: Str, station: Str) -> Bool {
+spec fn are_samples_of(samples: [Sample], state: State, area: Str, station: Str) -> Bool {
   samples.size == state.samples.count_in(:under((area, station)))
     and every sample in samples { is_stored_sample(sample, state, area, station) }
     and every code: Text {
