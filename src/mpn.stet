@@ -34,15 +34,16 @@ pub fn estimate(series: Series) -> Estimate {
   claim (result.mark == :above_range)
     == every dilution in series { dilution.positive == dilution.tubes }
 
+  // A sum of floats depends on its order, which mustn't decide how a result is rounded.
+  var nearest = series.sorted_by(dilution => (dilution.ml, dilution.tubes, dilution.positive))
+
   // The range ends at the lowest and the highest estimate that these tubes could have given. Those
   // have one tube that differs from the rest, among the tubes with the least water.
-  smallest = series.find_min_by(dilution => dilution.ml) else panic("a series has a dilution")
-  var nearest: List<Dilution> = copy series
   mark: Mark = if series.all(dilution => dilution.positive == 0) {
-    nearest[smallest].positive = 1
+    nearest[0].positive = 1
     :below_range
   } else if series.all(dilution => dilution.positive == dilution.tubes) {
-    nearest[smallest].positive -= 1
+    nearest[0].positive -= 1
     :above_range
   } else {
     :in_range

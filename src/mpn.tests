@@ -94,6 +94,17 @@ test "every estimate is within its test's range, in any order of dilutions" (ser
   expect estimate(series.reversed()) == estimate(series)
 }
 
+// The peak is 0.125 to more places than a float has, so rounding errors decide the second figure.
+test "an estimate halfway between two numbers doesn't depend on the order of dilutions" {
+  series: Series = [
+    Dilution { ml: 0.000001, tubes: 4, positive: 4 },
+    Dilution { ml: 0.000004, tubes: 1, positive: 1 },
+    Dilution { ml: 999.999999, tubes: 4, positive: 0 },
+  ]
+
+  expect estimate(series.reversed()) == estimate(series)
+}
+
 test "one more positive tube never lowers the estimate" {
   (a, b, c) = (each(0..=5), each(0..=5), each(0..=5))
   before = estimate(decimal_series(5, a, b, c)).density

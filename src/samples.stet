@@ -60,7 +60,6 @@ fn submit(
   station: Code,
   new: NewSample,
 ) -> Response {
-  estimate = mpn.estimate(new.dilutions)
   database.write(request, caller, (state, tx) => {
     _ = state.station(area, station)
     error.check(has_begun(new.collected_on, tx.now), "collected_on is in the future")
@@ -71,7 +70,7 @@ fn submit(
     sample = Sample {
       collected_on: new.collected_on,
       dilutions: new.dilutions,
-      estimate,
+      estimate: mpn.estimate(new.dilutions),
       submitted_by: author(tx),
       submitted_at: tx.now,
     }
