@@ -87,6 +87,38 @@ test "no other concentration explains the tubes better" (series: Series) {
   }
 }
 
+// Closes in on the peak by comparing likelihoods, a third of the interval at a time.
+fn peak_of(series: Series) -> F64 {
+  var low = 1e-6, high = 1e10
+  for _ in 0..60 {
+    third = (high / low).pow(1.0 / 3.0)
+    if log_likelihood(series, low * third) < log_likelihood(series, high / third) {
+      low *= third
+    } else {
+      high /= third
+    }
+  }
+
+  low
+}
+
+// A likelihood is flat at its peak, so the search is only trusted to a hundredth of a figure.
+fn expect_nearest_to_peak(series: Series) {
+  found = estimate(series)
+  if found.mark != :in_range { return }
+  peak = peak_of(series)
+  expect (F64(found.density) - peak).abs() <= 0.51 * 10.0.pow(peak.log10().floor() - 1.0)
+  expect "{found.density.units}".trim_chars("0").size <= 2
+}
+
+test "an estimate is the two-figure number nearest to the likelihood's peak" (series: Series) {
+  expect_nearest_to_peak(series)
+}
+
+test "so is each entry of the five-tube table" {
+  expect_nearest_to_peak(decimal_series(5, each(0..=5), each(0..=5), each(0..=5)))
+}
+
 test "every estimate is within its test's range, in any order of dilutions" (series: Series) {
   clean = estimate(series.map(dilution => Dilution { ..dilution, positive: 0 }))
   dirty = estimate(series.map(dilution => Dilution { ..dilution, positive: dilution.tubes }))
