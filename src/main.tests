@@ -3,7 +3,7 @@ import json
 import tasks
 import server/access_test { Customer }
 import server/request_search
-import server/scenarios { Reply, TestClient, anonymous, as_user, kill, start }
+import server/scenarios { Reply, TestClient, anonymous, as_user, kill, start, wait }
 import ./mpn { Dilution }
 
 with scenarios
@@ -157,6 +157,35 @@ test "a result keeps its mark, even after a crash" {
   })
 }
 
+test "a sample is stored as it was sent, with who sent it" {
+  with_server(() => {
+    (olga, tom) = (set_up_bay(), hire("tom", :technician))
+    dilutions = `[{"ml":1.000000,"tubes":3,"positive":1},{"ml":10.000000,"tubes":5,"positive":4}]`
+    body = `{"sample":"a","collected_on":"2026-05-01","dilutions":` + dilutions + "}"
+    sent = tom.post(pier_samples, body)
+    expect sent.json_at("dilutions") == dilutions and sent.text_at("collected_on") == "2026-05-01"
+    expect sent.text_at("submitted_by") == "tom" and sent.is_time_near("submitted_at", 0s)
+    expect olga.get("{pier_samples}/a").body == sent.body
+    expect olga.get(pier_samples).json_at("samples") == "[{sent.body}]"
+  })
+}
+
+test "a test may have 10 dilutions of 100 tubes of 1,000 mL, and no more" {
+  with_server(() => {
+    olga = set_up_bay()
+    for (count, tubes, ml, status) in [
+      (11, 100, "1000", 400),
+      (10, 101, "1000", 400),
+      (10, 100, "1000.000001", 400),
+      (10, 100, "1000", 201),
+    ] {
+      dilutions = List.filled(count, "\{\"ml\":{ml},\"tubes\":{tubes},\"positive\":1}").join(",")
+      body = `{"sample":"a","collected_on":"2026-05-01","dilutions":[` + dilutions + "]}"
+      expect olga.post(pier_samples, body).status() == status
+    }
+  })
+}
+
 test "an impossible sample is refused" {
   with_server(() => {
     olga = set_up_bay()
@@ -191,6 +220,7 @@ test "an officer voids a sample once, and it stays on record" {
     expect olga.post(void, `{"reason":"thawed"}`).text_at("voided.by") == "olga"
     expect olga.post(void, `{"reason":"late"}`).status() == 409
     expect olga.delete("/areas/bay/stations/pier").status() == 409
+    expect tom.post(pier_samples, sample_body("a", "2026-05-01", [0, 0, 0])).status() == 409
     expect tom.get("{pier_samples}/a").text_at("voided.reason") == "thawed"
   })
 }
@@ -261,6 +291,34 @@ test "impossible rainfall and periods are refused" {
     }
 
     expect olga.get("{bay_rain}?from=2027-03-01&to=2027-03-01").json_at("mm") == "[null]"
+  })
+}
+
+// Each scene starts just after 09:00 UTC on March 1st.
+test "a day can be used from when it begins anywhere, which is 10:00 UTC the day before" {
+  with_server(() => {
+    olga = set_up_bay()
+    for (pause, statuses) in [(55m, [400, 400]), (5m, [201, 204])] {
+      wait(pause)
+      expect olga.post(pier_samples, sample_body("a", "2027-03-02", [1, 0, 0])).status()
+        == statuses[0]
+      expect olga.post(bay_rain, `{"from":"2027-03-02","mm":[1]}`).status() == statuses[1]
+    }
+  })
+}
+
+fn rain_body(from: Str, mm: [Int]) -> Text {
+  json.object().put("from", from).put("mm", mm).finish()
+}
+
+test "a request may record 3,660 days from 1900 on, and a period may have 36,525" {
+  with_server(() => {
+    olga = set_up_bay()
+    expect olga.post(bay_rain, rain_body("1899-12-31", [0])).status() == 400
+    expect olga.post(bay_rain, rain_body("1900-01-01", List.filled(3_661, 0))).status() == 400
+    expect olga.post(bay_rain, rain_body("1900-01-01", List.filled(3_660, 0))).status() == 204
+    expect olga.get("{bay_rain}?from=1900-01-01&to=2000-01-01").int_at("mm.size") == 36_525
+    expect olga.get("{bay_rain}?from=1900-01-01&to=2000-01-02").status() == 400
   })
 }
 
@@ -337,6 +395,24 @@ test "an area that's dirty after rain qualifies under the shortest closure that 
     expect olga.get("/areas/bay/rules/for-2/trial?{first_of_may}").body == report.json_at("closure")
     expect olga.get("/areas/bay/rules/for-1/trial?{first_of_may}").json_at("passes") == "false"
     expect olga.get("/areas/bay/rules/for-4/trial?{first_of_may}").status() == 409
+  })
+}
+
+test "the longest rule needs the rain from 393 days before the period, which can close it" {
+  with_server(() => {
+    olga = set_up_bay()
+    longest = `{"rain_mm":25,"over_days":30,"close_days":365}`
+    expect olga.put("/areas/bay/rules/year", longest.replace("30", "31")).status() == 400
+    expect olga.put("/areas/bay/rules/year", longest.replace("365", "366")).status() == 400
+    expect olga.put("/areas/bay/rules/year", longest).status() == 201
+
+    trial = "/areas/bay/rules/year/trial?{first_of_may}"
+    expect olga.post(bay_rain, rain_body("2025-04-04", List.filled(400, 0))).status() == 204
+    expect olga.get(trial).status() == 409
+    expect olga.get(bay_report).json_at("missing_rainfall")
+      == `[{"from":"2025-04-03","to":"2025-04-03"}]`
+    expect olga.post(bay_rain, rain_body("2025-04-03", [25])).status() == 204
+    expect olga.get(trial).json_at("closed") == `[{"from":"2026-05-01","to":"2026-05-01"}]`
   })
 }
 
