@@ -25,6 +25,11 @@ pub fn hire(name: Str, role: Role) -> TestClient {
   log_in(name)
 }
 
+// Makes two requests at once, in an order that differs from run to run, and returns their statuses.
+fn race(request: fn(Int) -> Reply) -> List<Int> {
+  simulate(only: [], () => tasks.map_index(2, i => request(i).status()))
+}
+
 test "an admin adds members, changes their roles and shuts them out" {
   with_server(() => {
     (ada, tom) = (log_in("ada"), hire("tom", :technician))
@@ -48,10 +53,7 @@ test "when two admins shut each other out at once, one of them is left" {
     (ada, bea) = (log_in("ada"), hire("bea", :admin))
     expect ada.patch("/members/ada", `{"disabled":true}`).status() == 403
     attempts = [(ada, "bea"), (bea, "ada")]
-    statuses = simulate(only: [], () => tasks.map_index(2, i => {
-      attempts[i].0.patch("/members/{attempts[i].1}", `{"disabled":true}`).status()
-    }))
-
+    statuses = race(i => attempts[i].0.patch("/members/{attempts[i].1}", `{"disabled":true}`))
     expect statuses.count(status => status == 200) == 1
     expect [ada, bea].count(admin => admin.get("/members").status() == 200) == 1
   })
@@ -230,12 +232,54 @@ test "when two technicians submit the same sample at once, it's counted once" {
     olga = set_up_bay()
     technicians = [hire("tom", :technician), hire("tess", :technician)]
     body = sample_body("a", "2026-05-01", [1, 0, 0])
-    statuses = simulate(
-      only: [],
-      () => tasks.map_index(2, i => technicians[i].post(pier_samples, body).status()),
-    )
+    statuses = race(i => technicians[i].post(pier_samples, body))
     expect statuses.sorted() == [201, 409]
     expect olga.get(pier_samples).int_at("samples.size") == 1
+  })
+}
+
+test "when a station is removed as its first sample arrives, just one of those happens" {
+  with_server(() => {
+    (olga, tom) = (set_up_bay(), hire("tom", :technician))
+    statuses = race(i => if i == 0 {
+      olga.delete("/areas/bay/stations/pier")
+    } else {
+      tom.post(pier_samples, sample_body("a", "2026-05-01", [5, 5, 5]))
+    })
+
+    is_kept = olga.get("{pier_samples}/a").status() == 200
+    expect statuses == if is_kept { [409, 201] } else { [204, 404] }
+    expect olga.get("/areas/bay/stations").int_at("stations.size") == if is_kept { 1 } else { 0 }
+  })
+}
+
+test "when two officers void a sample at once, it keeps the reason that was accepted" {
+  with_server(() => {
+    officers = [set_up_bay(), hire("otto", :officer)]
+    expect officers[0].post(pier_samples, sample_body("a", "2026-05-01", [1, 0, 0])).status() == 201
+    statuses = race(
+      i => officers[i].post(
+        "{pier_samples}/a/void",
+        json.object().put("reason", "reason {i}").finish(),
+      )
+    )
+    expect statuses.sorted() == [200, 409]
+    kept = officers[0].get("{pier_samples}/a").text_at("voided.reason")
+    expect kept == if statuses[0] == 200 { "reason 0" } else { "reason 1" }
+  })
+}
+
+test "an officer who is demoted during a request either makes the change or is refused" {
+  with_server(() => {
+    (olga, ada) = (set_up_bay(), log_in("ada"))
+    statuses = race(i => if i == 0 {
+      ada.patch("/members/olga", `{"role":"technician"}`)
+    } else {
+      olga.delete("/areas/bay/stations/pier")
+    })
+
+    is_kept = ada.get("/areas/bay/stations").int_at("stations.size") == 1
+    expect statuses == if is_kept { [200, 403] } else { [200, 204] }
   })
 }
 
@@ -309,6 +353,18 @@ test "a day can be used from when it begins anywhere, which is 10:00 UTC the day
 
 fn rain_body(from: Str, mm: [Int]) -> Text {
   json.object().put("from", from).put("mm", mm).finish()
+}
+
+test "when two technicians record the same day at once, one of their requests is saved whole" {
+  with_server(() => {
+    olga = set_up_bay()
+    technicians = [hire("tom", :technician), hire("tess", :technician)]
+    bodies = [rain_body("2026-05-01", [1, 1]), rain_body("2026-05-02", [2, 2])]
+    statuses = race(i => technicians[i].post(bay_rain, bodies[i]))
+    expect statuses.sorted() == [204, 403]
+    expect olga.get("{bay_rain}?from=2026-05-01&to=2026-05-03").json_at("mm")
+      == if statuses[0] == 204 { "[1.00,1.00,null]" } else { "[null,2.00,2.00]" }
+  })
 }
 
 test "a request may record 3,660 days from 1900 on, and a period may have 36,525" {
