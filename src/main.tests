@@ -69,6 +69,14 @@ test "a member replaces the password that they were given" {
   })
 }
 
+test "signing out ends that session alone" {
+  with_server(() => {
+    (first, second) = (log_in("ada"), log_in("ada"))
+    expect first.post("/logout", "").status() == 204
+    expect first.get("/areas").status() == 401 and second.get("/areas").status() == 200
+  })
+}
+
 test "an area is created once, and outlasts a crash" {
   with_server(() => {
     olga = hire("olga", :officer)

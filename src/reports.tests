@@ -278,13 +278,32 @@ fn expect_reports(olga: TestClient, area: Str, model: Model) {
   }
 }
 
+// Returns one field of each item in the reply's list.
+fn column(reply: Reply, list: Str, field: Str) -> List<Text> {
+  List.filled_by(reply.int_at("{list}.size"), at => reply.text_at("{list}.{at}.{field}"))
+}
+
+fn expect_lists(olga: TestClient, area: Str, model: Model) {
+  expect column(olga.get("/areas/{area}/stations"), "stations", "station") == ["pier", "pier-2"]
+  expect column(olga.get("/areas/{area}/rules"), "rules", "rule")
+    == model.rules.map(((code, _)) => code)
+  for station, code in station_codes {
+    own = model.samples.filter(sample => sample.station == station).map(sample => sample.code)
+    expect column(olga.get("/areas/{area}/stations/{code}/samples"), "samples", "sample")
+      == own.sorted()
+  }
+}
+
 test "the server agrees with a plain model" with scenarios {
   set_time_limit(5m)
   first = each(0..model_count / 2) * 2
   with_server(() => {
     olga = hire("olga", :officer)
     for at, area in area_codes { upload(olga, area, random_model(first + at)) }
-    for at, area in area_codes { expect_reports(olga, area, random_model(first + at)) }
+    for at, area in area_codes {
+      expect_lists(olga, area, random_model(first + at))
+      expect_reports(olga, area, random_model(first + at))
+    }
   })
 }
 

@@ -119,49 +119,45 @@ test "only an officer can correct rainfall" {
   expect is_allowed(role, state => state.rainfall.put(("bay", Date.from_day_number(0)), 30))
 }
 
-test "an area has at most 50,000 days of rainfall" {
-  count = each(50_000, 50_001)
-  found = refusal(
-    :technician,
-    state => for i in 1..count { state.rainfall.put(("bay", Date.from_day_number(-i)), 0) },
-  )
-  expect (found is none) == (count == 50_000)
-  if found is some(message) {
-    expect message == "An area can have at most 50,000 days of rainfall."
-  }
+// Adds rows until there are `quota` of them, and then one more. That has to be refused with a
+// message, or its caller would get 500.
+fn expect_quota(quota: Int, message: Str, fill_to: fn(edit State, Int)) {
+  expect is_allowed(:officer, state => fill_to(edit state, quota))
+  expect refusal(:officer, state => fill_to(edit state, quota + 1)) == message
 }
 
+test "an area has at most 50,000 days of rainfall" {
+  expect_quota(50_000, "An area can have at most 50,000 days of rainfall.", (state, count) => {
+    for i in 1..count { state.rainfall.put(("bay", Date.from_day_number(-i)), 0) }
+  })
+}
+
+const too_many_samples = "A station can have at most 10,000 samples, and an area 100,000."
+
 test "a station has at most 10,000 samples" {
-  count = each(10_000, 10_001)
-  is_saved = is_allowed(:officer, state => {
+  expect_quota(10_000, too_many_samples, (state, count) => {
     state.stations.put(("bay", "reef"), station)
     state.samples.put(("bay", "reef", "good"), sample)
     for i in 2..count { state.samples.put(("bay", "pier", "{i}"), sample) }
   })
-
-  expect is_saved == (count == 10_000)
 }
 
 test "an area has at most 100,000 samples" {
   set_time_limit(120s)
-  count = each(100_000, 100_001)
-  is_saved = is_allowed(:officer, state => {
+  expect_quota(100_000, too_many_samples, (state, count) => {
     for i in 0..20 { state.stations.put(("bay", "{i}"), station) }
     for i in 2..count { state.samples.put(("bay", "{i % 20}", "{i}"), sample) }
   })
-
-  expect is_saved == (count == 100_000)
 }
 
 test "an area has at most 500 stations" {
-  count = each(500, 501)
-  is_saved =
-    is_allowed(:officer, state => for i in 1..count { state.stations.put(("bay", "{i}"), station) })
-  expect is_saved == (count == 500)
+  expect_quota(500, "An area can have at most 500 stations.", (state, count) => {
+    for i in 1..count { state.stations.put(("bay", "{i}"), station) }
+  })
 }
 
 test "there are at most 10,000 areas" {
-  area = Area { name: "Cove" }
-  expect is_allowed(:officer, state => for i in 2..10_000 { state.areas.put("{i}", area) })
-  expect not is_allowed(:officer, state => for i in 2..10_001 { state.areas.put("{i}", area) })
+  expect_quota(10_000, "There can be at most 10,000 areas.", (state, count) => {
+    for i in 2..count { state.areas.put("{i}", Area { name: "Cove" }) }
+  })
 }
