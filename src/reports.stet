@@ -7,13 +7,13 @@ import server/http { Request, SignedIn }
 import server/verbs { Verbs }
 import ./assessment { Calendar, Excluded, Reason, Sample, Station }
 import ./classification { Survey, Trial }
-import ./closure { Rule, max_lead_days }
+import ./closure { Rule }
 import ./days { Period, Span }
 import ./mpn { Per100Ml }
 import ./samples { ResultView, result_view }
 import ./standard { Failure, Limits }
-import ./surveys
 import ./state { Code, State, database }
+import ./surveys
 
 pub fn add_routes(edit router: http.Router<Text>) {
   // An area that fills its quotas takes up to 10 s. Other requests are served in the meantime.
