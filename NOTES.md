@@ -20,6 +20,9 @@
 5. A day with no rainfall record is never taken for a dry one.
 6. A submitted sample is never changed or lost. An officer can only void it, with a reason.
 7. Only an officer can change areas, stations, limits or closure rules.
+8. A sample's result is the one that its own tubes gave when it was submitted.
+9. An area is classified from all of its own stations, samples, rain and rules, and no others. Each
+   station is judged by its own limits.
 
 ## Other rules
 - Every member can read all of the laboratory's records, and strangers none.
@@ -27,12 +30,14 @@
 - An admin can change any account but their own. A member is disabled, and never removed.
 - A sample's code is unique at its station, even once it's void, so a correction takes a new code.
 - Samples from the same station and day each count.
+- The order of a sample's dilutions doesn't affect its result.
 - Voiding can't be undone.
 - A day is a date in the laboratory's calendar, from 1900 on. A sample or a reading is refused if its
   day hasn't begun anywhere on Earth.
 - A sample from the day that a closure begins is excluded, even if it was taken before the rain.
 - A sample that has several reasons for exclusion gets the first of voided, outside the period and
   closed after rain.
+- A station's excluded samples are listed by day, and then by code.
 - A result below the range is high if its number is, as <180 is against a threshold of 43.
 - Only an officer can change a rainfall reading. Anyone may send the same one again. If one reading
   in a request is refused, none is saved.
