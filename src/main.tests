@@ -48,6 +48,22 @@ test "an admin adds members, changes their roles and shuts them out" {
   })
 }
 
+test "whatever a member is called, an admin can demote them, reset their password and shut them out" {
+  name = each("olga@lab.example", "Olga@lab", "Olga", "Zoë O'Neil", "a%2Fb?c#d")
+  with_server(() => {
+    (ada, olga) = (log_in("ada"), hire(name, :officer))
+    path = "/members/{name.percent_encode()}"
+    expect ada.patch(path, `{"role":"technician"}`).status() == 200
+    expect olga.put("/areas/bay", `{"name":"Oyster Bay"}`).status() == 403
+
+    expect ada.patch(path, `{"password":"a new start"}`).status() == 200
+    expect olga.get("/areas").status() == 401 and try_login(name, "a new start").status() == 200
+
+    expect ada.patch(path, `{"disabled":true}`).status() == 200
+    expect try_login(name, "a new start").status() == 403
+  })
+}
+
 test "when two admins shut each other out at once, one of them is left" {
   with_server(() => {
     (ada, bea) = (log_in("ada"), hire("bea", :admin))
