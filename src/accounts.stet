@@ -80,7 +80,9 @@ fn change_member(
 ) -> Response {
   hash = changes.password.map(password => members.hash_password(password, database))
   database.write(request, admin, (_, tx) => {
-    id = error.found(tx.members.by_name(name)).id
+    // `by_name` would miss a member who is named by an email address, since none is ever confirmed.
+    // An admin chose every name, so it can't be a stranger's.
+    id = error.found(tx.members.any_by_name(name)).id
 
     // An admin may change another admin, or one who left could never be shut out. Refusing a change
     // to oneself keeps at least one admin.
