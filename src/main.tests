@@ -513,6 +513,25 @@ test "a voided sample is listed with the officer's words, and a new station with
   })
 }
 
+test "a sample whose tubes all turned positive doesn't get a failing area approved" {
+  with_server(() => {
+    olga = set_up_bay()
+    for i in 0..9 {
+      reply = olga.post(pier_samples, sample_body("s{i}", "2026-05-01", [4, 1, 0]))
+      expect reply.text_at("result.reported") == "17"
+    }
+
+    expect olga.get(bay_report).text_at("classification") == "not_approved"
+
+    dilutions = `[{"ml":100,"tubes":5,"positive":5}]`
+    body = `{"sample":"all","collected_on":"2026-05-02","dilutions":` + dilutions + "}"
+    expect olga.post(pier_samples, body).text_at("result.reported") == ">1.6"
+    report = olga.get(bay_report)
+    expect report.text_at("classification") == "not_approved"
+    expect report.json_at("stations.0.failures") == `["mean_too_high"]`
+  })
+}
+
 test "an area isn't approved on another area's stations, or on another period's samples" {
   with_server(() => {
     olga = set_up_stormy_bay()
