@@ -48,6 +48,11 @@ pub fn failures(results: [Estimate], limits: Limits) -> List<Failure> {
   claim result.has(:mean_too_high) == not meets_mean(results, limits)
   claim result.has(:too_many_high) == not meets_share(results, limits)
 
+  // The harm: results above the range, which could be any amount, bring a mean within its limit.
+  claim if not result.has(:mean_too_high) {
+    meets_mean(results.filter(each => each.mark != :above_range), limits)
+  }
+
   var missed = List<Failure>()
   if results.size < limits.min_samples { missed.push(:too_few_samples) }
 
