@@ -2,8 +2,10 @@
 
 ## Open questions
 - **What is a result above the test's range worth in a geometric mean?** Its true value has no upper
-  limit, so any number understates it. It counts as the next two-figure number (>1600 as 1700) and
-  always as a high result. The stricter reading would fail a station for a single such result.
+  limit, so any number understates it. It counts as the next two-figure number (>1600 as 1700), or as
+  just over the station's limit if that's more, and always as a high result. So nine samples of 7.8
+  and one of >1600 pass a limit of 14, though a true 3,000 wouldn't. The stricter reading would fail
+  a station for a single such result.
 - **Which samples does a classification cover?** The spec gives no period, so each request names its
   first and last day, and the samples outside it are listed as excluded.
 - **Can a station be retired?** The spec doesn't say, and dropping a failing station would approve
@@ -14,7 +16,8 @@
 ## Rules that must always hold
 1. An area is never approved, outright or under a closure rule, while any of its stations fails or
    has too few samples.
-2. A result beyond the test's range keeps that mark, and is never treated as zero.
+2. A result beyond the test's range keeps that mark, and is never treated as zero. One above the
+   range never brings a mean within its limit.
 3. Every sample is either counted or listed as excluded, with its reason.
 4. The recommended closure rule passes, and no rule that passes closes the area for fewer days.
 5. A day with no rainfall record is never taken for a dry one.

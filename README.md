@@ -76,7 +76,9 @@ These are under `/areas/:area`:
 **A result** is the maximum-likelihood number of bacteria per 100 mL, to two significant figures as
 in the published tables. `ml` is how much of the original water went into each tube. With no positive
 tube it's `below_range`, and with no negative one `above_range`, and its number is then the lowest or
-highest that those tubes could have given. In a mean, <1.8 counts as 1.8 and >1600 as 1700.
+highest that those tubes could have given. In a mean, <1.8 counts as 1.8 and >1600 as 1700. If the
+range ends below the station's limit on the mean, a result above it counts as just over that limit,
+so >1.6 counts as 15 against a limit of 14.
 
 **A station passes** with at least `min_samples` counted samples, a geometric mean of at most
 `max_geometric_mean`, and at most `max_high_percent` of its results high. A result is high if its
@@ -103,6 +105,7 @@ Proved of the classification and the trial that the routes return, whatever is s
   It's conditional only if each meets them under the rule in `closure`. No passing rule closes fewer
   days than that one, a tie goes to the code that sorts first, and an area that has a passing rule is
   never left not approved.
+- A result above the range never brings a station's mean within its limit.
 - A rule closes just the days described above, and isn't tried if a reading that it needs is missing.
 - Each sample is either counted or listed as excluded, with the right reason and its stored result.
 - Each station's `failures` and its counts of results are right, as are each rule's outcome and its
@@ -121,7 +124,8 @@ voids a sample or corrects rainfall, and the quotas hold.
 
 Only tested:
 - The MPN's number, against published tables and a separate search for the likelihood's peak. That
-  >1600 counts as exactly 1700 is tested too, since the proof only says that it counts as more.
+  >1600 counts as exactly 1700 is tested too, since the proof only says that it counts as more than
+  its number and the limit.
 - Reading a request, storing what it sent, giving a report the latest saved data, and writing the
   JSON. A plain model checks those through the whole server, with two areas at once.
 - What's only there for people to read: the `geometric_mean`, the `reported` text, the dates in

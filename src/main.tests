@@ -529,6 +529,7 @@ test "a sample whose tubes all turned positive doesn't get a failing area approv
     report = olga.get(bay_report)
     expect report.text_at("classification") == "not_approved"
     expect report.json_at("stations.0.failures") == `["mean_too_high"]`
+    expect report.json_at("stations.0.geometric_mean") == "16.788549"  // of nine 17s and a 15
   })
 }
 

@@ -94,14 +94,16 @@ fn second_figure(number: Int) -> Int {
   step
 }
 
-// What a result counts as in a mean. One beyond the range errs toward dirty water: <1.8 counts as
-// 1.8, and >1600 as 1700, which is the next number with two figures.
-pub fn Estimate.counts_as(self) -> Per100Ml {
+// What a result counts as in a mean that has this limit. <1.8 counts as 1.8, and >1600 as 1700,
+// which is the next number with two figures. A range that ends below the limit can't show that the
+// water is within it, so against a limit of 14, >1.6 counts as >14 does, which is 15.
+pub fn Estimate.counts_as(self, limit: Density) -> Per100Ml {
   claim result > 0
-  claim if @mark == :above_range { result > @density } else { result == @density }
+  claim if @mark == :above_range { result > max(@density, limit) } else { result == @density }
 
-  extra = if @mark == :above_range { second_figure(@density.units) } else { 0 }
-  Per100Ml.units(@density.units + extra)
+  if @mark != :above_range { return @density }
+  exceeded = max(@density, limit).units
+  Per100Ml.units(exceeded + second_figure(exceeded))
 }
 
 // The result as a laboratory writes it, such as "49", "<1.8" or ">1600".

@@ -145,12 +145,18 @@ test "one more positive tube never lowers the estimate" {
   expect estimate(decimal_series(5, a, b, min(c + 1, 5))).density >= before
 }
 
-fn counted(mark: Mark, density: Density) -> Per100Ml { Estimate { mark, density }.counts_as() }
+fn counted(mark: Mark, density: Density, limit: Density) -> Per100Ml {
+  Estimate { mark, density }.counts_as(limit)
+}
 
 test counted {
-  :in_range, 49      => 49
-  :below_range, 1.8  => 1.8
-  :above_range, 1600 => 1700
-  :above_range, 99   => 100
-  :above_range, 100  => 110
+  :in_range, 49, 14      => 49
+  :in_range, 1.6, 14     => 1.6
+  :below_range, 1.8, 14  => 1.8
+  :above_range, 1600, 14 => 1700
+  :above_range, 99, 14   => 100
+  :above_range, 100, 14  => 110
+  :above_range, 14, 14   => 15
+  :above_range, 1.6, 14  => 15
+  :above_range, 16, 200  => 210
 }

@@ -307,7 +307,7 @@ fn station_report(station: Station, calendar: Calendar) -> StationReport {
     high: standard.high_count(found.counted, station.limits),
     below_range: found.counted.count(each => each.mark == :below_range),
     above_range: found.counted.count(each => each.mark == :above_range),
-    geometric_mean: standard.geometric_mean(found.counted),
+    geometric_mean: standard.geometric_mean(found.counted, station.limits),
     excluded: found.excluded.map(excluded_view),
   }
 }

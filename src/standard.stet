@@ -28,7 +28,8 @@ pub spec fn meets(results: [Estimate], limits: Limits) -> Bool {
 
 // The nth root of a product is within a limit just when the product is within its nth power.
 pub spec fn meets_mean(results: [Estimate], limits: Limits) -> Bool {
-  product_of(results) <= big.power(limits.max_geometric_mean.units, results.size)
+  limit = limits.max_geometric_mean
+  product_of(results, limit) <= big.power(limit.units, results.size)
 }
 
 pub spec fn meets_share(results: [Estimate], limits: Limits) -> Bool {
@@ -36,9 +37,9 @@ pub spec fn meets_share(results: [Estimate], limits: Limits) -> Bool {
   high * 10_000 <= limits.max_high_percent.units * results.size
 }
 
-spec fn product_of(results: [Estimate]) -> Int {
+spec fn product_of(results: [Estimate], limit: Density) -> Int {
   last = results.last() else return 1
-  product_of(results[..results.size - 1]) * last.counts_as().units
+  product_of(results[..results.size - 1], limit) * last.counts_as(limit).units
 }
 
 // Returns each limit that the results miss, so a station passes if there are none.
@@ -53,12 +54,14 @@ pub fn failures(results: [Estimate], limits: Limits) -> List<Failure> {
     meets_mean(results.filter(each => each.mark != :above_range), limits)
   }
 
+  proof above_range_never_helps(results, limits.max_geometric_mean, 1, 0)
   var missed = List<Failure>()
   if results.size < limits.min_samples { missed.push(:too_few_samples) }
 
   // Floats would fail some stations whose mean is exactly at the limit, and pass some just over it.
-  allowed_product = Nat.from_u64(u64(limits.max_geometric_mean.units)).pow(results.size)
-  if product(results).compare(allowed_product) > 0 { missed.push(:mean_too_high) }
+  limit = limits.max_geometric_mean
+  allowed_product = Nat.from_u64(u64(limit.units)).pow(results.size)
+  if product(results, limit).compare(allowed_product) > 0 { missed.push(:mean_too_high) }
 
   if high_count(results, limits) * 10_000 > limits.max_high_percent.units * results.size {
     missed.push(:too_many_high)
@@ -75,29 +78,64 @@ pub fn high_count(results: [Estimate], limits: Limits) -> Int {
 
 // Multiplies by halves, since going one at a time takes quadratic time.
 // allow(deep-input): each call halves the list.
-fn product(results: [Estimate]) -> Nat {
-  claim result.value() == product_of(results)
+fn product(results: [Estimate], limit: Density) -> Nat {
+  claim result.value() == product_of(results, limit)
   claim terminates
 
   if results.is_empty() { return Nat.from_u64(1) }
-  if results.size == 1 { return Nat.from_u64(u64(results[0].counts_as().units)) }
+  if results.size == 1 { return Nat.from_u64(u64(results[0].counts_as(limit).units)) }
   middle = results.size / 2
-  proof product_splits(results, middle)
-  product(results[..middle]).mul(product(results[middle..]))
+  proof product_splits(results, limit, middle)
+  product(results[..middle], limit).mul(product(results[middle..], limit))
 }
 
-proof fn product_splits(results: [Estimate], at: Int) {
+proof fn product_splits(results: [Estimate], limit: Density, at: Int) {
   require 0 <= at <= results.size
-  claim product_of(results) == product_of(results[..at]) * product_of(results[at..])
+  claim product_of(results, limit)
+    == product_of(results[..at], limit) * product_of(results[at..], limit)
 
-  if at < results.size { product_splits(results[..results.size - 1], at) }
+  if at < results.size { product_splits(results[..results.size - 1], limit, at) }
+}
+
+// A result above the range counts as more than the limit, so a mean is still within it without one.
+// `rest` is the product of the results that the induction has set aside, of which there are
+// `count`.
+proof fn above_range_never_helps(results: [Estimate], limit: Density, rest: Int, count: Int) {
+  require rest > 0 and count >= 0
+
+  spec others = results.filter(each => each.mark != :above_range)
+  claim if product_of(results, limit) * rest <= big.power(limit.units, results.size + count) {
+    product_of(others, limit) * rest <= big.power(limit.units, others.size + count)
+  }
+
+  last = results.last() else return
+  earlier = results[..results.size - 1]
+  earlier_others = earlier.filter(each => each.mark != :above_range)
+  value = last.counts_as(limit).units
+  if last.mark == :above_range {
+    prove others == earlier_others
+    allowed = big.power(limit.units, earlier.size + count)
+    prove big.power(limit.units, results.size + count) == limit.units * allowed
+    cancel_larger(product_of(earlier, limit) * rest, value, allowed, limit.units)
+    above_range_never_helps(earlier, limit, rest, count)
+  } else {
+    prove others == earlier_others + [last]
+    prove others[..others.size - 1] == earlier_others
+    prove product_of(others, limit) == product_of(earlier_others, limit) * value
+    above_range_never_helps(earlier, limit, rest * value, count + 1)
+  }
+}
+
+proof fn cancel_larger(a: Int, larger: Int, b: Int, smaller: Int) {
+  require 0 < smaller <= larger and b > 0
+  claim if a * larger <= smaller * b { a <= b }
 }
 
 // This is only for people to read. `failures` doesn't use it.
-pub fn geometric_mean(results: [Estimate]) -> Per100Ml? {
+pub fn geometric_mean(results: [Estimate], limits: Limits) -> Per100Ml? {
   if results.is_empty() { return none }
   var logs = 0.0
-  for each in results { logs += F64(each.counts_as()).ln() }
+  for each in results { logs += F64(each.counts_as(limits.max_geometric_mean)).ln() }
   mean = (logs / F64(results.size)).exp()
   Per100Ml.from_float(mean, :half_even) else panic("a mean is no larger than its largest result")
 }
