@@ -251,6 +251,21 @@ test "an officer voids a sample once, and it stays on record" {
   })
 }
 
+test "a sample can't be voided with a reason that nobody could read" {
+  with_server(() => {
+    olga = set_up_bay()
+    expect olga.post(pier_samples, sample_body("a", "2026-05-01", [5, 5, 5])).status() == 201
+    void = "{pier_samples}/a/void"
+    for reason in [`\u0000`, `\u200e`, `\u3164 \u00ad`, `\u001b[8mthawed`] {
+      expect olga.post(void, `{"reason":"` + reason + `"}`).status() == 400
+    }
+
+    // Line breaks and tabs are fine, and so is a joiner inside a word.
+    reply = olga.post(void, `{"reason":"dégelé:\r\n\t12\u00a0°C, یخ\u200cزده"}`)
+    expect reply.status() == 200
+  })
+}
+
 test "when two technicians submit the same sample at once, it's counted once" {
   with_server(() => {
     olga = set_up_bay()
