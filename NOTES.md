@@ -35,6 +35,8 @@
 - Samples from the same station and day each count.
 - The order of a sample's dilutions doesn't affect its result.
 - Voiding can't be undone.
+- A reason for voiding, or an area's name, needs a letter or a digit. It can't have control codes,
+  apart from tabs and line breaks.
 - A day is a date in the laboratory's calendar, from 1900 on. A sample or a reading is refused if its
   day hasn't begun anywhere on Earth.
 - A sample from the day that a closure begins is excluded, even if it was taken before the rain.

@@ -4,6 +4,7 @@ import json { Json }
 import server/http { Request, Response, SignedIn }
 import server/verbs { Verbs }
 import ./access { Officer }
+import ./legible { is_legible }
 import ./standard { Limits }
 import ./state { Area, Code, Name, Station, database }
 
@@ -24,7 +25,8 @@ fn list_areas(_: SignedIn<Text>, request: Request) -> AreaList {
   })
 }
 
-data AreaForm is Json { name: Name }
+type NewName = Name where is_legible(it), "must have a letter or a digit, and no control codes"
+data AreaForm is Json { name: NewName }
 
 fn put_area(officer: Officer, request: Request, area: Code, form: AreaForm) -> Response {
   database.write(request, officer.caller, (state, _) => {

@@ -98,6 +98,7 @@ test "an area is created once, and outlasts a crash" {
     olga = hire("olga", :officer)
     expect anonymous().put("/areas/bay", `{"name":"Oyster Bay"}`).status() == 401
     expect olga.put("/areas/bay", `{"name":" "}`).status() == 400
+    expect olga.put("/areas/bay", `{"name":"\u200e"}`).status() == 400
     expect olga.put("/areas/bay", `{"name":"Oyster Bay"}`).status() == 201
 
     kill()

@@ -6,6 +6,7 @@ import server/saved_state { Tx }
 import server/verbs { Verbs }
 import ./access { Officer }
 import ./days { Day, has_begun }
+import ./legible { is_legible }
 import ./mpn { Density, Estimate, Mark, Series }
 import ./state { Code, Reason, Sample, Voiding, database }
 
@@ -105,7 +106,9 @@ fn show(_: SignedIn<Text>, area: Code, station: Code, sample: Code) -> SampleVie
   view(sample, database.state().sample(area, station, sample))
 }
 
-data VoidForm is Json { reason: Reason }
+type NewReason = Reason where is_legible(it), "must have a letter or a digit, and no control codes"
+
+data VoidForm is Json { reason: NewReason }
 
 fn void(
   officer: Officer,
