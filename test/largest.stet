@@ -94,6 +94,21 @@ fn check_area_is_full(api: web.Client) {
   if reply.status != 409 { panic("a sample over the quota got {reply.status}") }
 }
 
+// Leaves each station its first sample, and the last its dirty one too. JSON doubles each quote, so
+// no reason is longer in a report.
+fn void_the_rest(api: web.Client) {
+  body = json.object().put("reason", "a" + `"`.repeat(499)).finish()
+  _ = tasks.map_index(
+    64,
+    worker => for station in 0..station_count {
+      for number in 1 + worker..sample_count(station) by 64 {
+        path: Url = "/areas/bay/stations/{station.zero_pad(3)}/samples/{number.zero_pad(64)}/void"
+        send(api, "POST", path, body)
+      }
+    },
+  )
+}
+
 data Session is Json { token: Text }
 data Excluded is Json { reason: Text }
 data Station is Json { counted: Int, excluded: List<Excluded> }
@@ -102,7 +117,7 @@ data Report is Json { classification: Text, stations: List<Station>, closure: Cl
 
 fn classify(api: web.Client, from: Str, to: Str) -> Report {
   began = Clock.monotonic()
-  options = web.Request { timeout: 120s, max_body: 100 << 20 }
+  options = web.Request { timeout: 120s, max_body: 300 << 20 }
   reply = api.request("/areas/bay/classification?from={from}&to={to}", options)
   Console.print("{from} to {to}: {reply.body.size} bytes in {Clock.monotonic() - began}")
   json.decode<Report>(reply.body)
@@ -134,6 +149,12 @@ fn main() {
   one_day = classify(api, "2005-01-01", "2005-01-01")
   if one_day.classification != "not_approved" { panic("the area qualified with no samples") }
   check_every_sample_is_there(one_day.stations)
+
+  // This is the longest report, since it lists each voided sample twice, with its reason.
+  void_the_rest(api)
+  voided = classify(api, "1902-01-01", "2001-12-31")
+  check_every_sample_is_there(voided.stations)
+  check_every_sample_is_there((voided.closure else panic("no rule was chosen")).stations)
 
   if exec.stop(server, :term, 10s) is not :exited(0) { panic("the server didn't stop cleanly") }
 }
