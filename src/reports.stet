@@ -16,8 +16,9 @@ import ./state { Code, State, database }
 import ./surveys
 
 pub fn add_routes(edit router: http.Router<Text>) {
-  // An area that fills its quotas takes up to 10 s. Other requests are served in the meantime.
-  router.with(http.Options { cpu: 60s, time_limit: 120s }, group => {
+  // An area that fills its quotas takes up to 10 s, and its report can be 240 MB. Other requests
+  // are served in the meantime.
+  router.with(http.Options { cpu: 60s, time_limit: 120s, memory: 1 << 30 }, group => {
     group.read("GET /areas/:area/classification", classify)
     group.read("GET /areas/:area/rules/:rule/trial", try_rule)
   })
