@@ -1,0 +1,138 @@
+// What the scripts share: the built server, with one area that fills its quotas. A script runs in
+// an empty folder, with the program's path in PROGRAM and its address in URL.
+import exec
+import json { Json }
+import settings
+import tasks
+import time { Date }
+import web
+
+const station_count = 500
+const rule_count = 50
+const days_per_upload = 3_660
+const storm_day = 3_000
+
+// With the one dirty sample, these add up to the area's 100,000.
+table sample_count(station: Int) -> Int {
+  0..=8 => 10_000
+  9     => 9_509
+  else  => 1
+}
+
+pub fn start() -> exec.Child {
+  program = settings.program("PROGRAM") else panic("PROGRAM isn't set")
+  options = exec.Start {
+    output: :pipe,
+    env: [
+      exec.Variable { name: "ADMIN_NAME", value: "ada" },
+      exec.Variable { name: "ADMIN_PASSWORD", value: "a long password" },
+    ],
+    overrides: exec.any_environment(),
+  }
+
+  :started(server) = exec.start(program, options) else panic("the server didn't start")
+  if Exec.stream(server, :output)?.next() is none { panic("the server didn't start") }
+  server
+}
+
+data Session is Json { token: Text }
+
+pub fn log_in() -> web.Client {
+  url = settings.url("URL") else panic("URL isn't set")
+  var api = web.Client { site: web.site(url) }
+  session = api.post_json<Session>("/login", `{"name":"ada","password":"a long password"}`)
+  api.auth = web.bearer_from_secret(copy session.token, url)
+  api
+}
+
+fn send(api: web.Client, method: Str, path: Url, body: Str) {
+  _ = api.request(path, web.Request { method, body: :bytes("application/json", body) })
+}
+
+fn date(year: Int, days_later: Int) -> Date {
+  Date.of(year, 1, 1)?.plus_days(days_later) else panic("that's a date")
+}
+
+data Dilution is Json { ml: F64, tubes: Int, positive: Int }
+data Sample is Json { sample: Text, collected_on: Date, dilutions: List<Dilution> }
+
+// So little water gives the largest results, and so the longest products.
+fn submit(api: web.Client, station: Int, number: Int, collected_on: Date, positive: Int) {
+  dilutions = List.filled(10, Dilution { ml: 0.000001, tubes: 100, positive })
+  sample = Sample { sample: number.zero_pad(64), collected_on, dilutions }
+  send(api, "POST", "/areas/bay/stations/{station.zero_pad(3)}/samples", json.encode(sample))
+}
+
+pub fn fill(api: web.Client) {
+  send(api, "PUT", "/areas/bay", `{"name":"Oyster Bay"}`)
+  limits =
+    `{"min_samples":1,"max_geometric_mean":999999999,"high_above":999999999,"max_high_percent":0}`
+  for station in 0..station_count {
+    send(api, "PUT", "/areas/bay/stations/{station.zero_pad(3)}", limits)
+  }
+
+  for rule in 0..rule_count {
+    terms = json.object().put("rain_mm", 100).put("over_days", 30).put("close_days", 365 - rule)
+    send(api, "PUT", "/areas/bay/rules/r{rule}", terms.finish())
+  }
+
+  mm = List.filled_by(days_per_upload, day => if day == storm_day { 200 } else { 0 })
+  for upload in 0..11 {
+    readings = json.object().put("from", "{date(1900, upload * days_per_upload)}").put("mm", mm[..])
+    send(api, "POST", "/areas/bay/rainfall", readings.finish())
+  }
+
+  _ = tasks.map_index(
+    64,
+    worker => for station in 0..station_count {
+      for number in worker..sample_count(station) by 64 {
+        submit(api, station, number, date(1902, number * 3), 99)
+      }
+    },
+  )
+
+  // Only the last station fails, so that each rule has to judge them all.
+  submit(api, station_count - 1, 1, date(1900, storm_day), 100)
+}
+
+pub fn check_area_is_full(api: web.Client) {
+  dilutions: List<Dilution> = [Dilution { ml: 1.0, tubes: 5, positive: 1 }]
+  body = json.encode(Sample { sample: "one-more", collected_on: date(2000, 0), dilutions })
+  request = web.Request { method: "POST", body: :bytes("application/json", body) }
+  :response(reply) = api.send("/areas/bay/stations/100/samples", request) else panic("no reply")
+  if reply.status != 409 { panic("a sample over the quota got {reply.status}") }
+}
+
+// Leaves each station its first sample, and the last its dirty one too. JSON doubles each quote, so
+// no reason is longer in a report.
+pub fn void_the_rest(api: web.Client) {
+  body = json.object().put("reason", "a" + `"`.repeat(499)).finish()
+  _ = tasks.map_index(
+    64,
+    worker => for station in 0..station_count {
+      for number in 1 + worker..sample_count(station) by 64 {
+        path: Url = "/areas/bay/stations/{station.zero_pad(3)}/samples/{number.zero_pad(64)}/void"
+        send(api, "POST", path, body)
+      }
+    },
+  )
+}
+
+pub data Excluded is Json { reason: Text }
+pub data Station is Json { counted: Int, excluded: List<Excluded> }
+pub data Closure is Json { rule: Text, stations: List<Station> }
+pub data Report is Json { classification: Text, stations: List<Station>, closure: Closure? }
+
+pub fn classify(api: web.Client, from: Str, to: Str) -> Report {
+  began = Clock.monotonic()
+  options = web.Request { timeout: 120s, max_body: 300 << 20 }
+  reply = api.request("/areas/bay/classification?from={from}&to={to}", options)
+  Console.print("{from} to {to}: {reply.body.size} bytes in {Clock.monotonic() - began}")
+  json.decode<Report>(reply.body)
+}
+
+pub fn check_every_sample_is_there(stations: [Station]) {
+  if stations.sum(station => station.counted + station.excluded.size) != 100_000 {
+    panic("a sample is lost")
+  }
+}
