@@ -11,6 +11,8 @@ it pass with the fewest closed days.
     ADMIN_NAME=ada ADMIN_PASSWORD='a long password' tmp/main
 
 It listens on 127.0.0.1:8080 and saves its data in data/. HOST, PORT and DATA change those.
+One report may use up to 1 GiB of memory, if its area fills the quotas in NOTES.md.
+
 In another shell, this sets up a bay that's dirty the day after a storm:
 
     token=$(curl -s 127.0.0.1:8080/login --json '{"name":"ada","password":"a long password"}' |
