@@ -110,25 +110,12 @@ proof fn above_range_never_helps(results: [Estimate], limit: Density, rest: Int,
 
   last = results.last() else return
   earlier = results[..results.size - 1]
-  earlier_others = earlier.filter(each => each.mark != :above_range)
   value = last.counts_as(limit).units
   if last.mark == :above_range {
-    prove others == earlier_others
-    allowed = big.power(limit.units, earlier.size + count)
-    prove big.power(limit.units, results.size + count) == limit.units * allowed
-    cancel_larger(product_of(earlier, limit) * rest, value, allowed, limit.units)
     above_range_never_helps(earlier, limit, rest, count)
   } else {
-    prove others == earlier_others + [last]
-    prove others[..others.size - 1] == earlier_others
-    prove product_of(others, limit) == product_of(earlier_others, limit) * value
     above_range_never_helps(earlier, limit, rest * value, count + 1)
   }
-}
-
-proof fn cancel_larger(a: Int, larger: Int, b: Int, smaller: Int) {
-  require 0 < smaller <= larger and b > 0
-  claim if a * larger <= smaller * b { a <= b }
 }
 
 // This is only for people to read. `failures` doesn't use it.
