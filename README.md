@@ -61,6 +61,7 @@ These are under `/areas/:area`:
 | `GET /stations` | technician | |
 | `PUT /stations/:station` | officer | `min_samples`, `max_geometric_mean`, `high_above`, `max_high_percent` |
 | `DELETE /stations/:station` | officer | only while it has no samples |
+| `POST /stations/:station/retire` | officer | `reason` |
 | `POST /stations/:station/samples` | technician | `sample`, `collected_on`, `dilutions` of `ml`, `tubes`, `positive` |
 | `GET /stations/:station/samples` | technician | `?limit=`, and `?cursor=` from the last reply's `next` |
 | `GET /stations/:station/samples/:sample` | technician | |

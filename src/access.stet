@@ -1,6 +1,7 @@
 // Who may do what. Everyone who is signed in works for the one laboratory, and may read all of its
 // records.
 import json { Json }
+import server/saved_state { Tx }
 import server/verbs
 
 const officer_rank = 1
@@ -21,3 +22,8 @@ pub fn Role.of_rank(rank: Int) -> Role {
 
 // The caller of a route that's for officers.
 pub type Officer = verbs.HasRole<Text, officer_rank>
+
+// The name of the member who is making a change.
+pub fn author(tx: Tx) -> Text {
+  (tx.members.get(tx.user_id) else panic("the caller is a member")).name
+}

@@ -1,12 +1,12 @@
-// The routes for growing areas, and their stations' limits.
+// The routes for growing areas, and their stations.
 import error
 import json { Json }
 import server/http { Request, Response, SignedIn }
 import server/verbs { Verbs }
-import ./access { Officer }
-import ./legible { is_legible }
+import ./access { Officer, author }
+import ./legible { NewReason, is_legible }
 import ./standard { Limits }
-import ./state { Area, Code, Name, Station, database }
+import ./state { Area, Code, Name, Retirement, Station, database }
 
 pub fn add_routes(edit router: http.Router<Text>) {
   router.read("GET /areas", list_areas)
@@ -14,6 +14,7 @@ pub fn add_routes(edit router: http.Router<Text>) {
   router.read("GET /areas/:area/stations", list_stations)
   router.write("PUT /areas/:area/stations/:station", put_station)
   router.write("DELETE /areas/:area/stations/:station", delete_station)
+  router.write("POST /areas/:area/stations/:station/retire", retire_station)
 }
 
 data AreaView is Json { area: Text, name: Text }
@@ -36,16 +37,18 @@ fn put_area(officer: Officer, request: Request, area: Code, form: AreaForm) -> R
   })
 }
 
-data StationView is Json { station: Text, limits: Limits }
+data StationView is Json { station: Text, limits: Limits, retired: Retirement? }
 data StationList is Json { stations: List<StationView> }
+
+fn station_view(code: Str, station: Station) -> StationView {
+  StationView { station: code, limits: station.limits, retired: station.retired }
+}
 
 fn list_stations(_: SignedIn<Text>, request: Request, area: Code) -> StationList {
   database.read(request, state => {
     _ = state.area(area)
     rows = state.stations.all().under(area).to_list()
-    StationList {
-      stations: rows.map((((_, station), row)) => StationView { station, limits: row.limits }),
-    }
+    StationList { stations: rows.map((((_, station), row)) => station_view(station, row)) }
   })
 }
 
@@ -58,9 +61,11 @@ fn put_station(
 ) -> Response {
   database.write(request, officer.caller, (state, _) => {
     _ = state.area(area)
-    status: u16 = if state.stations.has((area, station)) { 200 } else { 201 }
-    state.stations.put((area, station), Station { limits })
-    http.json_of(status, StationView { station, limits })
+    existing = state.stations.get((area, station))
+    status: u16 = if existing is none { 201 } else { 200 }
+    row = Station { limits, retired: existing?.retired }
+    state.stations.put((area, station), row)
+    http.json_of(status, station_view(station, row))
   })
 }
 
@@ -73,5 +78,26 @@ fn delete_station(officer: Officer, request: Request, area: Code, station: Code)
 
     state.stations.remove((area, station))
     http.empty(204)
+  })
+}
+
+data RetireForm is Json { reason: NewReason }
+
+fn retire_station(
+  officer: Officer,
+  request: Request,
+  area: Code,
+  station: Code,
+  form: RetireForm,
+) -> Response {
+  database.write(request, officer.caller, (state, tx) => {
+    var row = state.station(area, station)
+    if row.retired is not none {
+      fail error.conflict("that station is already retired", code: "retired")
+    }
+
+    row.retired = Retirement { reason: form.reason, by: author(tx), at: tx.now }
+    state.stations.put((area, station), row)
+    http.json_of(200, station_view(station, row))
   })
 }

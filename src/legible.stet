@@ -1,6 +1,11 @@
 // Text that one member writes for the others to read. Only requests are held to this, so that it
 // can't keep a stored row from loading.
 import unicode
+import ./state { Reason }
+
+// Why an officer voids a sample or retires a station.
+pub type NewReason = Reason
+  where is_legible(it), "must have a letter or a digit, and no control codes"
 
 pub fn is_legible(text: Str) -> Bool {
   chars = text.char_list()

@@ -323,6 +323,88 @@ test "an officer who is demoted during a request either makes the change or is r
   })
 }
 
+fn retire(client: TestClient, station: Str, reason: Str) -> Reply {
+  client.post("/areas/bay/stations/{station}/retire", json.object().put("reason", reason).finish())
+}
+
+const peir_samples = "/areas/bay/stations/peir/samples"
+
+// Enters the station "peir" by mistake, with one sample that's then voided.
+fn add_mistyped_station(olga: TestClient) {
+  expect olga.put("/areas/bay/stations/peir", limits).status() == 201
+  expect olga.post(peir_samples, sample_body("x", "2026-05-02", [1, 0, 0])).status() == 201
+  expect olga.post("{peir_samples}/x/void", `{"reason":"wrong station"}`).status() == 200
+}
+
+test "an officer retires a station once, and that outlasts new limits and a crash" {
+  with_server(() => {
+    (olga, tom) = (set_up_bay(), hire("tom", :technician))
+    add_mistyped_station(olga)
+    expect retire(tom, "peir", "typing mistake").status() == 403
+    for reason in [" ", "", "\u{200e}", "\u{1b}[8mmistake", "a".repeat(501)] {
+      expect retire(olga, "peir", reason).status() == 400
+    }
+
+    expect retire(olga, "reef", "typing mistake").status() == 404
+    expect not tom.get("/areas/bay/stations").contains("retired")
+
+    reply = retire(olga, "peir", "typing mistake")
+    expect reply.status() == 200 and reply.text_at("retired.reason") == "typing mistake"
+    expect reply.text_at("retired.by") == "olga" and reply.is_time_near("retired.at", 0s)
+    expect tom.get("/areas/bay/stations").json_at("stations.0") == reply.body
+    expect retire(olga, "peir", "second thoughts").status() == 409
+
+    changed = olga.put("/areas/bay/stations/peir", limits.replace(":3,", ":30,"))
+    expect changed.status() == 200 and changed.json_at("retired") == reply.json_at("retired")
+
+    kill()
+    start([])
+    listed = tom.get("/areas/bay/stations")
+    expect listed.int_at("stations.0.limits.min_samples") == 30
+    expect listed.json_at("stations.0.retired") == reply.json_at("retired")
+    expect not listed.json_at("stations.1").contains("retired")
+  })
+}
+
+test "a retired station takes samples, has them voided and is removed like any other" {
+  with_server(() => {
+    (olga, tom) = (set_up_bay(), hire("tom", :technician))
+    expect retire(olga, "pier", "unsafe").status() == 200
+    expect olga.delete("/areas/bay/stations/pier").status() == 204
+    expect olga.put("/areas/bay/stations/pier", limits).status() == 201
+
+    expect retire(olga, "pier", "demolished").status() == 200
+    expect tom.post(pier_samples, sample_body("a", "2026-05-01", [5, 2, 0])).status() == 201
+    expect olga.post("{pier_samples}/a/void", `{"reason":"thawed"}`).status() == 200
+    expect olga.delete("/areas/bay/stations/pier").status() == 409
+  })
+}
+
+test "when two officers retire a station at once, it keeps the reason that was accepted" {
+  with_server(() => {
+    officers = [set_up_bay(), hire("otto", :officer)]
+    statuses = race(i => retire(officers[i], "pier", "reason {i}"))
+    expect statuses.sorted() == [200, 409]
+    kept = officers[0].get("/areas/bay/stations").text_at("stations.0.retired.reason")
+    expect kept == if statuses[0] == 200 { "reason 0" } else { "reason 1" }
+  })
+}
+
+test "when a station is retired as its limits are set, both are kept" {
+  with_server(() => {
+    (olga, otto) = (set_up_bay(), hire("otto", :officer))
+    statuses = race(i => if i == 0 {
+      retire(olga, "pier", "unsafe")
+    } else {
+      otto.put("/areas/bay/stations/pier", limits.replace(":3,", ":30,"))
+    })
+
+    listed = olga.get("/areas/bay/stations")
+    expect statuses == [200, 200] and listed.text_at("stations.0.retired.reason") == "unsafe"
+    expect listed.int_at("stations.0.limits.min_samples") == 30
+  })
+}
+
 // Each run has a different fault: a crash, a power loss, a full disk or a failed sync.
 test "whatever fails, an acknowledged sample is kept and a retry doesn't save it twice" {
   with_server(() => {
@@ -580,6 +662,9 @@ fn set_up_people(name: Str) -> Customer {
   expect officer.put("/areas/{name}/stations/pier", limits).status() == 201
   expect officer.put("/areas/{name}/stations/reef", limits).status() == 201
   expect officer.delete("/areas/{name}/stations/reef").status() == 204
+  expect officer.put("/areas/{name}/stations/creek", limits).status() == 201
+  expect officer.post("/areas/{name}/stations/creek/retire", `{"reason":"silted up"}`).status()
+    == 200
   path = "/areas/{name}/stations/pier/samples"
   for code in ["a", "b"] {
     expect technician.post(path, sample_body(code, "2026-05-01", [1, 0, 0])).status() == 201
@@ -599,6 +684,7 @@ fn set_up_people(name: Str) -> Customer {
       (officer, "/members/*"),
       (technician, "/members/*"),
       (technician, "PUT DELETE /areas/*"),
+      (technician, "/areas/:area/stations/:station/retire"),
       (technician, "/areas/:area/stations/:station/samples/:sample/void"),
     ],
   }

@@ -2,13 +2,12 @@
 import error
 import json { Json }
 import server/http { Request, Response, SignedIn }
-import server/saved_state { Tx }
 import server/verbs { Verbs }
-import ./access { Officer }
+import ./access { Officer, author }
 import ./days { Day, has_begun }
-import ./legible { is_legible }
+import ./legible { NewReason }
 import ./mpn { Density, Estimate, Mark, Series }
-import ./state { Code, Reason, Sample, Voiding, database }
+import ./state { Code, Sample, Voiding, database }
 
 pub fn add_routes(edit router: http.Router<Text>) {
   router.write("POST /areas/:area/stations/:station/samples", submit)
@@ -46,10 +45,6 @@ fn view(code: Str, sample: Sample) -> SampleView {
     submitted_at: sample.submitted_at,
     voided: sample.voided,
   }
-}
-
-fn author(tx: Tx) -> Text {
-  (tx.members.get(tx.user_id) else panic("the caller is a member")).name
 }
 
 data NewSample is Json { sample: Code, collected_on: Day, dilutions: Series }
@@ -105,8 +100,6 @@ fn list(
 fn show(_: SignedIn<Text>, area: Code, station: Code, sample: Code) -> SampleView {
   view(sample, database.state().sample(area, station, sample))
 }
-
-type NewReason = Reason where is_legible(it), "must have a letter or a digit, and no control codes"
 
 data VoidForm is Json { reason: NewReason }
 

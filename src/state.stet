@@ -24,13 +24,14 @@ fn is_code(text: Str) -> Bool {
 pub type Name = Text where not it.is_blank() and it.size <= 200, "must have 1 to 200 bytes of text"
 
 pub data Area { name: Name }
-pub data Station { limits: Limits }
+pub data Station { limits: Limits, retired: Retirement? = none }
 
 pub type Reason = Text
   where not it.is_blank() and it.size <= 500, "must have 1 to 500 bytes of text"
 
 // `by` is a member's name, as `submitted_by` is below.
 pub data Voiding is Json { reason: Reason, by: Text, at: Moment }
+pub data Retirement is Json { reason: Reason, by: Text, at: Moment }
 
 // The estimate is stored, so that a result which has been reported never changes.
 pub data Sample {
@@ -98,6 +99,16 @@ pub State is saved_state.Stored {
       and stations.all_changes(before.stations, (_, _, _) => false)
       and closure_rules.all_changes(before.closure_rules, (_, _, _) => false)
     tx.guard_rule("only an officer can change the setup", keeps_setup or is_officer)
+
+    // A retired station can still be removed like any other, while it has no samples.
+    retirements_are_kept = stations.all_changes(before.stations, (_, old_station, new_station) => {
+      was = old_station else return true
+      now = new_station else return true
+      was.retired is none or now.retired == was.retired
+    })
+
+    kept_retirements = tx.keeps_rule("a station's retirement never changes", retirements_are_kept)
+    proved require kept_retirements
 
     // This is about new samples alone, so that an old one can be voided if the method changes.
     results_fit_tubes = samples.all_changes(before.samples, (_, old_sample, new_sample) => {

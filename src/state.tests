@@ -17,6 +17,10 @@ fn voided(reason: Reason) -> Sample {
   Sample { ..sample, voided: Voiding { reason, by: "olga", at: Moment.epoch() } }
 }
 
+fn retired(reason: Reason) -> Station {
+  Station { ..station, retired: Retirement { reason, by: "olga", at: Moment.epoch() } }
+}
+
 const rule = Rule { rain_mm: 25, over_days: 1, close_days: 7 }
 
 // Returns the message of the rule that refuses this role's edit, or its name if it has none. The
@@ -26,6 +30,7 @@ fn refusal(role: Role, make_edit: fn(edit State)) -> Text? {
   for area in ["bay", "bay-2"] {
     before.areas.put(area, Area { name: "Oyster Bay" })
     before.stations.put((area, "pier"), station)
+    before.stations.put((area, "creek"), retired("silted up"))
     before.samples.put((area, "pier", "good"), sample)
     before.samples.put((area, "pier", "void"), voided("thawed"))
     before.rainfall.put((area, sample.collected_on), 12)
@@ -62,6 +67,23 @@ test "only an officer can change a station" {
   lax = Station { limits: Limits { ..station.limits, min_samples: 1 } }
   expect is_allowed(role, state => state.stations.put(("bay", "pier"), lax)) == is_officer
   expect is_allowed(role, state => state.stations.put(("bay", "reef"), station)) == is_officer
+}
+
+test "only an officer can retire a station" {
+  role = each(Role.all)
+  is_saved = is_allowed(role, state => state.stations.put(("bay", "pier"), retired("unsafe")))
+  expect is_saved == (role != :technician)
+}
+
+test "nobody can undo or reword a retirement, though the station can be changed or removed" {
+  for changed in [station, retired("unsafe")] {
+    expect refusal(:admin, state => state.stations.put(("bay", "creek"), changed))
+      == "a station's retirement never changes"
+  }
+
+  lax = Station { ..retired("silted up"), limits: Limits { ..station.limits, min_samples: 1 } }
+  expect is_allowed(:officer, state => state.stations.put(("bay", "creek"), lax))
+  expect is_allowed(:officer, state => state.stations.remove(("bay", "creek")))
 }
 
 test "only an officer can add a closure rule, and an area has at most 50" {
@@ -150,9 +172,9 @@ test "an area has at most 100,000 samples" {
   })
 }
 
-test "an area has at most 500 stations" {
+test "an area has at most 500 stations, counting those that are retired" {
   expect_quota(500, "An area can have at most 500 stations.", (state, count) => {
-    for i in 1..count { state.stations.put(("bay", "{i}"), station) }
+    for i in 2..count { state.stations.put(("bay", "{i}"), station) }
   })
 }
 
