@@ -89,15 +89,21 @@ number is over `high_above`, or it's above the range.
 
 **A sample is excluded** if it's `voided`, `outside_period` or, under a rule, `closed_after_rain`.
 
+**A retired station** is left out of a report's judgment only if it has nothing to judge: it has no
+samples, or each is void or outside the period. It's then in `retired_stations` instead of `stations`,
+with its `retired` (`reason`, `by` and `at`) and its `excluded` samples. Otherwise it's judged like any
+other, `min_samples` included. A closure rule has no part in that choice. Retiring can't be undone,
+and a retired station still takes samples, since results can come in late.
+
 **A rule** closes the area whenever `over_days` days in a row have `rain_mm` or more between them. It
 stays closed for `close_days` days, beginning with the last of those. A rule is tried only if every
 day that could affect the period has a reading, so record dry days as 0. Otherwise its outcome is
 `rainfall_missing`, and `missing_rainfall` lists the days.
 
-**An area** is `approved` if it has stations and all of them pass with no closure. Otherwise it's
-`conditional` if they all pass under some rule, and `closure` then has the full trial of the one with
-the fewest closed days. Otherwise it's `not_approved`. `rules` sums up every rule, and a rule's
-`/trial` shows its stations and excluded samples.
+**An area** is `approved` if it has stations to judge and all of them pass with no closure. Otherwise
+it's `conditional` if they all pass under some rule, and `closure` then has the full trial of the one
+with the fewest closed days. Otherwise it's `not_approved`, as is an area with no station to judge.
+`rules` sums up every rule, and a rule's `/trial` shows its stations and excluded samples.
 
 ## What's proved, and what isn't
 

@@ -4,9 +4,10 @@ import time
 import ./days { Day, Period }
 import ./mpn { Estimate }
 import ./standard { Failure, Limits }
+import ./state { Retirement }
 
 pub data Sample { code: Text, collected_on: Day, estimate: Estimate, void_reason: Text? = none }
-pub data Station { code: Text, limits: Limits, samples: List<Sample> }
+pub data Station { code: Text, limits: Limits, samples: List<Sample>, retired: Retirement? = none }
 
 // Whether the area is closed on each day of a period.
 pub data Calendar { period: Period, closed: List<Bool> } where closed.size == period.days()
@@ -36,6 +37,15 @@ pub fn exclusion(sample: Sample, calendar: Calendar) -> Reason? {
   offset = time.days_between(calendar.period.from, sample.collected_on)
   is_closed = calendar.closed.get(offset) else return :outside_period
   if is_closed { :closed_after_rain } else { none }
+}
+
+// Whether a station is retired and has nothing to judge. This takes no calendar, since a closure
+// mustn't excuse a station by excluding its samples.
+pub fn is_left_out(station: Station, period: Period) -> Bool {
+  station.retired is not none
+    and station.samples.all(
+      sample => sample.void_reason is not none or not period.has(sample.collected_on)
+    )
 }
 
 pub data Excluded { sample: Sample, reason: Reason }

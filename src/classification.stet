@@ -3,10 +3,15 @@ import ./assessment { Calendar, Station, all_meet, passes }
 import ./closure { Depth, Rule, max_lead_days }
 import ./days { Period }
 
-// All that's known about an area. `rain` begins `max_lead_days` before the period, and has none for
-// a day with no record.
-pub data Survey { period: Period, stations: List<Station>, rain: List<Depth?> }
-  where rain.size == max_lead_days + period.days()
+// All that's known about an area. `stations` are those to be judged, and `left_out` are the retired
+// ones that have nothing to judge. `rain` begins `max_lead_days` before the period, and has none
+// for a day with no record.
+pub data Survey {
+  period: Period,
+  stations: List<Station>,
+  left_out: List<Station>,
+  rain: List<Depth?>,
+} where rain.size == max_lead_days + period.days()
 
 // The days whose rain could close a day of the period under this rule.
 pub fn Survey.rain_for(self, rule: Rule) -> [Depth?] {

@@ -5,7 +5,12 @@ fn survey_of(samples: [Sample]) -> Survey {
   var rain = List.filled(max_lead_days + 31, some(Depth(0)))
   rain[max_lead_days + 9] = 30
   rain[max_lead_days + 19] = 15
-  Survey { period: Period { from: may(1), to: may(31) }, stations: [station_with(samples)], rain }
+  Survey {
+    period: Period { from: may(1), to: may(31) },
+    stations: [station_with(samples)],
+    left_out: [],
+    rain,
+  }
 }
 
 fn rule(rain_mm: closure.Trigger, close_days: closure.CloseDays) -> Rule {

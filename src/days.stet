@@ -23,6 +23,10 @@ pub fn Period.days(self) -> Int {
   time.days_between(@from, @to) + 1
 }
 
+pub fn Period.has(self, day: Date) -> Bool {
+  @from.day_number() <= day.day_number() <= @to.day_number()
+}
+
 // A run of days, including both ends. Unlike a Period, it isn't something that a caller asks for.
 pub data Span { from: Date, to: Date }
 pub Span is Json

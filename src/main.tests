@@ -647,6 +647,142 @@ test "an area isn't approved on another area's stations, or on another period's 
   })
 }
 
+const two_days_trial = "/areas/bay/rules/two-days/trial?{first_of_may}"
+
+// The bay has no stations yet, a storm on May 3rd, and a rule that closes it then and the day
+// after.
+fn set_up_empty_bay() -> TestClient {
+  olga = hire("olga", :officer)
+  expect olga.put("/areas/bay", `{"name":"Oyster Bay"}`).status() == 201
+  expect olga.post(bay_rain, `{"from":"2026-04-29","mm":[0,0,0,0,30,0,0,0,0,0]}`).status() == 204
+  expect olga.put("/areas/bay/rules/two-days", rule_body(25, 2)).status() == 201
+  olga
+}
+
+// Adds the station "pier", which passes.
+fn set_up_clean_bay() -> TestClient {
+  olga = set_up_empty_bay()
+  expect olga.put("/areas/bay/stations/pier", limits).status() == 201
+  for day in [1, 7, 8] {
+    expect olga.post(pier_samples, sample_body("s{day}", "2026-05-0{day}", [0, 0, 0])).status()
+      == 201
+  }
+
+  olga
+}
+
+// Adds a retired station whose one sample is above the range.
+fn add_dirty_retired_station(olga: TestClient, station: Str, day: Str) {
+  path = "/areas/bay/stations/{station}"
+  expect olga.put(path, limits).status() == 201
+  expect olga.post("{path}/samples", sample_body("a", day, [5, 5, 5])).status() == 201
+  expect retire(olga, station, "no longer visited").status() == 200
+}
+
+// Returns one field of each item in the reply's list.
+pub fn column(reply: Reply, list: Str, field: Str) -> List<Text> {
+  List.filled_by(reply.int_at("{list}.size"), at => reply.text_at("{list}.{at}.{field}"))
+}
+
+test "retiring a station that was entered by mistake lets its area qualify, until a result comes" {
+  with_server(() => {
+    (olga, tom) = (set_up_clean_bay(), hire("tom", :technician))
+    add_mistyped_station(olga)
+    blocked = olga.get(bay_report)
+    expect blocked.text_at("classification") == "not_approved"
+    expect blocked.json_at("retired_stations") == "[]"
+    expect olga.get(two_days_trial).json_at("retired_stations") == "[]"
+
+    expect retire(olga, "peir", "typing mistake").status() == 200
+    report = olga.get(bay_report)
+    expect report.text_at("classification") == "approved"
+    expect column(report, "stations", "station") == ["pier"]
+    expect column(report, "retired_stations", "station") == ["peir"]
+    expect report.text_at("retired_stations.0.retired.reason") == "typing mistake"
+    expect report.text_at("retired_stations.0.retired.by") == "olga"
+    expect column(report, "retired_stations.0.excluded", "sample") == ["x"]
+    expect report.text_at("retired_stations.0.excluded.0.reason") == "voided"
+    expect report.text_at("retired_stations.0.excluded.0.note") == "wrong station"
+    expect report.json_at("retired_stations.0.excluded") == blocked.json_at("stations.0.excluded")
+
+    expect tom.post(peir_samples, sample_body("y", "2026-05-06", [5, 5, 5])).status() == 201
+    later = olga.get(bay_report)
+    expect later.text_at("classification") == "not_approved"
+    expect later.json_at("retired_stations") == "[]"
+    expect column(later, "stations", "station") == ["peir", "pier"]
+    expect later.json_at("stations.0.failures")
+      == `["too_few_samples","mean_too_high","too_many_high"]`
+  })
+}
+
+test "a closure doesn't excuse a retired station by excluding its only sample" {
+  with_server(() => {
+    olga = set_up_clean_bay()
+    add_dirty_retired_station(olga, "reef", "2026-05-04")
+    report = olga.get(bay_report)
+    expect report.text_at("classification") == "not_approved"
+    expect report.text_at("rules.0.outcome") == "fails_limits"
+
+    trial = olga.get(two_days_trial)
+    expect column(trial, "stations", "station") == ["pier", "reef"]
+    expect trial.json_at("retired_stations") == "[]"
+    expect trial.json_at("stations.1.failures") == `["too_few_samples"]`
+    expect column(trial, "stations.1.excluded", "reason") == ["closed_after_rain"]
+  })
+}
+
+test "a retired station is judged in just the periods that have one of its samples" {
+  with_server(() => {
+    olga = set_up_clean_bay()
+    add_dirty_retired_station(olga, "creek", "2026-04-30")
+    report = olga.get(bay_report)
+    expect report.text_at("classification") == "approved"
+    expect column(report, "retired_stations", "station") == ["creek"]
+    expect column(report, "retired_stations.0.excluded", "reason") == ["outside_period"]
+    expect report.text_at("retired_stations.0.excluded.0.result.reported") == ">1600"
+
+    for period in ["from=2026-04-30&to=2026-05-08", "from=2026-04-29&to=2026-04-30"] {
+      judged = olga.get("/areas/bay/classification?{period}")
+      expect judged.text_at("classification") == "not_approved"
+      expect column(judged, "stations", "station") == ["creek", "pier"]
+    }
+
+    earlier = olga.get("/areas/bay/classification?from=2026-04-29&to=2026-04-29")
+    expect column(earlier, "retired_stations", "station") == ["creek"]
+  })
+}
+
+test "a station that's left out is listed in the classification, its closure and a trial" {
+  with_server(() => {
+    olga = set_up_clean_bay()
+    add_mistyped_station(olga)
+    expect retire(olga, "peir", "typing mistake").status() == 200
+    expect olga.post(pier_samples, sample_body("s4", "2026-05-04", [5, 5, 5])).status() == 201
+    report = olga.get(bay_report)
+    expect report.text_at("classification") == "conditional"
+    expect report.text_at("closure.rule") == "two-days"
+      and report.int_at("closure.closed_days") == 2
+    expect column(report, "retired_stations", "station") == ["peir"]
+    expect column(report, "retired_stations.0.excluded", "reason") == ["voided"]
+
+    listed = report.json_at("retired_stations")
+    expect report.json_at("closure.retired_stations") == listed
+    expect olga.get(two_days_trial).json_at("retired_stations") == listed
+  })
+}
+
+test "an area whose stations are all left out isn't approved, and no rule passes" {
+  with_server(() => {
+    olga = set_up_empty_bay()
+    add_mistyped_station(olga)
+    expect retire(olga, "peir", "typing mistake").status() == 200
+    report = olga.get(bay_report)
+    expect report.text_at("classification") == "not_approved" and report.json_at("stations") == "[]"
+    expect report.text_at("rules.0.outcome") == "fails_limits"
+    expect olga.get(two_days_trial).json_at("passes") == "false"
+  })
+}
+
 // The last two tests find each route by themselves. If one of them can't make a request work, send
 // that route one here.
 fn set_up_people(name: Str) -> Customer {

@@ -12,7 +12,7 @@ import ./days { Period, Span }
 import ./mpn { Per100Ml }
 import ./samples { ResultView, result_view }
 import ./standard { Failure, Limits }
-import ./state { Code, State, database }
+import ./state { Code, Retirement, State, database }
 import ./surveys
 
 pub fn add_routes(edit router: http.Router<Text>) {
@@ -32,6 +32,7 @@ data AreaReport {
   period: Span,
   classification: Grade,
   stations: List<StationReport>,
+  retired_stations: List<RetiredReport>,
   closure: RuleReport?,
   rules: List<RuleSummary>,
   missing_rainfall: List<Span>,
@@ -135,6 +136,7 @@ fn area_report(area: Str, survey: Survey, rules: [(Text, Rule)]) -> AreaReport {
       :not_approved => :not_approved
     },
     stations: station_reports(survey, Calendar.always_open(survey.period)),
+    retired_stations: retired_reports(survey),
     closure: if found.class is :conditional(best) {
       rule_report(survey, rules[best].0, rules[best].1)
     } else {
@@ -212,6 +214,7 @@ data RuleReport is Json {
   closed_days: Int,
   closed: List<Span>,
   stations: List<StationReport>,
+  retired_stations: List<RetiredReport>,
 }
 
 // Returns none if a rainfall reading is missing.
@@ -233,6 +236,7 @@ fn rule_report(survey: Survey, rule: Str, terms: Rule) -> RuleReport? {
     closed_days: calendar.closed_count(),
     closed: days.spans(survey.period.from, calendar.closed),
     stations: station_reports(survey, calendar),
+    retired_stations: retired_reports(survey),
   }
 }
 
@@ -310,6 +314,22 @@ fn station_report(station: Station, calendar: Calendar) -> StationReport {
     above_range: found.counted.count(each => each.mark == :above_range),
     geometric_mean: standard.geometric_mean(found.counted, station.limits),
     excluded: found.excluded.map(excluded_view),
+  }
+}
+
+// A retired station that's left out of the judgment, so all of its samples are excluded.
+data RetiredReport is Json { station: Text, retired: Retirement, excluded: List<ExcludedView> }
+
+fn retired_reports(survey: Survey) -> List<RetiredReport> {
+  open = Calendar.always_open(survey.period)
+  survey.left_out.map(station => retired_report(station, open))
+}
+
+fn retired_report(station: Station, calendar: Calendar) -> RetiredReport {
+  RetiredReport {
+    station: station.code,
+    retired: station.retired else panic("only a retired station is left out"),
+    excluded: assessment.assess(station, calendar).excluded.map(excluded_view),
   }
 }
 

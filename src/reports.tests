@@ -2,7 +2,7 @@
 // the README, and calls none of the server's code. Its days are those of May 2026.
 import random
 import server/scenarios { Reply, TestClient }
-import ./main { hire, sample_body, with_server }
+import ./main { column, hire, sample_body, with_server }
 
 const model_count = 40
 const first_day = 6
@@ -276,11 +276,6 @@ fn expect_reports(olga: TestClient, area: Str, model: Model) {
     expect_stations(trial, model, closed)
     if chosen == code { expect report.json_at("closure") == trial.body }
   }
-}
-
-// Returns one field of each item in the reply's list.
-fn column(reply: Reply, list: Str, field: Str) -> List<Text> {
-  List.filled_by(reply.int_at("{list}.size"), at => reply.text_at("{list}.{at}.{field}"))
 }
 
 fn expect_lists(olga: TestClient, area: Str, model: Model) {

@@ -1,7 +1,7 @@
 // Gathering an area's stored rows for its classification. The claims say of each list that its
 // items are the area's own rows, that no row is left out, and by its size that none comes twice.
 import time { Date }
-import ./assessment { Sample, Station }
+import ./assessment { Sample, Station, is_left_out }
 import ./classification { Survey }
 import ./closure { Rule, max_lead_days }
 import ./days { Period, Span }
@@ -17,7 +17,10 @@ pub fn read(state: State, area: Str, period: Period) -> Survey {
 
   _ = state.area(area)
   rain = state.rain(area, Span { from: days.shifted(period.from, -max_lead_days), to: period.to })
-  Survey { period, stations: read_stations(state, area), rain }
+  var stations = read_stations(state, area)
+  left_out = stations.filter(station => is_left_out(station, period))
+  stations.retain(station => not is_left_out(station, period))
+  Survey { period, stations, left_out, rain }
 }
 
 // Whether there is a reading for each day whose rain could close a day of the period.
@@ -73,6 +76,7 @@ fn read_stations(state: State, area: Str) -> List<Station> {
       code,
       limits: row.value().limits,
       samples: read_samples(state, area, code),
+      retired: row.value().retired,
     })
   }
 
