@@ -4,7 +4,8 @@ import random
 import server/scenarios { Reply, TestClient }
 import ./main { column, hire, sample_body, with_server }
 
-const model_count = 40
+const model_count = 80
+const first_with_retirements = 40
 const first_day = 6
 const last_day = 17
 const period = "from=2026-05-06&to=2026-05-17"
@@ -12,7 +13,7 @@ const period = "from=2026-05-06&to=2026-05-17"
 // The two areas share a server and their stations' codes, and one code begins with the other. So a
 // report that took a row from the wrong place would differ from the model's.
 const area_codes = ["bay", "bay-2"]
-const station_codes = ["pier", "pier-2"]
+const station_codes = ["pier", "pier-2", "pier-3", "reef"]
 
 // `reported` is from the published table, and `tenths` is what that counts as.
 data Tubes { positive: [Int; 3], reported: Text, tenths: Int }
@@ -42,6 +43,7 @@ data ModelRule is Json { rain_mm: Int, over_days: Int, close_days: Int }
 // One area. `limits` has an item for each station, and `rules` is in the order of their codes.
 data Model {
   limits: List<ModelLimits> = [],
+  retired: Set<Int> = Set(),
   rain: Map<Int, Int> = Map(),
   samples: List<ModelSample> = [],
   rules: List<(Text, ModelRule)> = [],
@@ -77,7 +79,7 @@ fn random_model(seed: Int) -> Model {
     model.rules.push(("r{2 * number + rng.below(2)}", rule))
   }
 
-  for _ in station_codes {
+  for _ in 0..2 {
     model.limits.push(ModelLimits {
       min_samples: [3, 3, 7][rng.below(3)],
       max_geometric_mean: [14, 14, 20][rng.below(3)],
@@ -86,7 +88,29 @@ fn random_model(seed: Int) -> Model {
     })
   }
 
+  if seed >= first_with_retirements { model.add_retirements(edit rng) }
   model
+}
+
+// Adds two stations that were seldom visited, and retires most of the four. The new samples fall on
+// either side of the period's ends, and on days that a rule may close.
+fn Model.add_retirements(edit self, edit rng: random.Rng) {
+  for station in 2..4 {
+    @limits.push(ModelLimits { ..@limits[0], min_samples: 1 + rng.below(2) })
+    for number in 0..rng.below(4) {
+      @samples.push(ModelSample {
+        code: "s{9 - number}",
+        station,
+        day: [5, 5, 6, 7 + rng.below(10), 17, 18, 18][rng.below(7)],
+        tubes: if rng.below(3) == 0 { dirty[rng.below(2)] } else { clean[rng.below(4)] },
+        is_void: rng.below(3) == 0,
+      })
+    }
+  }
+
+  for station in 0..4 {
+    if rng.below(5) > 0 { @retired.add(station) }
+  }
 }
 
 fn date(day: Int) -> Text { "2026-05-{day.zero_pad(2)}" }
@@ -96,6 +120,10 @@ fn upload(olga: TestClient, area: Str, model: Model) {
   for station, limits in model.limits {
     path = "/areas/{area}/stations/{station_codes[station]}"
     expect olga.put(path, json.encode(limits)).status() == 201
+    if model.retired.has(station) {
+      body = json.object().put("reason", "gave up {area} {station}").finish()
+      expect olga.post("{path}/retire", body).status() == 200
+    }
   }
 
   for day, mm in model.rain {
@@ -173,8 +201,18 @@ fn ModelLimits.failures(self, kept: [Tubes]) -> List<Text> {
   missed
 }
 
+// A retired station is left out if none of its samples would count with no closure.
+fn Model.left_out(self) -> List<Int> {
+  @retired.keys().sorted().filter(station => @kept(station, Set()).is_empty())
+}
+
+fn Model.judged(self) -> List<Int> {
+  List.filled_by(@limits.size, station => station).filter(station => not @left_out().has(station))
+}
+
 fn Model.passes(self, closed: Set<Int>) -> Bool {
-  [0, 1].all(station => @limits[station].failures(@kept(station, closed)).is_empty())
+  not @judged().is_empty()
+    and @judged().all(station => @limits[station].failures(@kept(station, closed)).is_empty())
 }
 
 // Returns the code of the passing rule with the fewest closed days.
@@ -222,25 +260,36 @@ fn expect_results(report: Reply, path: Str, limits: ModelLimits, kept: [Tubes]) 
   }
 }
 
-fn expect_stations(report: Reply, model: Model, closed: Set<Int>) {
-  expect report.int_at("stations.size") == model.limits.size
-  for station, limits in model.limits {
-    path = "stations.{station}"
-    expect report.text_at("{path}.station") == station_codes[station]
-    expect_results(report, path, limits, model.kept(station, closed))
+fn expect_excluded(report: Reply, path: Str, model: Model, station: Int, closed: Set<Int>) {
+  excluded = model.samples
+    .filter(sample => sample.station == station and sample.reason(closed) is not none)
+    .sorted_by(sample => (sample.day, sample.code[..]))
+  expect report.int_at("{path}.excluded.size") == excluded.size
+  for at, sample in excluded {
+    listed = "{path}.excluded.{at}"
+    expect report.text_at("{listed}.sample") == sample.code
+    expect report.text_at("{listed}.collected_on") == date(sample.day)
+    expect report.text_at("{listed}.result.reported") == sample.tubes.reported
+    expect report.text_at("{listed}.reason") == sample.reason(closed)
+    expect report.json_at(listed).contains(`"note":"thawed"`) == sample.is_void
+  }
+}
 
-    excluded = model.samples
-      .filter(sample => sample.station == station and sample.reason(closed) is not none)
-      .sorted_by(sample => (sample.day, sample.code[..]))
-    expect report.int_at("{path}.excluded.size") == excluded.size
-    for at, sample in excluded {
-      listed = "{path}.excluded.{at}"
-      expect report.text_at("{listed}.sample") == sample.code
-      expect report.text_at("{listed}.collected_on") == date(sample.day)
-      expect report.text_at("{listed}.result.reported") == sample.tubes.reported
-      expect report.text_at("{listed}.reason") == sample.reason(closed)
-      expect report.json_at(listed).contains(`"note":"thawed"`) == sample.is_void
-    }
+fn expect_stations(report: Reply, area: Str, model: Model, closed: Set<Int>) {
+  expect report.int_at("stations.size") == model.judged().size
+  for at, station in model.judged() {
+    path = "stations.{at}"
+    expect report.text_at("{path}.station") == station_codes[station]
+    expect_results(report, path, model.limits[station], model.kept(station, closed))
+    expect_excluded(report, path, model, station, closed)
+  }
+
+  expect report.int_at("retired_stations.size") == model.left_out().size
+  for at, station in model.left_out() {
+    path = "retired_stations.{at}"
+    expect report.text_at("{path}.station") == station_codes[station]
+    expect report.text_at("{path}.retired.reason") == "gave up {area} {station}"
+    expect_excluded(report, path, model, station, closed)
   }
 }
 
@@ -250,7 +299,7 @@ fn expect_reports(olga: TestClient, area: Str, model: Model) {
   expect report.json_at("period") == `{"from":"2026-05-06","to":"2026-05-17"}`
   expect report.text_at("classification") == model.classification()
   expect report.json_at("missing_rainfall") == spans_json(model.missing_rain())
-  expect_stations(report, model, Set())
+  expect_stations(report, area, model, Set())
 
   chosen = if model.passes(Set()) { none } else { model.best_rule() }
   expect (report.json_at("closure") == "null") == (chosen is none)
@@ -273,16 +322,17 @@ fn expect_reports(olga: TestClient, area: Str, model: Model) {
     expect trial.json_at("passes") == "{model.passes(closed)}"
     expect trial.int_at("closed_days") == closed.size
     expect trial.json_at("closed") == spans_json(closed)
-    expect_stations(trial, model, closed)
+    expect_stations(trial, area, model, closed)
     if chosen == code { expect report.json_at("closure") == trial.body }
   }
 }
 
 fn expect_lists(olga: TestClient, area: Str, model: Model) {
-  expect column(olga.get("/areas/{area}/stations"), "stations", "station") == ["pier", "pier-2"]
+  codes = List.filled_by(model.limits.size, station => Text(station_codes[station]))
+  expect column(olga.get("/areas/{area}/stations"), "stations", "station") == codes
   expect column(olga.get("/areas/{area}/rules"), "rules", "rule")
     == model.rules.map(((code, _)) => code)
-  for station, code in station_codes {
+  for station, code in codes {
     own = model.samples.filter(sample => sample.station == station).map(sample => sample.code)
     expect column(olga.get("/areas/{area}/stations/{code}/samples"), "samples", "sample")
       == own.sorted()
@@ -308,8 +358,26 @@ test "the model's areas have every classification, and the cases that tell mista
   expect models.any(model => not model.missing_rain().is_empty())
   for station in 0..2 {
     expect models.any(model => {
-      one_standard = Model { ..model, limits: List.filled(2, model.limits[station]) }
+      one_standard = Model {
+        ..model,
+        limits: List.filled(model.limits.size, model.limits[station]),
+      }
+
       one_standard.classification() == "approved" and model.classification() != "approved"
     })
   }
+}
+
+test "the model's areas have retired stations that are left out, and some that decide the outcome" {
+  models = List.filled_by(model_count, seed => random_model(seed))
+  with_two_left_out = models.filter(model => model.left_out().size == 2)
+  expect Set.of(with_two_left_out.map(model => model.classification())).size == 3
+  expect models.any(model => model.passes(Set()) and model.judged().any(station => station >= 2))
+
+  // A rule excludes all that a retired station had to judge.
+  expect models.any(model => model.rules.any(((_, rule)) => {
+    closed = model.closed(rule) else return false
+    model.judged()
+      .any(station => model.retired.has(station) and model.kept(station, closed).is_empty())
+  }))
 }
