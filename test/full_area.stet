@@ -103,25 +103,46 @@ pub fn check_area_is_full(api: web.Client) {
   if reply.status != 409 { panic("a sample over the quota got {reply.status}") }
 }
 
-// Leaves each station its first sample, and the last its dirty one too. JSON doubles each quote, so
-// no reason is longer in a report.
+// JSON doubles each quote, so no reason is longer in a report.
+fn longest_reason() -> Text { json.object().put("reason", "a" + `"`.repeat(499)).finish() }
+
+fn void(api: web.Client, station: Int, number: Int) {
+  path: Url = "/areas/bay/stations/{station.zero_pad(3)}/samples/{number.zero_pad(64)}/void"
+  send(api, "POST", path, longest_reason())
+}
+
+// Leaves each station its first sample, and the last its dirty one too.
 pub fn void_the_rest(api: web.Client) {
-  body = json.object().put("reason", "a" + `"`.repeat(499)).finish()
   _ = tasks.map_index(
     64,
     worker => for station in 0..station_count {
-      for number in 1 + worker..sample_count(station) by 64 {
-        path: Url = "/areas/bay/stations/{station.zero_pad(3)}/samples/{number.zero_pad(64)}/void"
-        send(api, "POST", path, body)
-      }
+      for number in 1 + worker..sample_count(station) by 64 { void(api, station, number) }
     },
   )
 }
 
+// After `void_the_rest`, this leaves only the last station anything to judge.
+pub fn void_first_samples(api: web.Client) {
+  for station in 0..station_count - 1 { void(api, station, 0) }
+}
+
+pub fn retire_every_station(api: web.Client) {
+  for station in 0..station_count {
+    send(api, "POST", "/areas/bay/stations/{station.zero_pad(3)}/retire", longest_reason())
+  }
+}
+
 pub data Excluded is Json { reason: Text }
 pub data Station is Json { counted: Int, excluded: List<Excluded> }
-pub data Closure is Json { rule: Text, stations: List<Station> }
-pub data Report is Json { classification: Text, stations: List<Station>, closure: Closure? }
+pub data Retired is Json { excluded: List<Excluded> }
+pub data Closure is Json { rule: Text, stations: List<Station>, retired_stations: List<Retired> }
+
+pub data Report is Json {
+  classification: Text,
+  stations: List<Station>,
+  retired_stations: List<Retired>,
+  closure: Closure?,
+}
 
 pub fn classify(api: web.Client, from: Str, to: Str) -> Report {
   began = Clock.monotonic()
@@ -131,8 +152,9 @@ pub fn classify(api: web.Client, from: Str, to: Str) -> Report {
   json.decode<Report>(reply.body)
 }
 
-pub fn check_every_sample_is_there(stations: [Station]) {
-  if stations.sum(station => station.counted + station.excluded.size) != 100_000 {
+pub fn check_every_sample_is_there(stations: [Station], retired: [Retired]) {
+  at_judged = stations.sum(station => station.counted + station.excluded.size)
+  if at_judged + retired.sum(station => station.excluded.size) != 100_000 {
     panic("a sample is lost")
   }
 }
