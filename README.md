@@ -110,13 +110,17 @@ with the fewest closed days. Otherwise it's `not_approved`, as is an area with n
 Proved of the classification and the trial that the routes return, whatever is stored:
 - They're worked out from all of that area's stored stations, samples and rain, and no other area's.
   Each station is judged by its own limits. A classification tries just that area's rules.
-- An area is approved just when it has stations and each meets all three limits, in exact arithmetic.
-  It's conditional only if each meets them under the rule in `closure`. No passing rule closes fewer
-  days than that one, a tie goes to the code that sorts first, and an area that has a passing rule is
-  never left not approved.
+- A station is left out just when it's retired and has no sample in the period that isn't void. It's
+  then in `retired_stations`, with its stored `retired`. Every other station is judged, with no
+  closure and under every rule, so retiring never hides a result.
+- An area is approved just when it has stations to judge and each meets all three limits, in exact
+  arithmetic. It's conditional only if each meets them under the rule in `closure`. No passing rule
+  closes fewer days than that one, a tie goes to the code that sorts first, and an area that has a
+  passing rule is never left not approved.
 - A result above the range never brings a station's mean within its limit.
 - A rule closes just the days described above, and isn't tried if a reading that it needs is missing.
 - Each sample is either counted or listed as excluded, with the right reason and its stored result.
+  That goes for a retired station's too.
 - Each station's `failures` and its counts of results are right, as are each rule's outcome and its
   number of closed days.
 
@@ -124,12 +128,13 @@ Proved of every route that saves, including any that's added later:
 - A new sample is stored with the result that the MPN code gives for its stored tubes. That's marked
   below or above the range just when no tube or every tube is positive, and never counts as zero.
 - No route can change or remove a sample, apart from voiding it once, or remove its station.
+- No route can undo or reword a station's retirement. One with no samples can still be removed.
 
 The proofs trust the library's store. Those about a report stop at the record that its handler
 returns, and don't say that a request is answered.
 
 Checked on every change, and not proved: only an officer changes areas, stations, limits or rules,
-voids a sample or corrects rainfall, and the quotas hold.
+retires a station, voids a sample or corrects rainfall, and the quotas hold.
 
 Only tested:
 - The MPN's number, against published tables and a separate search for the likelihood's peak. That
@@ -138,5 +143,6 @@ Only tested:
 - Reading a request, storing what it sent, giving a report the latest saved data, and writing the
   JSON. A plain model checks those through the whole server, with two areas at once.
 - What's only there for people to read: the `geometric_mean`, the `reported` text, the dates in
-  `closed` and `missing_rainfall`, and the routes that list or show stored rows.
+  `closed` and `missing_rainfall`, the order of stations and excluded samples, and the routes that
+  list or show stored rows.
 - Sign-in and roles, simultaneous requests, crashes and disk faults, and an area that fills its quotas.

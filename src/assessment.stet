@@ -42,6 +42,13 @@ pub fn exclusion(sample: Sample, calendar: Calendar) -> Reason? {
 // Whether a station is retired and has nothing to judge. This takes no calendar, since a closure
 // mustn't excuse a station by excluding its samples.
 pub fn is_left_out(station: Station, period: Period) -> Bool {
+  spec first = period.from.day_number()
+  spec last = period.to.day_number()
+  claim result
+    == (station.retired is not none and every sample in station.samples {
+      sample.void_reason is not none or not (first <= sample.collected_on.day_number() <= last)
+    })
+
   station.retired is not none
     and station.samples.all(
       sample => sample.void_reason is not none or not period.has(sample.collected_on)

@@ -57,12 +57,25 @@ fn classify_stored(state: State, area: Str, period: Period) -> AreaReport {
   }
 
   // The harm: an area qualifies, though a station that's stored for it doesn't pass its own limits
-  // or has samples that aren't accounted for.
+  // or has samples that aren't accounted for. Retiring doesn't excuse one that has a result.
   claim if succeeds and result.classification != :not_approved {
     every code: Text {
-      if state.stations.row((area, code)) is some(stored) {
+      if state.stations.row((area, code)) is some(stored)
+          and surveys.must_be_judged(state, area, code, period) {
         any shown in result.deciding_stations() {
           shown.clears(code, stored.limits, state.samples.count_in(:under((area, code))))
+        }
+      }
+    }
+  }
+
+  // Or a station that isn't judged goes unmentioned, or some of its samples do.
+  claim if succeeds {
+    every code: Text {
+      if state.stations.row((area, code)) is some(stored)
+          and not surveys.must_be_judged(state, area, code, period) {
+        any shown in result.retired_stations {
+          shown.accounts_for(code, stored.retired, state.samples.count_in(:under((area, code))))
         }
       }
     }
@@ -91,6 +104,7 @@ fn area_report(area: Str, survey: Survey, rules: [(Text, Rule)]) -> AreaReport {
   claim result.area == area
     and result.period == Span { from: survey.period.from, to: survey.period.to }
   claim result.stations == station_reports(survey, open)
+  claim result.retired_stations == retired_reports(survey)
   claim (result.classification == :approved) == assessment.all_meet(survey.stations, open)
   claim (result.classification == :conditional) == (result.closure is not none)
   claim if result.classification == :not_approved {
@@ -116,6 +130,14 @@ fn area_report(area: Str, survey: Survey, rules: [(Text, Rule)]) -> AreaReport {
     every station in survey.stations {
       any shown in result.deciding_stations() {
         shown.clears(station.code, station.limits, station.samples.size)
+      }
+    }
+  }
+
+  claim every station in survey.left_out {
+    if assessment.is_left_out(station, survey.period) {
+      any shown in result.retired_stations {
+        shown.accounts_for(station.code, station.retired, station.samples.size)
       }
     }
   }
@@ -226,6 +248,7 @@ fn rule_report(survey: Survey, rule: Str, terms: Rule) -> RuleReport? {
       and report.passes == assessment.all_meet(survey.stations, calendar)
       and report.closed_days == calendar.closed.count(closed => closed)
       and report.stations == station_reports(survey, calendar)
+      and report.retired_stations == retired_reports(survey)
   }
 
   calendar = try survey.calendar(terms)
@@ -290,17 +313,7 @@ fn station_report(station: Station, calendar: Calendar) -> StationReport {
 
   // It lists just the samples that are excluded.
   claim result.counted + result.excluded.size == station.samples.size
-  claim every sample in station.samples {
-    if assessment.exclusion(sample, calendar) is some(reason) {
-      any listed in result.excluded { listed.shows(sample) and listed.reason == reason }
-    }
-  }
-
-  claim every listed in result.excluded {
-    any sample in station.samples {
-      listed.shows(sample) and assessment.exclusion(sample, calendar) == listed.reason
-    }
-  }
+  claim lists_exclusions(result.excluded, station, calendar)
 
   found = assessment.assess(station, calendar)
   StationReport {
@@ -320,12 +333,39 @@ fn station_report(station: Station, calendar: Calendar) -> StationReport {
 // A retired station that's left out of the judgment, so all of its samples are excluded.
 data RetiredReport is Json { station: Text, retired: Retirement, excluded: List<ExcludedView> }
 
+// Whether this shows that station as retired, with each of its samples excluded.
+spec fn RetiredReport.accounts_for(
+  self,
+  code: Str,
+  retired: Retirement?,
+  sample_count: Int,
+) -> Bool {
+  @station == code and @retired == retired and @excluded.size == sample_count
+}
+
 fn retired_reports(survey: Survey) -> List<RetiredReport> {
+  claim result.size == survey.left_out.size
+  claim every at, station in survey.left_out {
+    result[at] == retired_report(station, Calendar.always_open(survey.period))
+  }
+
+  claim every at, station in survey.left_out {
+    if assessment.is_left_out(station, survey.period) {
+      result[at].accounts_for(station.code, station.retired, station.samples.size)
+    }
+  }
+
   open = Calendar.always_open(survey.period)
   survey.left_out.map(station => retired_report(station, open))
 }
 
 fn retired_report(station: Station, calendar: Calendar) -> RetiredReport {
+  claim result.station == station.code and result.retired == station.retired
+  claim lists_exclusions(result.excluded, station, calendar)
+  claim if assessment.is_left_out(station, calendar.period) {
+    result.excluded.size == station.samples.size
+  }
+
   RetiredReport {
     station: station.code,
     retired: station.retired else panic("only a retired station is left out"),
@@ -348,6 +388,20 @@ spec fn ExcludedView.shows(self, sample: Sample) -> Bool {
     and @result.mark == sample.estimate.mark
     and @result.per_100_ml == sample.estimate.density
     and @note == sample.void_reason
+}
+
+// Whether this has just the station's excluded samples, each with its reason.
+spec fn lists_exclusions(excluded: [ExcludedView], station: Station, calendar: Calendar) -> Bool {
+  every sample in station.samples {
+    if assessment.exclusion(sample, calendar) is some(reason) {
+      any listed in excluded { listed.shows(sample) and listed.reason == reason }
+    }
+  }
+    and every listed in excluded {
+      any sample in station.samples {
+        listed.shows(sample) and assessment.exclusion(sample, calendar) == listed.reason
+      }
+    }
 }
 
 fn excluded_view(excluded: Excluded) -> ExcludedView {

@@ -11,16 +11,58 @@ pub fn read(state: State, area: Str, period: Period) -> Survey {
   claim succeeds == (state.areas.row(area) is not none)
   claim if succeeds {
     result.period == period
-      and are_stations_of(result.stations, state, area)
+      and has_stations_of(result, state, area)
       and has_rain_of(result, state, area)
   }
 
   _ = state.area(area)
   rain = state.rain(area, Span { from: days.shifted(period.from, -max_lead_days), to: period.to })
-  var stations = read_stations(state, area)
-  left_out = stations.filter(station => is_left_out(station, period))
-  stations.retain(station => not is_left_out(station, period))
+  all = read_stations(state, area)
+  prove every station in all {
+    is_left_out(station, period) == not must_be_judged(state, area, station.code, period)
+  } by {
+    left_out_fits_stored_rows(station, state, area, period)
+  }
+
+  (stations, left_out) = split(all, period)
   Survey { period, stations, left_out, rain }
+}
+
+// Returns the stations to be judged, and those that are left out.
+fn split(take stations: List<Station>, period: Period) -> (List<Station>, List<Station>) {
+  claim result.0.size + result.1.size == (old stations).size
+  claim every station in result.0 {
+    (old stations).has(station) and not is_left_out(station, period)
+  }
+
+  claim every station in result.1 { (old stations).has(station) and is_left_out(station, period) }
+  claim every station in old stations { result.0.has(station) or result.1.has(station) }
+
+  var judged = List<Station>(), left_out = List<Station>()
+  for station in take stations {
+    if is_left_out(station, period) { left_out.push(station) } else { judged.push(station) }
+  }
+
+  (judged, left_out)
+}
+
+proof fn left_out_fits_stored_rows(station: Station, state: State, area: Str, period: Period) {
+  require is_stored_station(station, state, area)
+  claim is_left_out(station, period) == not must_be_judged(state, area, station.code, period)
+}
+
+// Whether a stored station has a sample in the period that isn't void.
+pub spec fn has_result(state: State, area: Str, station: Str, period: Period) -> Bool {
+  any code: Text {
+    state.samples.row((area, station, code)) is some(sample)
+      and sample.voided is none
+      and period.from.day_number() <= sample.collected_on.day_number() <= period.to.day_number()
+  }
+}
+
+pub spec fn must_be_judged(state: State, area: Str, station: Str, period: Period) -> Bool {
+  state.stations.row((area, station)) is some(stored)
+    and (stored.retired is none or has_result(state, area, station, period))
 }
 
 // Whether there is a reading for each day whose rain could close a day of the period.
@@ -42,6 +84,25 @@ spec fn has_rain_of(survey: Survey, state: State, area: Str) -> Bool {
   }
 }
 
+spec fn has_stations_of(survey: Survey, state: State, area: Str) -> Bool {
+  survey.stations.size + survey.left_out.size == state.stations.count_in(:under(area))
+    and every station in survey.stations {
+      is_stored_station(station, state, area)
+        and must_be_judged(state, area, station.code, survey.period)
+    }
+    and every station in survey.left_out {
+      is_stored_station(station, state, area)
+        and is_left_out(station, survey.period)
+        and not must_be_judged(state, area, station.code, survey.period)
+    }
+    and every code: Text {
+      if state.stations.row((area, code)) is not none {
+        (any station in survey.stations { station.code == code })
+          or (any station in survey.left_out { station.code == code })
+      }
+    }
+}
+
 spec fn are_stations_of(stations: [Station], state: State, area: Str) -> Bool {
   stations.size == state.stations.count_in(:under(area))
     and every station in stations { is_stored_station(station, state, area) }
@@ -53,7 +114,9 @@ spec fn are_stations_of(stations: [Station], state: State, area: Str) -> Bool {
 }
 
 spec fn is_stored_station(station: Station, state: State, area: Str) -> Bool {
-  state.stations.row((area, station.code))?.limits == station.limits
+  state.stations.row((area, station.code)) is some(stored)
+    and station.limits == stored.limits
+    and station.retired == stored.retired
     and are_samples_of(station.samples, state, area, station.code)
 }
 
