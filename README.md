@@ -105,6 +105,19 @@ it's `conditional` if they all pass under some rule, and `closure` then has the 
 with the fewest closed days. Otherwise it's `not_approved`, as is an area with no station to judge.
 `rules` sums up every rule, and a rule's `/trial` shows its stations and excluded samples.
 
+## Limits that you should know
+
+- **A report speaks only for the period that its request names.** It isn't the area's official
+  standing. Any member can get `approved` by naming only the clean days, however long ago.
+- **A result above the range may be understated in a mean.** Against the usual limits >1600 counts as
+  1700, so nine samples of 7.8 and one of >1600 pass a limit of 14, though a true 3,000 wouldn't.
+- **An unlikely pattern of tubes gets its estimate,** with no warning. So 5-5-5 mistyped as 0-5-5 is
+  19. An officer can void it.
+- **A sample from a closure's first day is excluded,** even if it was taken before the rain, since
+  the area is closed for all of that day.
+- **Samples from the same station and day each count,** so one visit can meet `min_samples`.
+- **An admin sets and resets passwords,** and so could act in any member's name.
+
 ## What's proved, and what isn't
 
 Proved of the classification and the trial that the routes return, whatever is stored:

@@ -631,6 +631,31 @@ test "a sample whose tubes all turned positive doesn't get a failing area approv
   })
 }
 
+test "samples from one day each count, and nine of 7.8 outweigh one of >1600" {
+  with_server(() => {
+    olga = set_up_bay()
+    for i in 0..10 {
+      positive = if i == 0 { [5, 5, 5] } else { [3, 0, 0] }
+      reply = olga.post(pier_samples, sample_body("s{i}", "2026-05-01", positive))
+      expect reply.text_at("result.reported") == if i == 0 { ">1600" } else { "7.8" }
+    }
+
+    report = olga.get(bay_report)
+    expect report.text_at("classification") == "approved"
+      and report.int_at("stations.0.counted") == 10
+  })
+}
+
+test "an unlikely pattern of tubes gets its estimate, and a closure's first day excludes it" {
+  with_server(() => {
+    olga = set_up_clean_bay()
+    reply = olga.post(pier_samples, sample_body("a", "2026-05-03", [0, 5, 5]))
+    expect reply.text_at("result.reported") == "19"
+    expect column(olga.get(two_days_trial), "stations.0.excluded", "reason")
+      == ["closed_after_rain"]
+  })
+}
+
 test "an area isn't approved on another area's stations, or on another period's samples" {
   with_server(() => {
     olga = set_up_stormy_bay()
