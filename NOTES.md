@@ -1,7 +1,9 @@
 # Notes
 
 ## Open questions
-None.
+- Should `not_approved` be allowed past an area's quota of 1,000 adoptions? The ticket calls it
+  "always allowed", which we read as needing no records. So the quota holds for it too, and a full
+  area can't be closed that way after a spill. Entering a new station would still close it.
 
 ## Rules that must always hold
 1. An area is never approved, outright or under a closure rule, while any of its stations fails or
@@ -18,6 +20,9 @@ None.
    station is judged by its own limits.
 10. Retiring never hides a result. While a station has a sample in the period that isn't void, the
     area can't be approved or conditional unless that station passes.
+11. An area is open only on a day when an officer's adoption allows it, its stations pass, and the
+    recorded rain shows that the adopted rule, if any, leaves that day open.
+12. Only an officer can adopt, and an adoption is never changed or lost.
 
 ## Other rules
 - Every member can read all of the laboratory's records, and strangers none.
@@ -30,10 +35,10 @@ None.
 - A retired station has nothing to judge if each of its samples is void or outside the period. It's
   then listed in `retired_stations`, in order of code. A closure rule has no part in that choice.
 - A station that isn't retired has no `retired` field, as a sample that isn't void has no `voided`.
-- A reason for voiding or retiring, or an area's name, needs a letter or a digit. It can't have
-  control codes, apart from tabs and line breaks.
-- A day is a date in the laboratory's calendar, from 1900 on. A sample or a reading is refused if its
-  day hasn't begun anywhere on Earth.
+- A reason for voiding, retiring or adopting, or an area's name, needs a letter or a digit. It can't
+  have control codes, apart from tabs and line breaks.
+- A day is a date in the laboratory's calendar, from 1900 on. A sample, a reading, an adoption's
+  `starts` or a request for a status is refused if its day hasn't begun anywhere on Earth.
 - A sample that has several reasons for exclusion gets the first of voided, outside the period and
   closed after rain.
 - A station's excluded samples are listed by day, and then by code.
@@ -43,13 +48,22 @@ None.
 - Of passing rules with equally few closed days, the one whose code sorts first is chosen.
 - A rule that lacks a reading is left out of that choice, so a later reading may bring a better one.
 - A classification isn't stored. It uses the current limits, rules, readings and retirements,
-  whatever its period.
+  whatever its period, and adoptions have no part in it.
+- An adoption's `from`, `starts` and `until` are in that order, and span no more than a period may.
+  It names a `rule` just when it's `conditional`, and a null `rule` counts as none.
+- An adoption that the records don't support gets 409 and takes no number. The code is
+  `rainfall_missing` if its rule can't be tried, and otherwise `fails_limits`.
+- A later adoption takes over from the day it starts, even if that's before an earlier one's start.
+  So a backdated one can reopen days that `not_approved` had closed.
+- A status isn't stored. Only the adoption and its terms are fixed, and the rest is judged afresh.
+- `earliest_reopening` supposes no rain after the day asked for, even where some is recorded. It
+  never opens a day, which takes that day's own reading.
 - A test has 1 to 10 dilutions, each of 1 to 100 tubes of 0.000001 to 1,000 mL, and 2 tubes at least.
 - A rule adds up rain over at most 30 days, and closes for at most 365. A period is at most 36,525
   days, and one request records at most 3,660 days of rain.
-- The quotas are 10,000 areas, and for each 500 stations, 50 rules, 50,000 days of rain and 100,000
-  samples, of which one station may have 10,000. Void samples count toward those. A write that goes
-  over one gets 409.
+- The quotas are 10,000 areas, and for each 500 stations, 50 rules, 1,000 adoptions, 50,000 days of
+  rain and 100,000 samples, of which one station may have 10,000. Void samples count toward those. A
+  write that goes over one gets 409.
 
 The owner has settled these, so keep them as they are:
 - A request names its period, and a report speaks for that period alone.
