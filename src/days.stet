@@ -9,9 +9,11 @@ pub type Day = Date where it.year >= 1900, "must be in 1900 or later"
 // The server doesn't know the laboratory's time zone, and the earliest is 14 hours ahead of UTC.
 pub fn has_begun(day: Date, now: Moment) -> Bool { day.start_of_day() <= now + 14h }
 
+const max_period_days = 36_525
+
 // This includes both ends.
 pub data Period { from: Day, to: Day }
-  where 0 <= time.days_between(from, to) < 36_525,
+  where 0 <= time.days_between(from, to) < max_period_days,
     "must be a period of at most 100 years, with from no later than to"
 
 pub Period is http.Query
@@ -25,6 +27,12 @@ pub fn Period.days(self) -> Int {
 
 pub fn Period.has(self, day: Date) -> Bool {
   @from.day_number() <= day.day_number() <= @to.day_number()
+}
+
+// Whether these days are in order, though they may be equal, and span no more than a period may.
+pub fn fit_a_period(first: Date, middle: Date, last: Date) -> Bool {
+  first.day_number() <= middle.day_number() <= last.day_number()
+    and time.days_between(first, last) < max_period_days
 }
 
 // A run of days, including both ends. Unlike a Period, it isn't something that a caller asks for.

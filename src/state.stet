@@ -6,7 +6,7 @@ import server/saved_state { Tx }
 import server/store
 import ./access { Role }
 import ./closure { Depth, Rule }
-import ./days { Day, Span }
+import ./days { Day, Span, fit_a_period }
 import ./mpn { Estimate, Series }
 import ./standard { Limits }
 
@@ -43,6 +43,21 @@ pub data Sample {
   voided: Voiding? = none,
 }
 
+// The terms are a copy, so they stay in effect if the rule is changed or deleted.
+pub data AdoptedRule { code: Code, terms: Rule }
+pub type Standing = approved | conditional(AdoptedRule) | not_approved
+
+// What an officer decided for the days from `starts` to `until`. Samples count from `from` on.
+pub data Adoption {
+  standing: Standing,
+  reason: Reason,
+  from: Day,
+  starts: Day,
+  until: Day,
+  by: Text,
+  at: Moment,
+} where fit_a_period(from, starts, until)
+
 // Every key begins with an area's code.
 pub type State {
   pub areas: store.Table<Text, Area> = store.Table(),
@@ -51,6 +66,8 @@ pub type State {
   pub samples: store.Table<(Text, Text, Text), Sample> = store.Table(),
   pub rainfall: store.Table<(Text, Date), Depth> = store.Table(),
   pub closure_rules: store.Table<(Text, Text), Rule> = store.Table(),
+  // by area and number
+  pub adoptions: store.Table<(Text, Int), Adoption> = store.Table(),
 }
 
 pub State is store.Tables
@@ -92,7 +109,7 @@ pub State is saved_state.Stored {
   // These run after every change, whichever route made it. If one is broken, nothing is saved.
   fn rules(before: State, after: State, edit tx: Tx) {
     // A new table won't compile until it's listed here.
-    State { areas, stations, samples, rainfall, closure_rules } = after
+    State { areas, stations, samples, rainfall, closure_rules, adoptions } = after
 
     is_officer = tx.role >= Role.officer.rank
     keeps_setup = areas.all_changes(before.areas, (_, _, _) => false)
@@ -148,6 +165,13 @@ pub State is saved_state.Stored {
       rainfall.all_changes(before.rainfall, (_, was, now) => was is none or was == now)
     tx.guard_rule("only an officer can correct rainfall", only_adds_rain or is_officer)
 
+    adopts_nothing = adoptions.all_changes(before.adoptions, (_, _, _) => false)
+    tx.guard_rule("only an officer can adopt", adopts_nothing or is_officer)
+
+    adoptions_are_kept = adoptions.all_old_rows(before.adoptions, _ => false)
+    kept_adoptions = tx.keeps_rule("an adoption is never changed or removed", adoptions_are_kept)
+    proved require kept_adoptions
+
     guard_quotas(before, after, edit tx)
   }
 }
@@ -193,5 +217,14 @@ fn guard_quotas(before: State, after: State, edit tx: Tx) {
       after.closure_rules.count_under(area) <= 50
     }),
     message: "An area can have at most 50 closure rules.",
+  )
+
+  tx.guard_rule(
+    "the quota of adoptions",
+    after.adoptions.all_changes(
+      before.adoptions,
+      ((area, _), _, _) => after.adoptions.count_under(area) <= 1_000,
+    ),
+    message: "An area can have at most 1,000 adoptions.",
   )
 }

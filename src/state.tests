@@ -23,6 +23,16 @@ fn retired(reason: Reason) -> Station {
 
 const rule = Rule { rain_mm: 25, over_days: 1, close_days: 7 }
 
+const adoption = Adoption {
+  standing: :conditional(AdoptedRule { code: "storm", terms: rule }),
+  reason: "annual review",
+  from: Date { year: 2026, month: 5, day: 1 },
+  starts: Date { year: 2026, month: 5, day: 8 },
+  until: Date { year: 2026, month: 5, day: 31 },
+  by: "olga",
+  at: Moment.epoch(),
+}
+
 // Returns the message of the rule that refuses this role's edit, or its name if it has none. The
 // edit starts from a State with two areas, each of which has rows in every table.
 fn refusal(role: Role, make_edit: fn(edit State)) -> Text? {
@@ -35,6 +45,7 @@ fn refusal(role: Role, make_edit: fn(edit State)) -> Text? {
     before.samples.put((area, "pier", "void"), voided("thawed"))
     before.rainfall.put((area, sample.collected_on), 12)
     before.closure_rules.put((area, "storm"), rule)
+    before.adoptions.put((area, 1), adoption)
   }
 
   var after = copy before, tx = saved_state.fake_tx("ann", Moment.epoch(), role.rank)
@@ -141,6 +152,23 @@ test "only an officer can correct rainfall" {
   expect is_allowed(role, state => state.rainfall.put(("bay", Date.from_day_number(0)), 30))
 }
 
+test "only an officer can adopt" {
+  role = each(Role.all)
+  is_saved = is_allowed(role, state => state.adoptions.put(("bay", 2), adoption))
+  expect is_saved == (role != :technician)
+}
+
+test "nobody can change or remove an adoption" {
+  never_changed = "an adoption is never changed or removed"
+  changed = each(
+    Adoption { ..adoption, standing: :approved },
+    Adoption { ..adoption, until: adoption.starts },
+    Adoption { ..adoption, reason: "second thoughts" },
+  )
+  expect refusal(:admin, state => state.adoptions.put(("bay", 1), changed)) == never_changed
+  expect refusal(:admin, state => state.adoptions.remove(("bay", 1))) == never_changed
+}
+
 // Adds rows until there are `quota` of them, and then one more. That has to be refused with a
 // message, or its caller would get 500.
 fn expect_quota(quota: Int, message: Str, fill_to: fn(edit State, Int)) {
@@ -175,6 +203,12 @@ test "an area has at most 100,000 samples" {
 test "an area has at most 500 stations, counting those that are retired" {
   expect_quota(500, "An area can have at most 500 stations.", (state, count) => {
     for i in 2..count { state.stations.put(("bay", "{i}"), station) }
+  })
+}
+
+test "an area has at most 1,000 adoptions" {
+  expect_quota(1_000, "An area can have at most 1,000 adoptions.", (state, count) => {
+    for number in 2..=count { state.adoptions.put(("bay", number), adoption) }
   })
 }
 
