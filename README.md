@@ -73,6 +73,8 @@ These are under `/areas/:area`:
 | `DELETE /rules/:rule` | officer | |
 | `GET /classification` | technician | `?from=&to=` |
 | `GET /rules/:rule/trial` | technician | `?from=&to=` |
+| `POST /adoptions` | officer | `classification`, `rule` if that's `conditional`, `reason`, `from`, `starts`, `until` |
+| `GET /adoptions` | technician | |
 
 ## How it decides
 

@@ -34,6 +34,11 @@ pub fn Survey.calendar(self, rule: Rule) -> Calendar? {
   Calendar { period: @period, closed: closure.closed_days(rule, needed.filter_map(mm => mm)) }
 }
 
+// With no rule the area is always open, which needs no readings.
+pub fn Survey.calendar_under(self, rule: Rule?) -> Calendar? {
+  if rule is some(terms) { @calendar(terms) } else { Calendar.always_open(@period) }
+}
+
 pub data Trial { passes: Bool, closed_days: Int }
 
 // Returns none if the rule can't be tried, for lack of a rainfall reading.

@@ -3,7 +3,7 @@
 import unicode
 import ./state { Reason }
 
-// Why an officer voids a sample or retires a station.
+// Why an officer voids a sample, retires a station or adopts a classification.
 pub type NewReason = Reason
   where is_legible(it), "must have a letter or a digit, and no control codes"
 

@@ -9,6 +9,7 @@ import server/members
 import server/saved_state
 import ./access { Role }
 import ./accounts
+import ./adoptions
 import ./areas
 import ./closure_rules
 import ./rainfall
@@ -23,6 +24,7 @@ fn add_routes(edit router: http.Router<Text>) {
   rainfall.add_routes(edit router)
   closure_rules.add_routes(edit router)
   reports.add_routes(edit router)
+  adoptions.add_routes(edit router)
   router.health("/healthz", () => true)
 }
 

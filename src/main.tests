@@ -4,6 +4,7 @@ import tasks
 import server/access_test { Customer }
 import server/request_search
 import server/scenarios { Reply, TestClient, anonymous, as_user, kill, start, wait }
+import ./adoptions { Form, not_approved }
 import ./mpn { Dilution }
 
 with scenarios
@@ -26,7 +27,7 @@ pub fn hire(name: Str, role: Role) -> TestClient {
 }
 
 // Makes two requests at once, in an order that differs from run to run, and returns their statuses.
-fn race(request: fn(Int) -> Reply) -> List<Int> {
+pub fn race(request: fn(Int) -> Reply) -> List<Int> {
   simulate(only: [], () => tasks.map_index(2, i => request(i).status()))
 }
 
@@ -111,7 +112,7 @@ test "an area is created once, and outlasts a crash" {
 const limits = `{"min_samples":3,"max_geometric_mean":14,"high_above":43,"max_high_percent":10}`
 
 // Sets up the area "bay" with the station "pier", and returns the officer who did.
-fn set_up_bay() -> TestClient {
+pub fn set_up_bay() -> TestClient {
   olga = hire("olga", :officer)
   expect olga.put("/areas/bay", `{"name":"Oyster Bay"}`).status() == 201
   expect olga.put("/areas/bay/stations/pier", limits).status() == 201
@@ -146,7 +147,7 @@ test "limits that are missing or out of range are refused" {
   })
 }
 
-const pier_samples = "/areas/bay/stations/pier/samples"
+pub const pier_samples = "/areas/bay/stations/pier/samples"
 
 // A five-tube test at 10, 1 and 0.1 mL.
 pub fn sample_body(code: Str, day: Str, positive: [Int; 3]) -> Text {
@@ -500,7 +501,7 @@ test "a request may record 3,660 days from 1900 on, and a period may have 36,525
   })
 }
 
-fn rule_body(rain_mm: Int, close_days: Int) -> Text {
+pub fn rule_body(rain_mm: Int, close_days: Int) -> Text {
   json.object().put("rain_mm", rain_mm).put("over_days", 1).put("close_days", close_days).finish()
 }
 
@@ -685,7 +686,7 @@ fn set_up_empty_bay() -> TestClient {
 }
 
 // Adds the station "pier", which passes.
-fn set_up_clean_bay() -> TestClient {
+pub fn set_up_clean_bay() -> TestClient {
   olga = set_up_empty_bay()
   expect olga.put("/areas/bay/stations/pier", limits).status() == 201
   for day in [1, 7, 8] {
@@ -839,12 +840,22 @@ fn set_up_people(name: Str) -> Customer {
   period = "from=2026-05-01&to=2026-05-02"
   expect technician.get("/areas/{name}/classification?{period}").status() == 200
   expect technician.get("/areas/{name}/rules/storm/trial?{period}").status() == 200
+  for code in ["c", "d", "e"] {
+    expect technician.post(path, sample_body(code, "2026-05-02", [1, 0, 0])).status() == 201
+  }
+
+  conditional = Form { classification: "conditional", rule: "storm", starts: "2026-05-02" }
+  for form in [Form { ..not_approved, starts: "2026-05-02" }, conditional] {
+    expect officer.post("/areas/{name}/adoptions", json.encode(form)).status() == 201
+  }
+
   Customer {
     people: [admin, officer, technician],
     refused: [
       (officer, "/members/*"),
       (technician, "/members/*"),
       (technician, "PUT DELETE /areas/*"),
+      (technician, "POST /areas/:area/adoptions"),
       (technician, "/areas/:area/stations/:station/retire"),
       (technician, "/areas/:area/stations/:station/samples/:sample/void"),
     ],

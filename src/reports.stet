@@ -24,7 +24,8 @@ pub fn add_routes(edit router: http.Router<Text>) {
   })
 }
 
-type Grade = approved | conditional | not_approved
+pub type Grade = approved | conditional | not_approved
+pub Grade is Json
 
 // `stations` is with the area always open. `closure` is the rule that a conditional area needs.
 data AreaReport {

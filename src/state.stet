@@ -47,6 +47,10 @@ pub data Sample {
 pub data AdoptedRule { code: Code, terms: Rule }
 pub type Standing = approved | conditional(AdoptedRule) | not_approved
 
+pub fn Standing.terms(self) -> Rule? {
+  if self is :conditional(rule) { rule.terms } else { none }
+}
+
 // What an officer decided for the days from `starts` to `until`. Samples count from `from` on.
 pub data Adoption {
   standing: Standing,

@@ -1,0 +1,203 @@
+// Scenes of adopting a classification. Dates are in 2026.
+import tasks
+import server/scenarios { Reply, TestClient, kill, start, wait }
+import ./main {
+  column, hire, pier_samples, race, rule_body, sample_body, set_up_bay, set_up_clean_bay,
+  with_server,
+}
+
+with scenarios
+
+pub const bay_adoptions = "/areas/bay/adoptions"
+
+pub data Form is Json {
+  classification: Text,
+  rule: Text? = none,
+  reason: Text = "annual review",
+  from: Text = "2026-05-01",
+  starts: Text = "2026-05-08",
+  until: Text = "2026-05-31",
+}
+
+pub const approved = Form { classification: "approved" }
+pub const two_days = Form { classification: "conditional", rule: "two-days" }
+pub const not_approved = Form { classification: "not_approved", reason: "sewage spill" }
+
+pub fn send(client: TestClient, form: Form) -> Reply {
+  client.post(bay_adoptions, json.encode(form))
+}
+
+pub fn submit_dirty_sample(client: TestClient, day: Str) -> Reply {
+  client.post(pier_samples, sample_body("dirty-{day}", day, [5, 5, 5]))
+}
+
+// The bay passes only under "two-days", which excludes its dirty sample of May 4th.
+pub fn set_up_fresh_bay() -> TestClient {
+  olga = set_up_clean_bay()
+  expect submit_dirty_sample(olga, "2026-05-04").status() == 201
+  olga
+}
+
+fn expect_conflict(reply: Reply, code: Str) {
+  expect reply.status() == 409 and reply.text_at("error") == code
+}
+
+test "an officer adopts what the records support, and nothing else is saved" {
+  with_server(() => {
+    (olga, tom) = (set_up_fresh_bay(), hire("tom", :technician))
+    expect_conflict(send(olga, approved), "fails_limits")
+    expect send(olga, Form { ..two_days, rule: none }).status() == 400
+    expect send(olga, Form { ..two_days, rule: "unknown" }).status() == 404
+    expect send(tom, two_days).status() == 403
+    expect send(olga, Form { ..two_days, until: "2026-05-07" }).status() == 400
+    expect_conflict(send(olga, Form { ..two_days, starts: "2026-05-07" }), "fails_limits")
+    expect_conflict(send(olga, Form { ..two_days, from: "2026-05-02" }), "fails_limits")
+    expect_conflict(send(olga, Form { ..two_days, starts: "2026-05-09" }), "rainfall_missing")
+    expect_conflict(send(olga, Form { ..two_days, from: "2026-04-29" }), "rainfall_missing")
+    expect tom.get(bay_adoptions).body == `{"adoptions":[]}`
+
+    reply = send(olga, two_days)
+    expect reply.status() == 201 and reply.is_time_near("at", 0s)
+    expect reply.body
+      == `{"number":1,"classification":"conditional","rule":"two-days",`
+        + `"terms":{"rain_mm":25.00,"over_days":1,"close_days":2},"reason":"annual review",`
+        + `"from":"2026-05-01","starts":"2026-05-08","until":"2026-05-31","by":"olga",`
+        + "\"at\":{reply.json_at("at")}}"
+    expect tom.get(bay_adoptions).json_at("adoptions") == "[{reply.body}]"
+  })
+}
+
+test "a bad form is refused" {
+  with_server(() => {
+    olga = set_up_clean_bay()
+    for form in [
+      Form { ..approved, classification: "open" },
+      Form { ..approved, rule: "two-days" },
+      Form { ..not_approved, rule: "unknown" },
+      Form { ..approved, reason: " " },
+      Form { ..approved, reason: "\u{200e}" },
+      Form { ..approved, reason: "a".repeat(501) },
+      Form { ..not_approved, from: "2026-05-09" },
+      Form { ..not_approved, from: "1899-12-31", starts: "1900-01-01", until: "1900-01-01" },
+      Form { ..not_approved, until: "2126-05-02" },
+      Form { ..two_days, rule: "unknown", starts: "2099-01-01", until: "2099-01-01" },
+    ] {
+      expect send(olga, form).status() == 400
+    }
+
+    expect olga.post("/areas/cove/adoptions", json.encode(not_approved)).status() == 404
+    expect olga.get("/areas/cove/adoptions").status() == 404
+    expect olga.get(bay_adoptions).int_at("adoptions.size") == 0
+
+    // This is 36,525 days.
+    expect send(olga, Form { ..approved, until: "2126-05-01" }).status() == 201
+  })
+}
+
+// Each scene starts just after 09:00 UTC on March 1st, 2027.
+test "an adoption can be for a single day, once that has begun anywhere" {
+  with_server(() => {
+    olga = set_up_bay()
+    form = Form { ..not_approved, from: "2027-03-02", starts: "2027-03-02", until: "2027-03-02" }
+    expect send(olga, form).status() == 400
+    wait(1h)
+    expect send(olga, form).status() == 201
+  })
+}
+
+test "a clean area can adopt any classification, and each area numbers its own" {
+  with_server(() => {
+    olga = set_up_clean_bay()
+    expect olga.put("/areas/bay-2", `{"name":"Empty Bay"}`).status() == 201
+    expect olga.post("/areas/bay-2/adoptions", json.encode(approved)).status() == 409
+    expect olga.post("/areas/bay-2/adoptions", json.encode(two_days)).status() == 404
+    expect olga.post("/areas/bay-2/adoptions", json.encode(not_approved)).int_at("number") == 1
+
+    for at, form in [two_days, approved, not_approved] {
+      reply = send(olga, form)
+      expect reply.int_at("number") == at + 1
+      expect reply.text_at("classification") == form.classification
+      expect reply.contains(`"rule":null,"terms":null`) == (form.rule is none)
+    }
+
+    with_null = json.encode(approved).replace(`"reason"`, `"rule":null,"reason"`)
+    expect olga.post(bay_adoptions, with_null).int_at("number") == 4
+    expect olga.get("/areas/bay-2/adoptions").int_at("adoptions.size") == 1
+  })
+}
+
+test "an adoption keeps its terms when its rule is changed or deleted, and outlasts a crash" {
+  with_server(() => {
+    olga = set_up_fresh_bay()
+    adopted = send(olga, two_days)
+    expect olga.put("/areas/bay/rules/two-days", rule_body(100, 2)).status() == 200
+    expect olga.get(bay_adoptions).json_at("adoptions.0") == adopted.body
+    expect olga.delete("/areas/bay/rules/two-days").status() == 204
+
+    kill()
+    start([])
+    expect olga.get(bay_adoptions).json_at("adoptions.0") == adopted.body
+  })
+}
+
+test "an area lists its 1,000 adoptions in order, and one more gets 409" {
+  set_time_limit(120s)
+  with_server(() => {
+    olga = set_up_bay()
+    for number in 1..=1_000 { expect send(olga, not_approved).int_at("number") == number }
+    refused = send(olga, not_approved)
+    expect refused.status() == 409 and refused.contains("at most 1,000 adoptions")
+
+    listed = json.decode<List<AdoptionView>>(olga.get(bay_adoptions).json_at("adoptions"))
+    expect listed.map(each => each.number) == List.filled_by(1_000, at => at + 1)
+  })
+}
+
+test "when two officers adopt at once, both are kept, each under its own number" {
+  with_server(() => {
+    officers = [set_up_fresh_bay(), hire("otto", :officer)]
+    expect race(i => send(officers[i], [two_days, not_approved][i])) == [201, 201]
+    listed = officers[0].get(bay_adoptions)
+    expect column(listed, "adoptions", "by").sorted() == ["olga", "otto"]
+    expect listed.int_at("adoptions.0.number") == 1 and listed.int_at("adoptions.1.number") == 2
+  })
+}
+
+test "when a rule is loosened as it's adopted, the terms that fail are never saved" {
+  with_server(() => {
+    (olga, otto) = (set_up_fresh_bay(), hire("otto", :officer))
+    statuses = race(i => if i == 0 {
+      send(olga, two_days)
+    } else {
+      otto.put("/areas/bay/rules/two-days", rule_body(100, 2))
+    })
+
+    listed = olga.get(bay_adoptions)
+    is_adopted = listed.int_at("adoptions.size") == 1
+    expect statuses == if is_adopted { [201, 200] } else { [409, 200] }
+    if is_adopted {
+      expect listed.json_at("adoptions.0.terms.rain_mm") == "25.00"
+    }
+  })
+}
+
+fn send_with_key(client: TestClient, i: Int) -> Reply {
+  send(client.with_header("idempotency-key", "key-{i}"), Form { ..two_days, reason: "reason {i}" })
+}
+
+test "whatever fails, an acknowledged adoption is kept and a retry doesn't save it twice" {
+  with_server(() => {
+    olga = set_up_fresh_bay()
+    replies = simulate(() => tasks.map_index(2, i => send_with_key(olga, i)))
+    for reply in replies {
+      if reply.end is :status(201) {
+        expect olga.get(bay_adoptions).json_at("adoptions.{reply.int_at("number") - 1}")
+          == reply.body
+      }
+    }
+
+    expect tasks.map_index(2, i => send_with_key(olga, i)).all(reply => reply.status() == 201)
+    expect column(olga.get(bay_adoptions), "adoptions", "reason").sorted()
+      == ["reason 0", "reason 1"]
+  })
+}
