@@ -75,6 +75,7 @@ These are under `/areas/:area`:
 | `GET /rules/:rule/trial` | technician | `?from=&to=` |
 | `POST /adoptions` | officer | `classification`, `rule` if that's `conditional`, `reason`, `from`, `starts`, `until` |
 | `GET /adoptions` | technician | |
+| `GET /status` | technician | `?on=` |
 
 ## How it decides
 

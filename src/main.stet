@@ -16,6 +16,7 @@ import ./rainfall
 import ./reports
 import ./samples
 import ./state { database }
+import ./status
 
 fn add_routes(edit router: http.Router<Text>) {
   accounts.add_routes(edit router)
@@ -25,6 +26,7 @@ fn add_routes(edit router: http.Router<Text>) {
   closure_rules.add_routes(edit router)
   reports.add_routes(edit router)
   adoptions.add_routes(edit router)
+  status.add_routes(edit router)
   router.health("/healthz", () => true)
 }
 

@@ -109,7 +109,7 @@ test "an area is created once, and outlasts a crash" {
   })
 }
 
-const limits = `{"min_samples":3,"max_geometric_mean":14,"high_above":43,"max_high_percent":10}`
+pub const limits = `{"min_samples":3,"max_geometric_mean":14,"high_above":43,"max_high_percent":10}`
 
 // Sets up the area "bay" with the station "pier", and returns the officer who did.
 pub fn set_up_bay() -> TestClient {
@@ -324,7 +324,7 @@ test "an officer who is demoted during a request either makes the change or is r
   })
 }
 
-fn retire(client: TestClient, station: Str, reason: Str) -> Reply {
+pub fn retire(client: TestClient, station: Str, reason: Str) -> Reply {
   client.post("/areas/bay/stations/{station}/retire", json.object().put("reason", reason).finish())
 }
 
@@ -425,7 +425,7 @@ fn submit_with_key(client: TestClient, i: Int) -> Reply {
   client.with_header("idempotency-key", "key-{i}").post(pier_samples, body)
 }
 
-const bay_rain = "/areas/bay/rainfall"
+pub const bay_rain = "/areas/bay/rainfall"
 
 test "a day without a reading isn't a dry one, and only an officer corrects a reading" {
   with_server(() => {
@@ -474,7 +474,7 @@ test "a day can be used from when it begins anywhere, which is 10:00 UTC the day
   })
 }
 
-fn rain_body(from: Str, mm: [Int]) -> Text {
+pub fn rain_body(from: Str, mm: [Int]) -> Text {
   json.object().put("from", from).put("mm", mm).finish()
 }
 
@@ -849,6 +849,7 @@ fn set_up_people(name: Str) -> Customer {
     expect officer.post("/areas/{name}/adoptions", json.encode(form)).status() == 201
   }
 
+  expect technician.get("/areas/{name}/status?on=2026-05-02").status() == 200
   Customer {
     people: [admin, officer, technician],
     refused: [

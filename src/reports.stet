@@ -15,10 +15,12 @@ import ./standard { Failure, Limits }
 import ./state { Code, Retirement, State, database }
 import ./surveys
 
+// An area that fills its quotas takes up to 10 s, and its report can be 240 MB. Other requests are
+// served in the meantime.
+pub const route_limits = http.Options { cpu: 60s, time_limit: 120s, memory: 1 << 30 }
+
 pub fn add_routes(edit router: http.Router<Text>) {
-  // An area that fills its quotas takes up to 10 s, and its report can be 240 MB. Other requests
-  // are served in the meantime.
-  router.with(http.Options { cpu: 60s, time_limit: 120s, memory: 1 << 30 }, group => {
+  router.with(route_limits, group => {
     group.read("GET /areas/:area/classification", classify)
     group.read("GET /areas/:area/rules/:rule/trial", try_rule)
   })
@@ -206,7 +208,7 @@ fn try_stored_rule(state: State, area: Str, rule: Str, period: Period) -> RuleRe
 }
 
 // The days that any of these rules needs, and that have no reading.
-fn missing_rainfall(survey: Survey, rules: [Rule]) -> List<Span> {
+pub fn missing_rainfall(survey: Survey, rules: [Rule]) -> List<Span> {
   longest = rules.max_by(rule => rule.lead_days()) else return []
   first = days.shifted(survey.period.from, -longest.lead_days())
   days.spans(first, survey.rain_for(longest).map(mm => mm is none))
@@ -265,7 +267,7 @@ fn rule_report(survey: Survey, rule: Str, terms: Rule) -> RuleReport? {
 }
 
 // The counts and the mean are of the samples that aren't excluded.
-data StationReport {
+pub data StationReport {
   station: Text,
   limits: Limits,
   passes: Bool,
@@ -278,7 +280,7 @@ data StationReport {
   excluded: List<ExcludedView>,
 }
 
-StationReport is Json { writes_null = true }
+pub StationReport is Json { writes_null = true }
 
 // Whether this shows that station passing those limits, with each of its samples accounted for.
 spec fn StationReport.clears(self, code: Str, limits: Limits, sample_count: Int) -> Bool {
@@ -289,7 +291,7 @@ spec fn StationReport.clears(self, code: Str, limits: Limits, sample_count: Int)
     and @counted + @excluded.size == sample_count
 }
 
-fn station_reports(survey: Survey, calendar: Calendar) -> List<StationReport> {
+pub fn station_reports(survey: Survey, calendar: Calendar) -> List<StationReport> {
   claim result.size == survey.stations.size
   claim every at, station in survey.stations { result[at] == station_report(station, calendar) }
   claim if assessment.all_meet(survey.stations, calendar) {
@@ -332,7 +334,7 @@ fn station_report(station: Station, calendar: Calendar) -> StationReport {
 }
 
 // A retired station that's left out of the judgment, so all of its samples are excluded.
-data RetiredReport is Json { station: Text, retired: Retirement, excluded: List<ExcludedView> }
+pub data RetiredReport is Json { station: Text, retired: Retirement, excluded: List<ExcludedView> }
 
 // Whether this shows that station as retired, with each of its samples excluded.
 spec fn RetiredReport.accounts_for(
@@ -344,7 +346,7 @@ spec fn RetiredReport.accounts_for(
   @station == code and @retired == retired and @excluded.size == sample_count
 }
 
-fn retired_reports(survey: Survey) -> List<RetiredReport> {
+pub fn retired_reports(survey: Survey) -> List<RetiredReport> {
   claim result.size == survey.left_out.size
   claim every at, station in survey.left_out {
     result[at] == retired_report(station, Calendar.always_open(survey.period))
@@ -375,7 +377,7 @@ fn retired_report(station: Station, calendar: Calendar) -> RetiredReport {
 }
 
 // `note` is what the officer wrote, for a sample that was voided.
-data ExcludedView is Json {
+pub data ExcludedView is Json {
   sample: Text,
   collected_on: Date,
   result: ResultView,

@@ -1,0 +1,179 @@
+// Scenes of asking whether an area is open. Dates are in 2026.
+import server/scenarios { Reply, TestClient, kill, start, wait }
+import ./adoptions {
+  Form, approved, bay_adoptions, not_approved, send, set_up_fresh_bay, submit_dirty_sample,
+  two_days,
+}
+import ./main {
+  bay_rain, column, hire, limits, pier_samples, rain_body, retire, rule_body, sample_body,
+  set_up_bay, with_server,
+}
+
+with scenarios
+
+fn on_may(client: TestClient, day: Int) -> Reply {
+  client.get("/areas/bay/status?on=2026-05-{day.zero_pad(2)}")
+}
+
+// Returns "open", or why the area is closed.
+pub fn verdict(status: Reply) -> Text {
+  is_open = status.json_at("open") == "true"
+  expect is_open == (status.json_at("reason") == "null")
+  if is_open { "open" } else { status.text_at("reason") }
+}
+
+fn verdicts(client: TestClient, days: [Int]) -> List<Text> {
+  days.map(day => verdict(on_may(client, day)))
+}
+
+// Adopts "two-days", and has a technician record a storm on May 10th.
+fn set_up_adopted_bay() -> (TestClient, TestClient) {
+  (olga, tom) = (set_up_fresh_bay(), hire("tom", :technician))
+  expect send(olga, two_days).status() == 201
+  expect tom.post(bay_rain, rain_body("2026-05-09", [0, 25, 0, 0])).status() == 204
+  (olga, tom)
+}
+
+test "an area is closed until an adoption starts" {
+  with_server(() => {
+    (olga, tom) = (set_up_fresh_bay(), hire("tom", :technician))
+    expect on_may(tom, 8).body
+      == `{"on":"2026-05-08","open":false,"reason":"not_adopted","adoption":null,"stations":[],`
+        + `"retired_stations":[],"missing_rainfall":[]}`
+
+    adopted = send(olga, two_days)
+    status = on_may(tom, 8)
+    expect verdict(status) == "open" and status.json_at("adoption") == adopted.body
+    expect status.int_at("stations.0.counted") == 3
+    expect column(status, "stations.0.excluded", "collected_on") == ["2026-05-04"]
+    expect column(status, "stations.0.excluded", "reason") == ["closed_after_rain"]
+    expect verdict(on_may(tom, 7)) == "not_adopted"
+
+    expect tom.get("/areas/ba/status?on=2026-05-08").status() == 404
+    expect olga.put("/areas/ba", `{"name":"Empty Bay"}`).status() == 201
+    expect verdict(tom.get("/areas/ba/status?on=2026-05-08")) == "not_adopted"
+  })
+}
+
+test "a conditional area is closed until the day's rain is recorded, and after a storm" {
+  with_server(() => {
+    (olga, tom) = (set_up_fresh_bay(), hire("tom", :technician))
+    expect send(olga, two_days).status() == 201
+    waiting = on_may(tom, 9)
+    expect verdict(waiting) == "rainfall_missing" and waiting.json_at("stations") == "[]"
+    expect waiting.json_at("missing_rainfall") == `[{"from":"2026-05-09","to":"2026-05-09"}]`
+
+    expect tom.post(bay_rain, rain_body("2026-05-09", [0, 25, 0, 0])).status() == 204
+    expect verdicts(tom, [9, 10, 11, 12, 31])
+      == ["open", "closed_after_rain", "closed_after_rain", "open", "rainfall_missing"]
+    expect on_may(tom, 31).json_at("missing_rainfall")
+      == `[{"from":"2026-05-13","to":"2026-05-31"}]`
+    expect verdict(tom.get("/areas/bay/status?on=2026-06-01")) == "lapsed"
+    expect tom.get("/areas/bay/status?on=2099-01-01").status() == 400
+  })
+}
+
+// Each scene starts just after 09:00 UTC on March 1st, 2027.
+test "a status is for a day that has begun anywhere, from 1900 on" {
+  with_server(() => {
+    olga = set_up_bay()
+    for query in ["", "on=", "on=2026-02-30", "on=1899-12-31", "on=2027-03-02", "on=9999-12-31"] {
+      expect olga.get("/areas/bay/status?{query}").status() == 400
+    }
+
+    wait(1h)
+    for day in ["1900-01-01", "2027-03-02"] {
+      expect verdict(olga.get("/areas/bay/status?on={day}")) == "not_adopted"
+    }
+  })
+}
+
+test "the adopted terms still close an area once their rule is changed or deleted" {
+  with_server(() => {
+    (olga, tom) = set_up_adopted_bay()
+    expect olga.put("/areas/bay/rules/two-days", rule_body(100, 2)).status() == 200
+    expect verdict(on_may(tom, 10)) == "closed_after_rain"
+    expect olga.delete("/areas/bay/rules/two-days").status() == 204
+
+    kill()
+    start([])
+    status = on_may(tom, 10)
+    expect verdict(status) == "closed_after_rain"
+    expect status.json_at("adoption.terms.rain_mm") == "25.00"
+  })
+}
+
+test "a dirty sample closes an area from its day on, until it's voided" {
+  with_server(() => {
+    (olga, tom) = set_up_adopted_bay()
+    expect submit_dirty_sample(tom, "2026-05-09").status() == 201
+    for day in [9, 10, 12] {
+      status = on_may(tom, day)
+      expect verdict(status) == "fails_limits"
+      expect status.json_at("stations.0.failures") == `["too_many_high"]`
+    }
+
+    earlier = on_may(tom, 8)
+    expect verdict(earlier) == "open"
+    expect earlier.text_at("stations.0.excluded.1.sample") == "dirty-2026-05-09"
+    expect earlier.text_at("stations.0.excluded.1.reason") == "outside_period"
+
+    expect olga.post("{pier_samples}/dirty-2026-05-09/void", `{"reason":"thawed"}`).status() == 200
+    expect verdict(on_may(tom, 12)) == "open"
+  })
+}
+
+test "a new station closes an area until it's retired, and so can a corrected reading" {
+  with_server(() => {
+    (olga, tom) = set_up_adopted_bay()
+    expect olga.put("/areas/bay/stations/reef", limits).status() == 201
+    blocked = on_may(tom, 12)
+    expect verdict(blocked) == "fails_limits" and blocked.text_at("stations.1.station") == "reef"
+    expect blocked.json_at("stations.1.failures") == `["too_few_samples"]`
+
+    expect retire(olga, "reef", "never visited").status() == 200
+    reopened = on_may(tom, 12)
+    expect verdict(reopened) == "open"
+      and column(reopened, "retired_stations", "station") == ["reef"]
+
+    expect olga.post(bay_rain, rain_body("2026-05-03", [0])).status() == 204
+    expect verdict(on_may(tom, 12)) == "fails_limits"
+  })
+}
+
+test "the latest adoption to have started decides, and an older one doesn't come back" {
+  with_server(() => {
+    (olga, tom) = set_up_adopted_bay()
+    first = tom.get(bay_adoptions).json_at("adoptions.0")
+    spill = send(olga, Form { ..not_approved, starts: "2026-05-12", until: "2026-05-13" })
+    expect spill.int_at("number") == 2
+    expect verdicts(tom, [9, 12, 13, 14]) == ["open", "not_approved", "not_approved", "lapsed"]
+    expect [9, 12, 14].map(day => on_may(tom, day).int_at("adoption.number")) == [1, 2, 2]
+
+    again = send(olga, Form { ..two_days, starts: "2026-05-12" })
+    expect again.int_at("number") == 3 and verdict(on_may(tom, 12)) == "open"
+    expect tom.get(bay_adoptions).json_at("adoptions") == "[{first},{spill.body},{again.body}]"
+
+    // This starts before the others do, and takes over their days too.
+    expect send(olga, Form { ..not_approved, starts: "2026-05-02" }).int_at("number") == 4
+    expect verdicts(tom, [1, 2, 12]) == ["not_adopted", "not_approved", "not_approved"]
+  })
+}
+
+test "an approved area needs no readings, and a late result closes it" {
+  with_server(() => {
+    olga = set_up_bay()
+    expect olga.put("/areas/bay/rules/two-days", rule_body(25, 2)).status() == 201
+    for day in [1, 7, 8] {
+      expect olga.post(pier_samples, sample_body("s{day}", "2026-05-0{day}", [0, 0, 0])).status()
+        == 201
+    }
+
+    expect send(olga, two_days).status() == 409
+    adopted = send(olga, approved)
+    expect adopted.status() == 201 and adopted.int_at("number") == 1
+    expect verdicts(olga, [20, 31]) == ["open", "open"]
+    expect submit_dirty_sample(olga, "2026-05-04").status() == 201
+    expect verdict(on_may(olga, 20)) == "fails_limits"
+  })
+}
