@@ -1,4 +1,5 @@
 // Classifying an area, and finding the closure rule that lets it pass with the fewest closed days.
+import time { Date }
 import ./assessment { Calendar, Station, all_meet, passes }
 import ./closure { Depth, Rule, max_lead_days }
 import ./days { Period }
@@ -37,6 +38,13 @@ pub fn Survey.calendar(self, rule: Rule) -> Calendar? {
 // With no rule the area is always open, which needs no readings.
 pub fn Survey.calendar_under(self, rule: Rule?) -> Calendar? {
   if rule is some(terms) { @calendar(terms) } else { Calendar.always_open(@period) }
+}
+
+// Returns the first day after the period that this rule would leave open, if no more rain fell.
+pub fn Survey.earliest_reopening(self, rule: Rule) -> Date {
+  require not @rain_for(rule).has(none)
+
+  days.shifted(@period.to, closure.days_until_open(rule, @rain_for(rule).filter_map(mm => mm)))
 }
 
 pub data Trial { passes: Bool, closed_days: Int }

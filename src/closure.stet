@@ -46,6 +46,17 @@ pub fn closed_days(rule: Rule, rain: [Depth]) -> List<Bool> {
   })
 }
 
+// Returns how many days after the last one in `rain` the area would first be open, if no more fell.
+pub fn days_until_open(rule: Rule, rain: [Depth]) -> Int {
+  require rain.size >= rule.lead_days()
+
+  // Rain that has fallen can still trigger the rule on a dry day, if that adds up several.
+  dry = List.filled(rule.lead_days() + 1, Depth(0))
+  closed = closed_days(rule, rain + dry)
+  ahead = closed[closed.size - dry.size..]
+  1 + (ahead.find(false) else panic("no rain can close the last of those days"))
+}
+
 fn triggers(rule: Rule, rain: [Depth], day: Int) -> Bool {
   require day < rain.size
   claim result == is_triggered(rule, rain, day)

@@ -32,3 +32,14 @@ test "a stricter rule never opens a day" (rain: [Depth; 12], rain_mm: Trigger) {
     for day, closed in lax { expect strict[day] or not closed }
   }
 }
+
+test "an area reopens once the last closure that its rain can trigger is over" {
+  expect days_until_open(Rule { rain_mm: 25, over_days: 1, close_days: 1 }, [30]) == 1
+  expect days_until_open(Rule { rain_mm: 25, over_days: 1, close_days: 3 }, [0, 30, 0]) == 2
+
+  soak = Rule { rain_mm: 25, over_days: 2, close_days: 2 }
+  expect days_until_open(soak, [0, 15, 10]) == 2 and days_until_open(soak, [0, 0, 25]) == 3
+
+  longest = Rule { rain_mm: 0.01, over_days: 30, close_days: 365 }
+  expect days_until_open(longest, List.filled(394, Depth(10_000))) == 394
+}

@@ -39,7 +39,7 @@ pub fn fit_a_period(first: Date, middle: Date, last: Date) -> Bool {
 pub data Span { from: Date, to: Date }
 pub Span is Json
 
-// This is for a day in a Period, or shortly before one.
+// This is for a day in a Period, or shortly before one, or shortly after a day that has begun.
 pub fn shifted(day: Date, count: Int) -> Date {
   day.plus_days(count) else panic("those days are in the calendar")
 }

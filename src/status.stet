@@ -2,6 +2,7 @@
 // stations are judged afresh each time.
 import error
 import json { Json }
+import time { Date }
 import server/http { Request, SignedIn }
 import server/verbs { Verbs }
 import ./adoptions { AdoptionView }
@@ -33,6 +34,7 @@ data Status {
   stations: List<StationReport> = [],
   retired_stations: List<RetiredReport> = [],
   missing_rainfall: List<Span> = [],
+  earliest_reopening: Date? = none,
 }
 
 Status is Json { writes_null = true }
@@ -92,5 +94,10 @@ fn judge(survey: Survey, adoption: AdoptionView) -> Status {
     adoption,
     stations: reports.station_reports(survey, calendar),
     retired_stations: reports.retired_reports(survey),
+    earliest_reopening: if reason == :closed_after_rain and adoption.terms is some(terms) {
+      survey.earliest_reopening(terms)
+    } else {
+      none
+    },
   }
 }

@@ -19,6 +19,8 @@ fn on_may(client: TestClient, day: Int) -> Reply {
 pub fn verdict(status: Reply) -> Text {
   is_open = status.json_at("open") == "true"
   expect is_open == (status.json_at("reason") == "null")
+  expect (status.json_at("earliest_reopening") != "null")
+    == (status.json_at("reason") == `"closed_after_rain"`)
   if is_open { "open" } else { status.text_at("reason") }
 }
 
@@ -39,7 +41,7 @@ test "an area is closed until an adoption starts" {
     (olga, tom) = (set_up_fresh_bay(), hire("tom", :technician))
     expect on_may(tom, 8).body
       == `{"on":"2026-05-08","open":false,"reason":"not_adopted","adoption":null,"stations":[],`
-        + `"retired_stations":[],"missing_rainfall":[]}`
+        + `"retired_stations":[],"missing_rainfall":[],"earliest_reopening":null}`
 
     adopted = send(olga, two_days)
     status = on_may(tom, 8)
@@ -66,6 +68,10 @@ test "a conditional area is closed until the day's rain is recorded, and after a
     expect tom.post(bay_rain, rain_body("2026-05-09", [0, 25, 0, 0])).status() == 204
     expect verdicts(tom, [9, 10, 11, 12, 31])
       == ["open", "closed_after_rain", "closed_after_rain", "open", "rainfall_missing"]
+    for day in [10, 11] {
+      expect on_may(tom, day).text_at("earliest_reopening") == "2026-05-12"
+    }
+
     expect on_may(tom, 31).json_at("missing_rainfall")
       == `[{"from":"2026-05-13","to":"2026-05-31"}]`
     expect verdict(tom.get("/areas/bay/status?on=2026-06-01")) == "lapsed"
@@ -111,6 +117,7 @@ test "a dirty sample closes an area from its day on, until it's voided" {
       status = on_may(tom, day)
       expect verdict(status) == "fails_limits"
       expect status.json_at("stations.0.failures") == `["too_many_high"]`
+      expect status.json_at("earliest_reopening") == "null"
     }
 
     earlier = on_may(tom, 8)
@@ -138,6 +145,23 @@ test "a new station closes an area until it's retired, and so can a corrected re
 
     expect olga.post(bay_rain, rain_body("2026-05-03", [0])).status() == 204
     expect verdict(on_may(tom, 12)) == "fails_limits"
+  })
+}
+
+test "the earliest reopening ignores later rain, and may be after the adoption ends" {
+  until = each("2026-05-31", "2026-05-11")
+  with_server(() => {
+    olga = set_up_fresh_bay()
+    soak = `{"rain_mm":25,"over_days":2,"close_days":2}`
+    expect olga.put("/areas/bay/rules/soak", soak).status() == 201
+    report = olga.get("/areas/bay/classification?from=2026-05-01&to=2026-05-08")
+    expect report.text_at("closure.rule") == "two-days"
+    expect send(olga, Form { ..two_days, rule: "soak", until }).status() == 201
+
+    expect olga.post(bay_rain, rain_body("2026-05-09", [0, 25, 40])).status() == 204
+    expect verdicts(olga, [10, 11]) == ["closed_after_rain", "closed_after_rain"]
+    expect on_may(olga, 10).text_at("earliest_reopening") == "2026-05-13"
+    expect on_may(olga, 11).text_at("earliest_reopening") == "2026-05-14"
   })
 }
 
