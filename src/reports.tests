@@ -2,12 +2,12 @@
 // the README, and calls none of the server's code. Its days are those of May 2026.
 import random
 import server/scenarios { Reply, TestClient }
+import ./adoptions { Form }
 import ./main { column, hire, sample_body, with_server }
+import ./status { verdict }
 
 const model_count = 80
 const first_with_retirements = 40
-const first_day = 6
-const last_day = 17
 const period = "from=2026-05-06&to=2026-05-17"
 
 // The two areas share a server and their stations' codes, and one code begins with the other. So a
@@ -40,8 +40,11 @@ data ModelLimits is Json {
 data ModelSample { code: Text, station: Int, day: Int, tubes: Tubes, is_void: Bool }
 data ModelRule is Json { rain_mm: Int, over_days: Int, close_days: Int }
 
-// One area. `limits` has an item for each station, and `rules` is in the order of their codes.
+// One area, and the days that it's judged for. `limits` has an item for each station, and `rules`
+// is in the order of their codes.
 data Model {
+  first_day: Int = 6,
+  last_day: Int = 17,
   limits: List<ModelLimits> = [],
   retired: Set<Int> = Set(),
   rain: Map<Int, Int> = Map(),
@@ -148,7 +151,7 @@ fn upload(olga: TestClient, area: Str, model: Model) {
 // Returns none if it takes a reading that's missing.
 fn Model.closed(self, rule: ModelRule) -> Set<Int>? {
   var closed = Set<Int>()
-  for day in first_day..=last_day {
+  for day in @first_day..=@last_day {
     for ago in 0..rule.close_days {
       var total = 0
       for back in 0..rule.over_days { total += try @rain.get(day - ago - back) }
@@ -159,17 +162,17 @@ fn Model.closed(self, rule: ModelRule) -> Set<Int>? {
   closed
 }
 
-fn ModelSample.reason(self, closed: Set<Int>) -> Text? {
-  if @is_void { return "voided" }
-  if not (first_day <= @day <= last_day) { return "outside_period" }
-  if closed.has(@day) { "closed_after_rain" } else { none }
+fn Model.reason(self, sample: ModelSample, closed: Set<Int>) -> Text? {
+  if sample.is_void { return "voided" }
+  if not (@first_day <= sample.day <= @last_day) { return "outside_period" }
+  if closed.has(sample.day) { "closed_after_rain" } else { none }
 }
 
 // The days that some rule needs, and that have no reading.
 fn Model.missing_rain(self) -> Set<Int> {
   var missing = Set<Int>()
   for (_, rule) in @rules {
-    for day in first_day - (rule.close_days - 1) - (rule.over_days - 1)..=last_day {
+    for day in @first_day - (rule.close_days - 1) - (rule.over_days - 1)..=@last_day {
       if not @rain.has(day) { missing.add(day) }
     }
   }
@@ -180,7 +183,7 @@ fn Model.missing_rain(self) -> Set<Int> {
 // The results that count at a station.
 fn Model.kept(self, station: Int, closed: Set<Int>) -> List<Tubes> {
   @samples
-    .filter(sample => sample.station == station and sample.reason(closed) is none)
+    .filter(sample => sample.station == station and @reason(sample, closed) is none)
     .map(sample => sample.tubes)
 }
 
@@ -262,7 +265,7 @@ fn expect_results(report: Reply, path: Str, limits: ModelLimits, kept: [Tubes]) 
 
 fn expect_excluded(report: Reply, path: Str, model: Model, station: Int, closed: Set<Int>) {
   excluded = model.samples
-    .filter(sample => sample.station == station and sample.reason(closed) is not none)
+    .filter(sample => sample.station == station and model.reason(sample, closed) is not none)
     .sorted_by(sample => (sample.day, sample.code[..]))
   expect report.int_at("{path}.excluded.size") == excluded.size
   for at, sample in excluded {
@@ -270,7 +273,7 @@ fn expect_excluded(report: Reply, path: Str, model: Model, station: Int, closed:
     expect report.text_at("{listed}.sample") == sample.code
     expect report.text_at("{listed}.collected_on") == date(sample.day)
     expect report.text_at("{listed}.result.reported") == sample.tubes.reported
-    expect report.text_at("{listed}.reason") == sample.reason(closed)
+    expect report.text_at("{listed}.reason") == model.reason(sample, closed)
     expect report.json_at(listed).contains(`"note":"thawed"`) == sample.is_void
   }
 }
@@ -380,4 +383,147 @@ test "the model's areas have retired stations that are left out, and some that d
     model.judged()
       .any(station => model.retired.has(station) and model.kept(station, closed).is_empty())
   }))
+}
+
+// `rule` is a position in the model's rules.
+data ModelAdoption { classification: Text, rule: Int?, from: Int, starts: Int, until: Int }
+
+// The records seldom support one, so there are many tries, and few of those are `not_approved`.
+fn random_adoptions(seed: Int) -> List<ModelAdoption> {
+  var rng = random.new(u64(model_count + seed)), tried = List<ModelAdoption>()
+  for _ in 0..20 {
+    classification = if rng.below(50) == 0 {
+      "not_approved"
+    } else {
+      ["approved", "conditional", "conditional"][rng.below(3)]
+    }
+
+    starts = 10 + rng.below(8)
+    tried.push(ModelAdoption {
+      classification,
+      rule: if classification == "conditional" { some(rng.below(5)) } else { none },
+      from: 4 + rng.below(4),
+      starts,
+      until: starts + rng.below(15),
+    })
+  }
+
+  tried
+}
+
+// The area as an adoption sees it, from its first day to this one, and with just its rule.
+fn Model.under(self, adoption: ModelAdoption, last_day: Int) -> Model {
+  rules: List<(Text, ModelRule)> = if adoption.rule is some(at) { [@rules[at]] } else { [] }
+  Model { ..self, first_day: adoption.from, last_day, rules }
+}
+
+// The days that the model's only rule closes, if it has one.
+fn Model.closed_by_its_rule(self) -> Set<Int>? {
+  if @rules.first() is some((_, rule)) { @closed(rule) } else { Set<Int>() }
+}
+
+fn Model.supports(self, adoption: ModelAdoption) -> Bool {
+  judged = @under(adoption, adoption.starts)
+  adoption.classification == "not_approved"
+    or (judged.closed_by_its_rule() is some(closed) and judged.passes(closed))
+}
+
+fn number_on(adopted: [ModelAdoption], day: Int) -> Int? {
+  var number: Int? = none
+  for at, adoption in adopted {
+    if adoption.starts <= day { number = at + 1 }
+  }
+
+  number
+}
+
+fn Model.verdict(self, adopted: [ModelAdoption], day: Int) -> Text {
+  number = number_on(adopted, day) else return "not_adopted"
+  adoption = adopted[number - 1]
+  if day > adoption.until { return "lapsed" }
+  if adoption.classification == "not_approved" { return "not_approved" }
+  judged = @under(adoption, day)
+  closed = judged.closed_by_its_rule() else return "rainfall_missing"
+  if not judged.passes(closed) { return "fails_limits" }
+  if closed.has(day) { "closed_after_rain" } else { "open" }
+}
+
+// Adds a dry day at a time, until one is open.
+fn Model.earliest_reopening(self) -> Int {
+  var ahead = copy self
+  loop {
+    ahead.last_day += 1
+    ahead.rain[ahead.last_day] = 0
+    closed = ahead.closed_by_its_rule() else panic("every day has a reading")
+    if not closed.has(ahead.last_day) { return ahead.last_day }
+  }
+}
+
+// Sends each of these, and returns those that were adopted.
+fn adopt(olga: TestClient, area: Str, model: Model, tried: [ModelAdoption]) -> List<ModelAdoption> {
+  for adoption in tried {
+    form = Form {
+      classification: adoption.classification,
+      rule: adoption.rule.map(at => model.rules[at].0),
+      from: date(adoption.from),
+      starts: date(adoption.starts),
+      until: date(adoption.until),
+    }
+
+    expect olga.post("/areas/{area}/adoptions", json.encode(form)).status()
+      == if model.supports(adoption) { 201 } else { 409 }
+  }
+
+  tried.filter(adoption => model.supports(adoption))
+}
+
+fn expect_status(olga: TestClient, area: Str, model: Model, adopted: [ModelAdoption], day: Int) {
+  status = olga.get("/areas/{area}/status?on={date(day)}")
+  expected = model.verdict(adopted, day)
+  expect status.text_at("on") == date(day) and verdict(status) == expected
+  if expected != "rainfall_missing" { expect status.json_at("missing_rainfall") == "[]" }
+  if ["not_adopted", "lapsed", "not_approved", "rainfall_missing"].has(expected) {
+    expect status.json_at("stations") == "[]" and status.json_at("retired_stations") == "[]"
+  }
+
+  number = number_on(adopted, day) else {
+    expect status.json_at("adoption") == "null"
+    return
+  }
+
+  expect status.json_at("adoption")
+    == olga.get("/areas/{area}/adoptions").json_at("adoptions.{number - 1}")
+  if expected == "lapsed" or expected == "not_approved" { return }
+
+  judged = model.under(adopted[number - 1], day)
+  expect status.json_at("missing_rainfall") == spans_json(judged.missing_rain())
+  if judged.closed_by_its_rule() is some(closed) { expect_stations(status, area, judged, closed) }
+  if expected == "closed_after_rain" {
+    expect status.text_at("earliest_reopening") == date(judged.earliest_reopening())
+  }
+}
+
+test "adoptions and each day's status agree with the plain model" with scenarios {
+  set_time_limit(5m)
+  first = each(0..model_count / 2) * 2
+  with_server(() => {
+    olga = hire("olga", :officer)
+    for at, area in area_codes { upload(olga, area, random_model(first + at)) }
+    for at, area in area_codes {
+      model = random_model(first + at)
+      adopted = adopt(olga, area, model, random_adoptions(first + at))
+      for day in 10..=20 { expect_status(olga, area, model, adopted, day) }
+    }
+  })
+}
+
+test "the model's days have every verdict, each of them often" {
+  var counts = Map<Text, Int>()
+  for seed in 0..model_count {
+    model = random_model(seed)
+    adopted = random_adoptions(seed).filter(adoption => model.supports(adoption))
+    for day in 10..=20 { counts.increment(model.verdict(adopted, day)) }
+  }
+
+  expect counts.size == 7 and counts.all((_, count) => count >= 15)
 }
