@@ -152,6 +152,57 @@ pub fn classify(api: web.Client, from: Str, to: Str) -> Report {
   json.decode<Report>(reply.body)
 }
 
+data AdoptionForm is Json {
+  classification: Text,
+  rule: Text?,
+  reason: Text,
+  from: Text = "1902-01-01",
+  starts: Text = "2001-12-31",
+  until: Text = "2001-12-31",
+}
+
+fn adopt(api: web.Client, classification: Str, rule: Text?) {
+  form = AdoptionForm { classification, rule, reason: "a" + `"`.repeat(499) }
+  send(api, "POST", "/areas/bay/adoptions", json.encode(form))
+}
+
+// Fills the quota of adoptions. The last is conditional, and is judged over the longest period.
+pub fn adopt_a_century(api: web.Client) {
+  for _ in 0..999 { adopt(api, "not_approved", none) }
+
+  began = Clock.monotonic()
+  adopt(api, "conditional", "r49")
+  Console.print("adopted in {Clock.monotonic() - began}")
+}
+
+pub data Adoption is Json { number: Int }
+data Adoptions is Json { adoptions: List<Adoption> }
+
+pub fn list_adoptions(api: web.Client) -> List<Adoption> {
+  reply = api.request("/areas/bay/adoptions", web.Request { max_body: 2 << 20 })
+  json.decode<Adoptions>(reply.body).adoptions
+}
+
+pub fn record_storm(api: web.Client, day: Str) {
+  readings = json.object().put("from", day).put("mm", [200][..])
+  send(api, "POST", "/areas/bay/rainfall", readings.finish())
+}
+
+pub data Status is Json {
+  open: Bool,
+  stations: List<Station>,
+  retired_stations: List<Retired>,
+  earliest_reopening: Text?,
+}
+
+pub fn status(api: web.Client, on: Str) -> Status {
+  began = Clock.monotonic()
+  options = web.Request { timeout: 120s, max_body: 300 << 20 }
+  reply = api.request("/areas/bay/status?on={on}", options)
+  Console.print("status on {on}: {reply.body.size} bytes in {Clock.monotonic() - began}")
+  json.decode<Status>(reply.body)
+}
+
 pub fn check_every_sample_is_there(stations: [Station], retired: [Retired]) {
   at_judged = stations.sum(station => station.counted + station.excluded.size)
   if at_judged + retired.sum(station => station.excluded.size) != 100_000 {

@@ -1,9 +1,10 @@
 // Fills one area to its quotas in the built server, kills it, and classifies the area over the
-// longest period.
+// longest period. It also adopts a classification for that period, and asks for its last day's
+// status.
 import exec
 import ./full_area {
-  check_area_is_full, check_every_sample_is_there, classify, fill, log_in, retire_every_station,
-  start,
+  adopt_a_century, check_area_is_full, check_every_sample_is_there, classify, fill, list_adoptions,
+  log_in, record_storm, retire_every_station, start, status,
 }
 
 fn main() {
@@ -11,6 +12,7 @@ fn main() {
   api = log_in()
   fill(api)
   check_area_is_full(api)
+  adopt_a_century(api)
 
   _ = exec.stop(server, :kill, 0s)
   server = start()
@@ -19,6 +21,16 @@ fn main() {
   if closure.rule != "r49" { panic("the shortest closure wasn't chosen") }
   check_every_sample_is_there(century.stations, century.retired_stations)
   check_every_sample_is_there(closure.stations, closure.retired_stations)
+
+  if list_adoptions(api).size != 1_000 { panic("an adoption is lost") }
+  last_day = status(api, "2001-12-31")
+  if not last_day.open { panic("the area is closed") }
+  check_every_sample_is_there(last_day.stations, last_day.retired_stations)
+
+  // The storm triggers the rule for 30 days, and the last of those closes the area for 316.
+  record_storm(api, "2001-12-31")
+  stormy = status(api, "2001-12-31")
+  if stormy.open or stormy.earliest_reopening != "2002-12-11" { panic("the storm was misjudged") }
 
   // This lists every sample as excluded.
   one_day = classify(api, "2005-01-01", "2005-01-01")
