@@ -4,7 +4,7 @@ import json { Json }
 import server/http { Request, Response, SignedIn }
 import server/verbs { Verbs }
 import ./access { Officer, author }
-import ./assessment
+import ./assessment { Calendar }
 import ./closure { Rule }
 import ./days { Day, Period, fit_a_period, has_begun }
 import ./legible { NewReason }
@@ -35,6 +35,9 @@ pub data AdoptionView {
 pub AdoptionView is Json { writes_null = true }
 
 pub fn view(number: Int, adoption: Adoption) -> AdoptionView {
+  claim result.number == number and result.from == adoption.from
+  claim result.terms == adoption.standing.terms()
+
   AdoptionView {
     number,
     classification: match adoption.standing {
@@ -99,6 +102,18 @@ fn chosen_standing(state: State, area: Str, form: AdoptionForm) -> Standing {
 
 // Fails unless the records from the adoption's `from` to its `starts` support it.
 fn check_support(state: State, area: Str, adoption: Adoption) {
+  spec period = Period { from: adoption.from, to: adoption.starts }
+  claim if state.areas.row(area) is not none {
+    succeeds == match adoption.standing {
+      :approved => assessment.all_meet(
+        surveys.read(state, area, period).stations,
+        Calendar.always_open(period),
+      )
+      :conditional(rule) => surveys.read(state, area, period).passes_under(rule.terms)
+      :not_approved => true
+    }
+  }
+
   if adoption.standing is :not_approved { return }
   survey = surveys.read(state, area, Period { from: adoption.from, to: adoption.starts })
   calendar = survey.calendar_under(adoption.standing.terms()) else fail error.conflict(

@@ -37,12 +37,20 @@ pub fn Survey.calendar(self, rule: Rule) -> Calendar? {
 
 // With no rule the area is always open, which needs no readings.
 pub fn Survey.calendar_under(self, rule: Rule?) -> Calendar? {
+  claim if rule is some(terms) {
+    result == @calendar(terms)
+  } else {
+    result == Calendar.always_open(@period)
+  }
+
   if rule is some(terms) { @calendar(terms) } else { Calendar.always_open(@period) }
 }
 
 // Returns the first day after the period that this rule would leave open, if no more rain fell.
 pub fn Survey.earliest_reopening(self, rule: Rule) -> Date {
   require not @rain_for(rule).has(none)
+  claim result.day_number() - @period.to.day_number()
+    == closure.days_until_open(rule, @rain_for(rule).filter_map(mm => mm))
 
   days.shifted(@period.to, closure.days_until_open(rule, @rain_for(rule).filter_map(mm => mm)))
 }
@@ -69,6 +77,10 @@ pub data Classification { class: Class, trials: List<Trial?> }
 
 pub spec fn Survey.passes_under(self, rule: Rule) -> Bool {
   @calendar(rule) is some(calendar) and all_meet(@stations, calendar)
+}
+
+pub spec fn Survey.leaves_last_day_open(self, rule: Rule) -> Bool {
+  @calendar(rule) is some(calendar) and not calendar.closed[@period.days() - 1]
 }
 
 pub spec fn Survey.days_closed_by(self, rule: Rule) -> Int {

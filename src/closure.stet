@@ -23,7 +23,7 @@ pub fn Rule.lead_days(self) -> Int {
 pub const max_lead_days = Rule { rain_mm: 1, over_days: 30, close_days: 365 }.lead_days()
 
 // Here and below, a day is a position in `rain`.
-spec fn is_triggered(rule: Rule, rain: [Depth], day: Int) -> Bool {
+pub spec fn is_triggered(rule: Rule, rain: [Depth], day: Int) -> Bool {
   rule.over_days - 1 <= day < rain.size
     and rain[day + 1 - rule.over_days..day + 1].sum(mm => mm.units) >= rule.rain_mm.units
 }
@@ -49,6 +49,11 @@ pub fn closed_days(rule: Rule, rain: [Depth]) -> List<Bool> {
 // Returns how many days after the last one in `rain` the area would first be open, if no more fell.
 pub fn days_until_open(rule: Rule, rain: [Depth]) -> Int {
   require rain.size >= rule.lead_days()
+
+  spec then_dry = rain + List.filled(rule.lead_days() + 1, Depth(0))
+  spec today = rain.size - 1
+  claim 1 <= result <= rule.lead_days() + 1 and not is_closed(rule, then_dry, today + result)
+  claim every wait in 1..result { is_closed(rule, then_dry, today + wait) }
 
   // Rain that has fallen can still trigger the rule on a dry day, if that adds up several.
   dry = List.filled(rule.lead_days() + 1, Depth(0))

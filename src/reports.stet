@@ -283,7 +283,7 @@ pub data StationReport {
 pub StationReport is Json { writes_null = true }
 
 // Whether this shows that station passing those limits, with each of its samples accounted for.
-spec fn StationReport.clears(self, code: Str, limits: Limits, sample_count: Int) -> Bool {
+pub spec fn StationReport.clears(self, code: Str, limits: Limits, sample_count: Int) -> Bool {
   @station == code
     and @limits == limits
     and @passes
@@ -337,7 +337,7 @@ fn station_report(station: Station, calendar: Calendar) -> StationReport {
 pub data RetiredReport is Json { station: Text, retired: Retirement, excluded: List<ExcludedView> }
 
 // Whether this shows that station as retired, with each of its samples excluded.
-spec fn RetiredReport.accounts_for(
+pub spec fn RetiredReport.accounts_for(
   self,
   code: Str,
   retired: Retirement?,

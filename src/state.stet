@@ -48,6 +48,8 @@ pub data AdoptedRule { code: Code, terms: Rule }
 pub type Standing = approved | conditional(AdoptedRule) | not_approved
 
 pub fn Standing.terms(self) -> Rule? {
+  claim if self is :conditional(rule) { result == rule.terms } else { result is none }
+
   if self is :conditional(rule) { rule.terms } else { none }
 }
 

@@ -3,7 +3,7 @@
 import time { Date }
 import ./assessment { Sample, Station, is_left_out }
 import ./classification { Survey }
-import ./closure { Rule, max_lead_days }
+import ./closure { Depth, Rule, max_lead_days }
 import ./days { Period, Span }
 import ./state { State }
 
@@ -75,6 +75,67 @@ pub spec fn is_rain_recorded(state: State, area: Str, period: Period, rule: Rule
   }
 }
 
+// The stored rain on the days with these numbers, from `first` to `last`, in a Depth's units.
+spec fn stored_rain(state: State, area: Str, first: Int, last: Int) -> Int {
+  decreases last - first + 1
+
+  if last < first { return 0 }
+  stored_rain(state, area, first, last - 1) + reading_on(state, area, last)
+}
+
+spec fn reading_on(state: State, area: Str, day: Int) -> Int {
+  number = time.DayNumber.of(day) else return 0
+  state.rainfall.row((area, Date.from_day_number(number)))?.units else 0
+}
+
+pub spec fn is_closed_by_stored_rain(state: State, area: Str, day: Date, rule: Rule) -> Bool {
+  any start in day.day_number() + 1 - rule.close_days..day.day_number() + 1 {
+    stored_rain(state, area, start + 1 - rule.over_days, start) >= rule.rain_mm.units
+  }
+}
+
+pub proof fn open_day_fits_stored_rain(survey: Survey, state: State, area: Str, terms: Rule?) {
+  require has_rain_of(survey, state, area)
+  claim if terms is some(rule) and survey.leaves_last_day_open(rule) {
+    is_rain_recorded(state, area, survey.period, rule)
+      and not is_closed_by_stored_rain(state, area, survey.period.to, rule)
+  }
+
+  rule = terms else return
+  if not survey.leaves_last_day_open(rule) { return }
+  spec needed = survey.rain_for(rule)
+  spec rain = needed.filter_map(mm => mm)
+  spec first = survey.period.from.day_number() - rule.lead_days()
+  spec last = survey.period.to.day_number()
+  readings_keep_their_places(needed)
+  prove every at in 0..rain.size { rain[at].units == reading_on(state, area, first + at) }
+  prove not closure.is_closed(rule, rain, rain.size - 1)
+  prove every start in last + 1 - rule.close_days..last + 1 {
+    stored_rain(state, area, start + 1 - rule.over_days, start) < rule.rain_mm.units
+  } by {
+    prove not closure.is_triggered(rule, rain, start - first)
+    sums_agree(state, area, rain, first, start - first + 1 - rule.over_days, start - first + 1)
+  }
+}
+
+proof fn readings_keep_their_places(readings: [Depth?]) {
+  require not readings.has(none)
+
+  spec rain = readings.filter_map(mm => mm)
+  claim rain.size == readings.size and every at in 0..rain.size { readings[at] == rain[at] }
+
+  if readings.size > 0 { readings_keep_their_places(readings[..readings.size - 1]) }
+}
+
+// `rain` begins on the day with the number `first`.
+proof fn sums_agree(state: State, area: Str, rain: [Depth], first: Int, from: Int, to: Int) {
+  require 0 <= from <= to <= rain.size
+  require every at in 0..rain.size { rain[at].units == reading_on(state, area, first + at) }
+  claim rain[from..to].sum(mm => mm.units) == stored_rain(state, area, first + from, first + to - 1)
+
+  if from < to { sums_agree(state, area, rain, first, from, to - 1) }
+}
+
 spec fn has_rain_of(survey: Survey, state: State, area: Str) -> Bool {
   first = survey.period.from.day_number() - max_lead_days
   every day: Date {
@@ -84,7 +145,7 @@ spec fn has_rain_of(survey: Survey, state: State, area: Str) -> Bool {
   }
 }
 
-spec fn has_stations_of(survey: Survey, state: State, area: Str) -> Bool {
+pub spec fn has_stations_of(survey: Survey, state: State, area: Str) -> Bool {
   survey.stations.size + survey.left_out.size == state.stations.count_in(:under(area))
     and every station in survey.stations {
       is_stored_station(station, state, area)
