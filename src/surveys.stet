@@ -108,6 +108,8 @@ pub proof fn open_day_fits_stored_rain(survey: Survey, state: State, area: Str, 
   spec first = survey.period.from.day_number() - rule.lead_days()
   spec last = survey.period.to.day_number()
   readings_keep_their_places(needed)
+
+  // Each position in `rain` is a stored day, so the rule's sums are sums of stored readings.
   prove every at in 0..rain.size { rain[at].units == reading_on(state, area, first + at) }
   prove not closure.is_closed(rule, rain, rain.size - 1)
   prove every start in last + 1 - rule.close_days..last + 1 {
