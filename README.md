@@ -3,7 +3,8 @@
 An HTTP service for a laboratory that checks oyster waters. Technicians submit tube counts, and it
 computes each sample's most probable number (MPN) of bacteria. Officers store each station's limits
 and some rainfall closure rules. The service classifies each area, and finds the rule that would let
-it pass with the fewest closed days.
+it pass with the fewest closed days. Once an officer adopts a classification, it says whether the
+area is open on each day.
 
 ## Running it
 
@@ -36,6 +37,23 @@ In another shell, this sets up a bay that's dirty the day after a storm:
 
 The samples come out as <1.8, >1600, 2 and 4.5. The bay is `conditional` under `two-days`, and
 sample b is listed as `closed_after_rain`.
+
+## The daily job
+
+An officer adopts the classification once:
+
+    api POST /areas/bay/adoptions '{"classification":"conditional","rule":"two-days",
+      "reason":"annual review","from":"2026-05-01","starts":"2026-05-08","until":"2026-05-31"}'
+
+Then each day, a technician records the rain, even if it's 0, and any member asks for the status:
+
+    api POST /areas/bay/rainfall '{"from":"2026-05-09","mm":[0]}'
+    api GET '/areas/bay/status?on=2026-05-09'
+    api POST /areas/bay/rainfall '{"from":"2026-05-10","mm":[25]}'
+    api GET '/areas/bay/status?on=2026-05-10'
+
+On May 9th the bay is `open`. On the 10th it's `closed_after_rain`, and its `earliest_reopening` is
+the 12th. To close it after a spill, adopt `not_approved`.
 
 ## Routes
 
@@ -108,10 +126,36 @@ it's `conditional` if they all pass under some rule, and `closure` then has the 
 with the fewest closed days. Otherwise it's `not_approved`, as is an area with no station to judge.
 `rules` sums up every rule, and a rule's `/trial` shows its stations and excluded samples.
 
+**An adoption** is in effect from `starts`, which must have begun, through `until`, and counts samples
+from `from` on. The records for `from` to `starts` must support it, or it gets 409. `approved` needs
+the area to pass with no closure, `conditional` needs its rule's trial to pass, and `not_approved`
+needs nothing. It gets the area's next `number`, and keeps the rule's `terms` even if the rule is
+later changed or deleted. It can't be changed, so to replace it, adopt again.
+
+**A day's status** has the highest-numbered `adoption` that starts on or before it. The area is closed
+for the first of these that applies. Otherwise it's `open`, and `reason` is null.
+
+| `reason` | When |
+|-|-|
+| `not_adopted` | The day has no adoption |
+| `lapsed` | The day is after its `until`. An older adoption doesn't come back |
+| `not_approved` | That's what was adopted |
+| `rainfall_missing` | The adopted terms can't be tried for `from` to that day. `missing_rainfall` lists the days |
+| `fails_limits` | The area doesn't pass for `from` to that day, under the adopted terms if there are any |
+| `closed_after_rain` | Those terms close that day |
+
+So a late result, a voiding or a new station can close an area, and it opens again once it passes.
+`stations` and `retired_stations` are as in a trial, and are empty for the first four reasons. With
+`closed_after_rain`, `earliest_reopening` is the first later day that the terms would leave open if
+no rain fell after the day asked for. It may be past `until`, and it's no promise.
+
 ## Limits that you should know
 
+- **A conditional area is closed until the day's rain is recorded.**
+- **A past day's status comes from today's records,** so it may differ from what was said then.
 - **A report speaks only for the period that its request names.** It isn't the area's official
-  standing. Any member can get `approved` by naming only the clean days, however long ago.
+  standing, which is its status. Any member can get `approved` by naming only the clean days, however
+  long ago.
 - **A result above the range may be understated in a mean.** Against the usual limits >1600 counts as
   1700, so nine samples of 7.8 and one of >1600 pass a limit of 14, though a true 3,000 wouldn't.
 - **An unlikely pattern of tubes gets its estimate,** with no warning. So 5-5-5 mistyped as 0-5-5 is
@@ -140,17 +184,31 @@ Proved of the classification and the trial that the routes return, whatever is s
 - Each station's `failures` and its counts of results are right, as are each rule's outcome and its
   number of closed days.
 
+Proved of the status that the route returns, whatever is stored:
+- An area is open only if the highest-numbered adoption that has started hasn't lapsed, and is
+  `approved` or `conditional`. It must also have a station to judge, and each must pass its own
+  limits for `from` to that day, apart from a retired one that has nothing to judge.
+- Under a rule, it's open only if every reading that the adopted terms need is stored, and those
+  readings don't close that day.
+- It's closed for just the reasons above, and gives the first that applies. Its stations are judged
+  and listed by the same proved code as a trial's.
+- `earliest_reopening` is the day described above for `closed_after_rain`, and is otherwise null.
+
+It's also proved that the check on a new adoption passes just when the records support it. That the
+route makes that check is only tested.
+
 Proved of every route that saves, including any that's added later:
 - A new sample is stored with the result that the MPN code gives for its stored tubes. That's marked
   below or above the range just when no tube or every tube is positive, and never counts as zero.
 - No route can change or remove a sample, apart from voiding it once, or remove its station.
 - No route can undo or reword a station's retirement. One with no samples can still be removed.
+- No route can change or remove an adoption.
 
-The proofs trust the library's store. Those about a report stop at the record that its handler
-returns, and don't say that a request is answered.
+The proofs trust the library's store. Those about a report or a status stop at the record that its
+handler returns, and don't say that a request is answered.
 
 Checked on every change, and not proved: only an officer changes areas, stations, limits or rules,
-retires a station, voids a sample or corrects rainfall, and the quotas hold.
+retires a station, voids a sample, corrects rainfall or adopts, and the quotas hold.
 
 Only tested:
 - The MPN's number, against published tables and a separate search for the likelihood's peak. That
@@ -158,7 +216,8 @@ Only tested:
   its number and the limit.
 - Reading a request, storing what it sent, giving a report the latest saved data, and writing the
   JSON. A plain model checks those through the whole server, with two areas at once.
+- Numbering an adoption, giving it its rule's terms, and refusing a day that hasn't begun.
 - What's only there for people to read: the `geometric_mean`, the `reported` text, the dates in
-  `closed` and `missing_rainfall`, the order of stations and excluded samples, and the routes that
-  list or show stored rows.
+  `closed` and `missing_rainfall`, the order of stations and excluded samples, how an adoption is
+  shown, and the routes that list or show stored rows.
 - Sign-in and roles, simultaneous requests, crashes and disk faults, and an area that fills its quotas.
