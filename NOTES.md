@@ -1,9 +1,12 @@
 # Notes
 
 ## Open questions
-- Should `not_approved` be allowed past an area's quota of 1,000 adoptions? The ticket calls it
-  "always allowed", which we read as needing no records. So the quota holds for it too, and a full
-  area can't be closed that way after a spill. Entering a new station would still close it.
+- Does a sample count if a lost reading may have closed its day? The ticket doesn't say. To rely on
+  a clean one would take the gap for dry, against rule 5, and to drop a dirty one could open a bay
+  that fails. So such a sample is *in doubt*: it can count against its station, but the station can't
+  pass because of it. An area that needs one stays `fails_limits` after the gap, until it has more
+  samples. Each is doubted separately, even two from one day, so this can also hold back a station
+  that's near a limit and would have passed with any reading. Is that too strict?
 
 ## Rules that must always hold
 1. An area is never approved, outright or under a closure rule, while any of its stations fails or
@@ -12,7 +15,8 @@
    range never brings a mean within its limit.
 3. Every sample is either counted or listed as excluded with its reason, a retired station's too.
 4. The recommended closure rule passes, and no rule that passes closes the area for fewer days.
-5. A day with no rainfall record is never taken for a dry one.
+5. A day with no rainfall record is never taken for a dry one. Past a gap, an area is open or is
+   adopted as conditional only if it would pass whatever the missing readings were.
 6. A submitted sample is never changed or lost. An officer can only void it, with a reason.
 7. Only an officer can change areas, stations, limits or closure rules, or retire a station.
 8. A sample's result is the one that its own tubes gave when it was submitted.
@@ -23,6 +27,9 @@
 11. An area is open only on a day when an officer's adoption allows it, its stations pass, and the
     recorded rain shows that the adopted rule, if any, leaves that day open.
 12. Only an officer can adopt, and an adoption is never changed or lost.
+13. While a conditional adoption is in effect, a status never hides a gap in the readings.
+14. Where no reading is missing, no sample is in doubt, and a status or an adoption judges the
+    stations just as a trial of its terms does.
 
 ## Other rules
 - Every member can read all of the laboratory's records, and strangers none.
@@ -39,8 +46,13 @@
   have control codes, apart from tabs and line breaks.
 - A day is a date in the laboratory's calendar, from 1900 on. A sample, a reading, an adoption's
   `starts` or a request for a status is refused if its day hasn't begun anywhere on Earth.
-- A sample that has several reasons for exclusion gets the first of voided, outside the period and
-  closed after rain.
+- A sample that has several reasons for exclusion gets the first of voided, outside the period,
+  closed after rain and rainfall missing.
+- If the recorded rain is enough to close a day, its samples are `closed_after_rain` and not in doubt,
+  even beside a gap. That day's own status is still `rainfall_missing`.
+- Samples in doubt are counted, unless their station passes with them all and would miss a limit
+  without some. Those that help it meet that limit are then excluded as `rainfall_missing`. Of
+  several such limits, it's the first of `min_samples`, the mean and the share of high results.
 - A station's excluded samples are listed by day, and then by code.
 - A result below the range is high if its number is, as <180 is against a threshold of 43.
 - Only an officer can change a rainfall reading. Anyone may send the same one again. If one reading
@@ -52,7 +64,7 @@
 - An adoption's `from`, `starts` and `until` are in that order, and span no more than a period may.
   It names a `rule` just when it's `conditional`, and a null `rule` counts as none.
 - An adoption that the records don't support gets 409 and takes no number. The code is
-  `rainfall_missing` if its rule can't be tried, and otherwise `fails_limits`.
+  `rainfall_missing` if a missing reading could close its `starts`, and otherwise `fails_limits`.
 - A later adoption takes over from the day it starts, even if that's before an earlier one's start.
   So a backdated one can reopen days that `not_approved` had closed.
 - A status isn't stored. Only the adoption and its terms are fixed, and the rest is judged afresh.
