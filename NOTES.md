@@ -85,3 +85,4 @@ The owner has settled these, so keep them as they are:
 - A sample from a closure's first day is excluded.
 - Samples from the same station and day each count.
 - An admin sets and resets passwords.
+- The quota of adoptions holds for `not_approved` too.

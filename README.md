@@ -152,6 +152,8 @@ no rain fell after the day asked for. It may be past `until`, and it's no promis
 ## Limits that you should know
 
 - **A conditional area is closed until the day's rain is recorded.**
+- **An area has at most 1,000 adoptions, `not_approved` included.** One more gets 409, so a full area
+  can't be closed that way after a spill. Entering a new station would still close it.
 - **A past day's status comes from today's records,** so it may differ from what was said then.
 - **A report speaks only for the period that its request names.** It isn't the area's official
   standing, which is its status. Any member can get `approved` by naming only the clean days, however
