@@ -9,22 +9,31 @@ import ./state { Retirement }
 pub data Sample { code: Text, collected_on: Day, estimate: Estimate, void_reason: Text? = none }
 pub data Station { code: Text, limits: Limits, samples: List<Sample>, retired: Retirement? = none }
 
-// Whether the area is closed on each day of a period.
-pub data Calendar { period: Period, closed: List<Bool> } where closed.size == period.days()
+// For each day of a period, whether the area is known to be closed, and whether a rainfall reading
+// that could close it is missing.
+pub data Calendar { period: Period, closed: List<Bool>, lacks_reading: List<Bool> }
+  where closed.size == period.days() and lacks_reading.size == period.days()
 
 pub fn Calendar.always_open(period: Period) -> Calendar {
   claim result.period == period and not result.closed.has(true)
+  claim not result.lacks_reading.has(true)
 
-  Calendar { period, closed: List.filled(period.days(), false) }
+  no_days = List.filled(period.days(), false)
+  Calendar { period, closed: no_days, lacks_reading: no_days }
 }
 
 pub fn Calendar.closed_count(self) -> Int { @closed.count(closed => closed) }
 
-pub type Reason = voided | outside_period | closed_after_rain
+fn Calendar.lacks_reading_on(self, day: Day) -> Bool {
+  @lacks_reading.get(time.days_between(@period.from, day)) == true
+}
+
+pub type Reason = voided | outside_period | closed_after_rain | rainfall_missing
 pub Reason is Json
 
-// Returns why a sample doesn't count, or none if it does. Its result plays no part in that.
-pub fn exclusion(sample: Sample, calendar: Calendar) -> Reason? {
+// Returns why a sample doesn't count, or none if it does. Its result plays no part in that, unless
+// its station has a `risk`, as `hidden_risk` finds.
+pub fn exclusion(sample: Sample, calendar: Calendar, limits: Limits, risk: Failure?) -> Reason? {
   spec day = sample.collected_on.day_number()
   spec first = calendar.period.from.day_number()
   spec is_valid = sample.void_reason is none
@@ -32,11 +41,42 @@ pub fn exclusion(sample: Sample, calendar: Calendar) -> Reason? {
   claim (result == :voided) == not is_valid
   claim (result == :outside_period) == (is_valid and not is_inside)
   claim (result == :closed_after_rain) == (is_valid and is_inside and calendar.closed[day - first])
+  claim (result == :rainfall_missing)
+    == (is_valid
+      and is_inside
+      and not calendar.closed[day - first]
+      and calendar.lacks_reading[day - first]
+      and risk is some(failure)
+      and standard.helps_avoid(sample.estimate, limits, failure))
 
   if sample.void_reason is not none { return :voided }
   offset = time.days_between(calendar.period.from, sample.collected_on)
   is_closed = calendar.closed.get(offset) else return :outside_period
-  if is_closed { :closed_after_rain } else { none }
+  if is_closed { return :closed_after_rain }
+  if not calendar.lacks_reading[offset] { return none }
+  if standard.helps_avoid(sample.estimate, limits, try risk) { :rainfall_missing } else { none }
+}
+
+// A sample is in doubt if a missing reading may have closed its day, and a station mustn't pass
+// because of one. If it passes with them all, this returns the first failure that it would have
+// without some. The worst case for each limit is to lose just those that help to meet it.
+pub fn hidden_risk(station: Station, calendar: Calendar) -> Failure? {
+  claim if not calendar.lacks_reading.has(true) { result is none }
+
+  if not station.samples.any(sample => calendar.lacks_reading_on(sample.collected_on)) {
+    return none
+  }
+
+  risk = try Failure.all.first_where(
+    failure => standard.has_failure(
+      counted_at_risk(station, calendar, failure),
+      station.limits,
+      failure,
+    )
+  )
+
+  with_them_all = counted_at_risk(station, calendar, none)
+  if standard.failures(with_them_all, station.limits).is_empty() { risk } else { none }
 }
 
 // Whether a station is retired and has nothing to judge. This takes no calendar, since a closure
@@ -60,6 +100,7 @@ pub data Excluded { sample: Sample, reason: Reason }
 pub data Assessment { counted: List<Estimate>, excluded: List<Excluded>, failures: List<Failure> }
 
 pub fn assess(station: Station, calendar: Calendar) -> Assessment {
+  spec hidden = hidden_risk(station, calendar)
   claim result.counted == counted(station, calendar)
   claim result.failures == standard.failures(result.counted, station.limits)
   claim result.failures.is_empty() == standard.meets(result.counted, station.limits)
@@ -67,36 +108,47 @@ pub fn assess(station: Station, calendar: Calendar) -> Assessment {
   // No sample is dropped without a word.
   claim result.counted.size + result.excluded.size == station.samples.size
   claim every sample in station.samples {
-    if exclusion(sample, calendar) is some(reason) {
+    if exclusion(sample, calendar, station.limits, hidden) is some(reason) {
       result.excluded.has(Excluded { sample, reason })
     }
   }
 
   claim every each in result.excluded {
-    station.samples.has(each.sample) and exclusion(each.sample, calendar) == each.reason
+    station.samples.has(each.sample)
+      and exclusion(each.sample, calendar, station.limits, hidden) == each.reason
   }
 
-  results = counted(station, calendar)
+  risk = hidden_risk(station, calendar)
+  results = counted_at_risk(station, calendar, risk)
   Assessment {
     counted: results,
     excluded: station.samples.filter_map(sample => Excluded {
       sample,
-      reason: try exclusion(sample, calendar),
+      reason: try exclusion(sample, calendar, station.limits, risk),
     }),
     failures: standard.failures(results, station.limits),
   }
 }
 
 pub fn counted(station: Station, calendar: Calendar) -> List<Estimate> {
-  claim result == station.samples
-    .filter(sample => exclusion(sample, calendar) is none)
-    .map(sample => sample.estimate)
+  claim result == counted_at_risk(station, calendar, hidden_risk(station, calendar))
 
-  station.samples.filter_map(sample => if exclusion(sample, calendar) is none {
-    some(sample.estimate)
-  } else {
-    none
-  })
+  counted_at_risk(station, calendar, hidden_risk(station, calendar))
+}
+
+fn counted_at_risk(station: Station, calendar: Calendar, risk: Failure?) -> List<Estimate> {
+  claim result
+    == station.samples
+      .filter(sample => exclusion(sample, calendar, station.limits, risk) is none)
+      .map(sample => sample.estimate)
+
+  station.samples.filter_map(
+    sample => if exclusion(sample, calendar, station.limits, risk) is none {
+      some(sample.estimate)
+    } else {
+      none
+    }
+  )
 }
 
 // An area with no stations has nothing to show that it's clean.

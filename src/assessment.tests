@@ -14,6 +14,7 @@ pub fn station_with(samples: [Sample]) -> Station {
 const closed_on_the_third = Calendar {
   period: Period { from: may(2), to: may(4) },
   closed: [false, true, false],
+  lacks_reading: [false, false, false],
 }
 
 test "a period includes both of its ends, and each other sample has its reason" {
@@ -45,4 +46,38 @@ test "an area passes only if it has stations, and all of them pass" {
   expect not passes([clean, dirty], closed_on_the_third)
   expect not passes([clean, station_with([])], closed_on_the_third)
   expect not passes([], closed_on_the_third)
+}
+
+// Only May 1st is known to be open, and only the 4th to be closed.
+const with_gaps = Calendar {
+  period: Period { from: may(1), to: may(4) },
+  closed: [false, false, false, true],
+  lacks_reading: [false, true, true, true],
+}
+
+// Returns the station's failures, and the day and reason of each excluded sample.
+fn judged_with_gaps(samples: [Sample]) -> (List<Failure>, List<(Int, Reason)>) {
+  found = assess(station_with(samples), with_gaps)
+  expect passes([station_with(samples)], with_gaps) == found.failures.is_empty()
+  (found.failures, found.excluded.map(each => (Int(each.sample.collected_on.day), each.reason)))
+}
+
+test "a sample in doubt counts, and so a dirty one fails its station" {
+  sure = List.filled(2, sampled(1, 2))
+  expect judged_with_gaps(sure + [sampled(2, 2), sampled(3, 33)]) == ([], [])
+  expect judged_with_gaps(sure + [sampled(2, 2), sampled(3, 49)]) == ([:too_many_high], [])
+  expect judged_with_gaps(sure + [sampled(4, 49)]) == ([], [(4, :closed_after_rain)])
+}
+
+test "a sample in doubt doesn't make up the number that a station needs" {
+  expect judged_with_gaps([sampled(1, 2), sampled(2, each(2, 33))])
+    == ([:too_few_samples], [(2, :rainfall_missing)])
+}
+
+// Each of these would pass with both of its samples in doubt, or with neither.
+test "a clean sample in doubt doesn't offset a dirty one" {
+  expect judged_with_gaps(List.filled(2, sampled(1, 14)) + [sampled(2, 2), sampled(3, 33)])
+    == ([:mean_too_high], [(2, :rainfall_missing)])
+  expect judged_with_gaps(List.filled(8, sampled(1, 2)) + [sampled(2, 33), sampled(3, 49)])
+    == ([:too_many_high], [(2, :rainfall_missing)])
 }

@@ -28,11 +28,16 @@ pub fn Survey.calendar(self, rule: Rule) -> Calendar? {
   claim if result is some(calendar) {
     calendar.period == @period
       and calendar.closed == closure.closed_days(rule, @rain_for(rule).filter_map(mm => mm))
+      and not calendar.lacks_reading.has(true)
   }
 
   needed = @rain_for(rule)
   if needed.has(none) { return none }
-  Calendar { period: @period, closed: closure.closed_days(rule, needed.filter_map(mm => mm)) }
+  Calendar {
+    period: @period,
+    closed: closure.closed_days(rule, needed.filter_map(mm => mm)),
+    lacks_reading: List.filled(@period.days(), false),
+  }
 }
 
 // With no rule the area is always open, which needs no readings.

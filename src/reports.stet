@@ -395,14 +395,16 @@ spec fn ExcludedView.shows(self, sample: Sample) -> Bool {
 
 // Whether this has just the station's excluded samples, each with its reason.
 spec fn lists_exclusions(excluded: [ExcludedView], station: Station, calendar: Calendar) -> Bool {
+  risk = assessment.hidden_risk(station, calendar)
   every sample in station.samples {
-    if assessment.exclusion(sample, calendar) is some(reason) {
+    if assessment.exclusion(sample, calendar, station.limits, risk) is some(reason) {
       any listed in excluded { listed.shows(sample) and listed.reason == reason }
     }
   }
     and every listed in excluded {
       any sample in station.samples {
-        listed.shows(sample) and assessment.exclusion(sample, calendar) == listed.reason
+        listed.shows(sample)
+          and assessment.exclusion(sample, calendar, station.limits, risk) == listed.reason
       }
     }
 }

@@ -55,19 +55,37 @@ pub fn failures(results: [Estimate], limits: Limits) -> List<Failure> {
   }
 
   proof above_range_never_helps(results, limits.max_geometric_mean, 1, 0)
-  var missed = List<Failure>()
-  if results.size < limits.min_samples { missed.push(:too_few_samples) }
+  Failure.all.filter(failure => has_failure(results, limits, failure))
+}
 
-  // Floats would fail some stations whose mean is exactly at the limit, and pass some just over it.
-  limit = limits.max_geometric_mean
-  allowed_product = Nat.from_u64(u64(limit.units)).pow(results.size)
-  if product(results, limit).compare(allowed_product) > 0 { missed.push(:mean_too_high) }
-
-  if high_count(results, limits) * 10_000 > limits.max_high_percent.units * results.size {
-    missed.push(:too_many_high)
+pub fn has_failure(results: [Estimate], limits: Limits, failure: Failure) -> Bool {
+  claim result == match failure {
+    :too_few_samples => results.size < limits.min_samples
+    :mean_too_high => not meets_mean(results, limits)
+    :too_many_high => not meets_share(results, limits)
   }
 
-  missed
+  match failure {
+    :too_few_samples => results.size < limits.min_samples
+    :mean_too_high => {
+      // Floats would fail some stations whose mean is exactly at the limit, and pass some just over
+      // it.
+      limit = limits.max_geometric_mean
+      allowed_product = Nat.from_u64(u64(limit.units)).pow(results.size)
+      product(results, limit).compare(allowed_product) > 0
+    }
+    :too_many_high =>
+      high_count(results, limits) * 10_000 > limits.max_high_percent.units * results.size
+  }
+}
+
+// Counting a result that helps never causes that failure, and nor does leaving out any other.
+pub fn helps_avoid(estimate: Estimate, limits: Limits, failure: Failure) -> Bool {
+  match failure {
+    :too_few_samples => true
+    :mean_too_high => estimate.counts_as(limits.max_geometric_mean) <= limits.max_geometric_mean
+    :too_many_high => estimate.mark != :above_range and estimate.density <= limits.high_above
+  }
 }
 
 // A result above the test's range is high whatever the range was, since nothing shows that it's
