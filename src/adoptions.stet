@@ -109,7 +109,11 @@ fn check_support(state: State, area: Str, adoption: Adoption) {
         surveys.read(state, area, period).stations,
         Calendar.always_open(period),
       )
-      :conditional(rule) => surveys.read(state, area, period).passes_under(rule.terms)
+      :conditional(rule) => {
+        survey = surveys.read(state, area, period)
+        survey.calendar_under(rule.terms) is some(calendar)
+          and assessment.all_meet(survey.stations, calendar)
+      }
       :not_approved => true
     }
   }

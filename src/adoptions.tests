@@ -38,7 +38,7 @@ pub fn set_up_fresh_bay() -> TestClient {
   olga
 }
 
-fn expect_conflict(reply: Reply, code: Str) {
+pub fn expect_conflict(reply: Reply, code: Str) {
   expect reply.status() == 409 and reply.text_at("error") == code
 }
 
@@ -53,7 +53,6 @@ test "an officer adopts what the records support, and nothing else is saved" {
     expect_conflict(send(olga, Form { ..two_days, starts: "2026-05-07" }), "fails_limits")
     expect_conflict(send(olga, Form { ..two_days, from: "2026-05-02" }), "fails_limits")
     expect_conflict(send(olga, Form { ..two_days, starts: "2026-05-09" }), "rainfall_missing")
-    expect_conflict(send(olga, Form { ..two_days, from: "2026-04-29" }), "rainfall_missing")
     expect tom.get(bay_adoptions).body == `{"adoptions":[]}`
 
     reply = send(olga, two_days)
@@ -64,6 +63,15 @@ test "an officer adopts what the records support, and nothing else is saved" {
         + `"from":"2026-05-01","starts":"2026-05-08","until":"2026-05-31","by":"olga",`
         + "\"at\":{reply.json_at("at")}}"
     expect tom.get(bay_adoptions).json_at("adoptions") == "[{reply.body}]"
+  })
+}
+
+test "a reading that's missing just before `from` stops only an adoption that starts near it" {
+  with_server(() => {
+    olga = set_up_fresh_bay()
+    form = Form { ..two_days, from: "2026-04-29" }
+    expect_conflict(send(olga, Form { ..form, starts: "2026-04-29" }), "rainfall_missing")
+    expect send(olga, form).status() == 201
   })
 }
 

@@ -40,24 +40,51 @@ pub fn Survey.calendar(self, rule: Rule) -> Calendar? {
   }
 }
 
-// With no rule the area is always open, which needs no readings.
+// The days whose rain could close the period's last day.
+pub fn Survey.recent_rain(self, rule: Rule) -> [Depth?] {
+  claim result == @rain[@rain.size - (rule.over_days + rule.close_days - 1)..]
+
+  @rain[@rain.size - 1 - rule.lead_days()..]
+}
+
+// The calendar for an adoption's terms, or none if a missing reading could close the last day. With
+// no rule the area is always open, which needs no readings.
 pub fn Survey.calendar_under(self, rule: Rule?) -> Calendar? {
   claim if rule is some(terms) {
-    result == @calendar(terms)
+    (result is none) == @recent_rain(terms).has(none)
   } else {
     result == Calendar.always_open(@period)
   }
 
-  if rule is some(terms) { @calendar(terms) } else { Calendar.always_open(@period) }
+  // Where no reading is missing, it's the one that a trial uses.
+  claim if rule is some(terms) and not @rain_for(terms).has(none) { result == @calendar(terms) }
+
+  terms = rule else return Calendar.always_open(@period)
+  if @recent_rain(terms).has(none) { return none }
+  @calendar(terms) else @calendar_with_gaps(terms)
+}
+
+// The recorded rain is the least that can have fallen, so a day that it closes is surely closed.
+// Any other is only known to be open if it lacks no reading.
+fn Survey.calendar_with_gaps(self, rule: Rule) -> Calendar {
+  needed = @rain_for(rule)
+  Calendar {
+    period: @period,
+    closed: closure.closed_days(rule, needed.map(mm => mm else Depth(0))),
+    lacks_reading: List.filled_by(
+      @period.days(),
+      day => needed[day..day + rule.lead_days() + 1].has(none),
+    ),
+  }
 }
 
 // Returns the first day after the period that this rule would leave open, if no more rain fell.
 pub fn Survey.earliest_reopening(self, rule: Rule) -> Date {
-  require not @rain_for(rule).has(none)
+  require not @recent_rain(rule).has(none)
   claim result.day_number() - @period.to.day_number()
-    == closure.days_until_open(rule, @rain_for(rule).filter_map(mm => mm))
+    == closure.days_until_open(rule, @recent_rain(rule).filter_map(mm => mm))
 
-  days.shifted(@period.to, closure.days_until_open(rule, @rain_for(rule).filter_map(mm => mm)))
+  days.shifted(@period.to, closure.days_until_open(rule, @recent_rain(rule).filter_map(mm => mm)))
 }
 
 pub data Trial { passes: Bool, closed_days: Int }
@@ -85,7 +112,7 @@ pub spec fn Survey.passes_under(self, rule: Rule) -> Bool {
 }
 
 pub spec fn Survey.leaves_last_day_open(self, rule: Rule) -> Bool {
-  @calendar(rule) is some(calendar) and not calendar.closed[@period.days() - 1]
+  @calendar_under(rule) is some(calendar) and not calendar.closed[@period.days() - 1]
 }
 
 pub spec fn Survey.days_closed_by(self, rule: Rule) -> Int {

@@ -41,7 +41,7 @@ data ModelSample { code: Text, station: Int, day: Int, tubes: Tubes, is_void: Bo
 data ModelRule is Json { rain_mm: Int, over_days: Int, close_days: Int }
 
 // One area, and the days that it's judged for. `limits` has an item for each station, and `rules`
-// is in the order of their codes.
+// is in the order of their codes. `set_aside` has the samples that are excluded for being in doubt.
 data Model {
   first_day: Int = 6,
   last_day: Int = 17,
@@ -50,6 +50,7 @@ data Model {
   rain: Map<Int, Int> = Map(),
   samples: List<ModelSample> = [],
   rules: List<(Text, ModelRule)> = [],
+  set_aside: List<ModelSample> = [],
 }
 
 // Samples tend to be dirty just after rain, so that every classification comes up.
@@ -165,7 +166,8 @@ fn Model.closed(self, rule: ModelRule) -> Set<Int>? {
 fn Model.reason(self, sample: ModelSample, closed: Set<Int>) -> Text? {
   if sample.is_void { return "voided" }
   if not (@first_day <= sample.day <= @last_day) { return "outside_period" }
-  if closed.has(sample.day) { "closed_after_rain" } else { none }
+  if closed.has(sample.day) { return "closed_after_rain" }
+  if @set_aside.has(sample) { "rainfall_missing" } else { none }
 }
 
 // The days that some rule needs, and that have no reading.
@@ -414,12 +416,51 @@ fn random_adoptions(seed: Int) -> List<ModelAdoption> {
 // The area as an adoption sees it, from its first day to this one, and with just its rule.
 fn Model.under(self, adoption: ModelAdoption, last_day: Int) -> Model {
   rules: List<(Text, ModelRule)> = if adoption.rule is some(at) { [@rules[at]] } else { [] }
-  Model { ..self, first_day: adoption.from, last_day, rules }
+  seen = Model { ..self, first_day: adoption.from, last_day, rules }
+  closed = seen.closed_by_its_rule() else return seen
+  Model { ..seen, set_aside: seen.judged().flat_map(station => seen.too_doubtful(station, closed)) }
 }
 
-// The days that the model's only rule closes, if it has one.
+// Whether a day with no reading could close this one, under the model's only rule.
+fn Model.is_near_gap(self, day: Int) -> Bool {
+  (_, rule) = @rules.first() else return false
+  @missing_rain().any(gap => gap <= day <= gap + rule.over_days + rule.close_days - 2)
+}
+
+// The days that the recorded rain is enough to close under that rule, if there is one. It's none
+// until each gap is behind the last day.
 fn Model.closed_by_its_rule(self) -> Set<Int>? {
-  if @rules.first() is some((_, rule)) { @closed(rule) } else { Set<Int>() }
+  (_, rule) = @rules.first() else return Set<Int>()
+  if @is_near_gap(@last_day) { return none }
+  var driest = copy self
+  for gap in @missing_rain() { driest.rain[gap] = 0 }
+  driest.closed(rule)
+}
+
+// Returns the samples in doubt that a passing station needs in order to meet a limit, with any
+// others that help it to.
+fn Model.too_doubtful(self, station: Int, closed: Set<Int>) -> List<ModelSample> {
+  limits = @limits[station]
+  if not limits.failures(@kept(station, closed)).is_empty() { return [] }
+  in_doubt = @samples.filter(
+    sample => sample.station == station
+      and @reason(sample, closed) is none
+      and @is_near_gap(sample.day)
+  )
+  for (failure, set_aside) in [
+    ("too_few_samples", in_doubt),
+    (
+      "mean_too_high",
+      in_doubt.filter(sample => sample.tubes.tenths <= 10 * limits.max_geometric_mean),
+    ),
+    ("too_many_high", in_doubt.filter(sample => limits.high([sample.tubes]) == 0)),
+  ] {
+    if limits.failures(Model { ..self, set_aside }.kept(station, closed)).has(failure) {
+      return set_aside
+    }
+  }
+
+  []
 }
 
 fn Model.supports(self, adoption: ModelAdoption) -> Bool {
@@ -454,7 +495,7 @@ fn Model.earliest_reopening(self) -> Int {
   loop {
     ahead.last_day += 1
     ahead.rain[ahead.last_day] = 0
-    closed = ahead.closed_by_its_rule() else panic("every day has a reading")
+    closed = ahead.closed_by_its_rule() else panic("each gap is behind it")
     if not closed.has(ahead.last_day) { return ahead.last_day }
   }
 }
@@ -481,7 +522,10 @@ fn expect_status(olga: TestClient, area: Str, model: Model, adopted: [ModelAdopt
   status = olga.get("/areas/{area}/status?on={date(day)}")
   expected = model.verdict(adopted, day)
   expect status.text_at("on") == date(day) and verdict(status) == expected
-  if expected != "rainfall_missing" { expect status.json_at("missing_rainfall") == "[]" }
+  if ["not_adopted", "lapsed", "not_approved"].has(expected) {
+    expect status.json_at("missing_rainfall") == "[]"
+  }
+
   if ["not_adopted", "lapsed", "not_approved", "rainfall_missing"].has(expected) {
     expect status.json_at("stations") == "[]" and status.json_at("retired_stations") == "[]"
   }

@@ -86,12 +86,13 @@ fn stored_status(state: State, area: Str, on: Day) -> Status {
     result.clears_every_station(state, area, Period { from: shown.from, to: on })
   }
 
-  // Or when a reading is missing, or the rain that's stored closes it under the adopted terms.
+  // Or when a reading that could close that day is missing, or the rain that's stored does close
+  // it.
   claim if succeeds
       and result.open
       and result.adoption is some(shown)
       and shown.terms is some(terms) {
-    surveys.is_rain_recorded(state, area, Period { from: shown.from, to: on }, terms)
+    surveys.is_rain_recorded(state, area, Period { from: on, to: on }, terms)
       and not surveys.is_closed_by_stored_rain(state, area, on, terms)
   }
 
@@ -221,13 +222,9 @@ fn judge(survey: Survey, adoption: AdoptionView) -> Status {
   }
 
   on = survey.period.to
-  calendar = survey.calendar_under(adoption.terms) else {
-    terms = adoption.terms else panic("only a rule needs readings")
-    return Status {
-      ..unjudged(on, :rainfall_missing, adoption),
-      missing_rainfall: reports.missing_rainfall(survey, [terms]),
-    }
-  }
+  missing_rainfall = adoption.terms.map(terms => reports.missing_rainfall(survey, [terms])) else []
+  calendar = survey.calendar_under(adoption.terms)
+    else return Status { ..unjudged(on, :rainfall_missing, adoption), missing_rainfall }
 
   reason: Reason? = if not assessment.passes(survey.stations, calendar) {
     :fails_limits
@@ -244,6 +241,7 @@ fn judge(survey: Survey, adoption: AdoptionView) -> Status {
     adoption,
     stations: reports.station_reports(survey, calendar),
     retired_stations: reports.retired_reports(survey),
+    missing_rainfall,
     earliest_reopening: if reason == :closed_after_rain and adoption.terms is some(terms) {
       survey.earliest_reopening(terms)
     } else {

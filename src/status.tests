@@ -1,8 +1,8 @@
 // Scenes of asking whether an area is open. Dates are in 2026.
 import server/scenarios { Reply, TestClient, kill, start, wait }
 import ./adoptions {
-  Form, approved, bay_adoptions, not_approved, send, set_up_fresh_bay, submit_dirty_sample,
-  two_days,
+  Form, approved, bay_adoptions, expect_conflict, not_approved, send, set_up_fresh_bay,
+  submit_dirty_sample, two_days,
 }
 import ./main {
   bay_rain, column, hire, limits, pier_samples, rain_body, retire, rule_body, sample_body,
@@ -10,6 +10,8 @@ import ./main {
 }
 
 with scenarios
+
+const soak = `{"rain_mm":25,"over_days":2,"close_days":2}`
 
 fn on_may(client: TestClient, day: Int) -> Reply {
   client.get("/areas/bay/status?on=2026-05-{day.zero_pad(2)}")
@@ -152,7 +154,6 @@ test "the earliest reopening ignores later rain, and may be after the adoption e
   until = each("2026-05-31", "2026-05-11")
   with_server(() => {
     olga = set_up_fresh_bay()
-    soak = `{"rain_mm":25,"over_days":2,"close_days":2}`
     expect olga.put("/areas/bay/rules/soak", soak).status() == 201
     report = olga.get("/areas/bay/classification?from=2026-05-01&to=2026-05-08")
     expect report.text_at("closure.rule") == "two-days"
@@ -199,5 +200,69 @@ test "an approved area needs no readings, and a late result closes it" {
     expect verdicts(olga, [20, 31]) == ["open", "open"]
     expect submit_dirty_sample(olga, "2026-05-04").status() == 201
     expect verdict(on_may(olga, 20)) == "fails_limits"
+  })
+}
+
+// Rain is recorded up to May 14th, apart from the 9th.
+fn set_up_bay_with_gap() -> (TestClient, TestClient) {
+  (olga, tom) = (set_up_fresh_bay(), hire("tom", :technician))
+  expect tom.post(bay_rain, rain_body("2026-05-10", [0, 0, 0, 0, 0])).status() == 204
+  (olga, tom)
+}
+
+fn set_up_adopted_bay_with_gap() -> (TestClient, TestClient) {
+  (olga, tom) = set_up_bay_with_gap()
+  expect send(olga, two_days).status() == 201
+  (olga, tom)
+}
+
+const only_the_ninth = `[{"from":"2026-05-09","to":"2026-05-09"}]`
+
+fn expect_gaps(client: TestClient, days: [Int], gaps: Str) {
+  for day in days {
+    expect on_may(client, day).json_at("missing_rainfall") == gaps
+  }
+}
+
+test "an area reopens once a lost reading is behind it, and still shows the gap" {
+  with_server(() => {
+    (_, tom) = set_up_adopted_bay_with_gap()
+    expect verdicts(tom, [8, 9, 10, 11, 14])
+      == ["open", "rainfall_missing", "rainfall_missing", "open", "open"]
+    expect_gaps(tom, [8], "[]")
+    expect_gaps(tom, [9, 10, 11, 14], only_the_ninth)
+    for day in [9, 10] { expect on_may(tom, day).json_at("stations") == "[]" }
+    for day in [11, 14] {
+      status = on_may(tom, day)
+      expect status.int_at("stations.0.counted") == 3
+      expect column(status, "stations.0.excluded", "collected_on") == ["2026-05-04"]
+      expect column(status, "stations.0.excluded", "reason") == ["closed_after_rain"]
+    }
+  })
+}
+
+test "a lost reading closes an area for longer under a rule that adds up several days" {
+  with_server(() => {
+    (olga, tom) = set_up_bay_with_gap()
+    expect olga.put("/areas/bay/rules/soak", soak).status() == 201
+    expect send(olga, Form { ..two_days, rule: "soak" }).status() == 201
+    expect verdicts(tom, [11, 12]) == ["rainfall_missing", "open"]
+  })
+}
+
+test "an adoption can start once a gap is behind it, though a report still needs every reading" {
+  with_server(() => {
+    (olga, tom) = set_up_bay_with_gap()
+    expect_conflict(send(olga, Form { ..two_days, starts: "2026-05-10" }), "rainfall_missing")
+    adopted = send(olga, Form { ..two_days, starts: "2026-05-11" })
+    expect adopted.status() == 201 and adopted.int_at("number") == 1
+    expect verdict(on_may(tom, 11)) == "open"
+
+    period = "from=2026-05-01&to=2026-05-14"
+    report = tom.get("/areas/bay/classification?{period}")
+    expect report.text_at("classification") == "not_approved"
+    expect column(report, "rules", "rule") == ["two-days"]
+    expect column(report, "rules", "outcome") == ["rainfall_missing"]
+    expect_conflict(tom.get("/areas/bay/rules/two-days/trial?{period}"), "rainfall_missing")
   })
 }
