@@ -6,8 +6,10 @@ import ./adoptions { Form }
 import ./main { column, hire, sample_body, with_server }
 import ./status { verdict }
 
-const model_count = 80
+const model_count = 120
 const first_with_retirements = 40
+const first_with_lost_readings = 80
+const first_adoption_seed = 80
 const period = "from=2026-05-06&to=2026-05-17"
 
 // The two areas share a server and their stations' codes, and one code begins with the other. So a
@@ -92,8 +94,21 @@ fn random_model(seed: Int) -> Model {
     })
   }
 
-  if seed >= first_with_retirements { model.add_retirements(edit rng) }
+  if seed >= first_with_lost_readings {
+    model.lose_readings(edit rng)
+  } else if seed >= first_with_retirements {
+    model.add_retirements(edit rng)
+  }
+
   model
+}
+
+// Loses a reading from before the area's adoptions start, and one from after. Fewer samples are
+// needed, so that more of those are supported.
+fn Model.lose_readings(edit self, edit rng: random.Rng) {
+  for day in 19..=20 { @rain[day] = 0 }
+  for first in [3, 12] { _ = @rain.swap_remove(first + rng.below(4)) }
+  for edit limits in @limits { limits.min_samples = 1 + rng.below(2) }
 }
 
 // Adds two stations that were seldom visited, and retires most of the four. The new samples fall on
@@ -392,7 +407,7 @@ data ModelAdoption { classification: Text, rule: Int?, from: Int, starts: Int, u
 
 // The records seldom support one, so there are many tries, and few of those are `not_approved`.
 fn random_adoptions(seed: Int) -> List<ModelAdoption> {
-  var rng = random.new(u64(model_count + seed)), tried = List<ModelAdoption>()
+  var rng = random.new(u64(first_adoption_seed + seed)), tried = List<ModelAdoption>()
   for _ in 0..20 {
     classification = if rng.below(50) == 0 {
       "not_approved"
@@ -400,7 +415,7 @@ fn random_adoptions(seed: Int) -> List<ModelAdoption> {
       ["approved", "conditional", "conditional"][rng.below(3)]
     }
 
-    starts = 10 + rng.below(8)
+    starts = 10 + rng.below(if seed >= first_with_lost_readings { 2 } else { 8 })
     tried.push(ModelAdoption {
       classification,
       rule: if classification == "conditional" { some(rng.below(5)) } else { none },
@@ -570,4 +585,29 @@ test "the model's days have every verdict, each of them often" {
   }
 
   expect counts.size == 7 and counts.all((_, count) => count >= 15)
+}
+
+test "the model's areas are only open past a gap if they would be whatever fell in it" {
+  var reopened = 0, held_back = 0
+  for seed in 0..model_count {
+    model = random_model(seed)
+    adopted = random_adoptions(seed).filter(adoption => model.supports(adoption))
+    for day in 10..=20 {
+      number = number_on(adopted, day) else continue
+      judged = model.under(adopted[number - 1], day)
+      (expected, gaps) = (model.verdict(adopted, day), judged.missing_rain().keys())
+      if expected == "fails_limits" and not judged.set_aside.is_empty() { held_back += 1 }
+      if expected != "open" or gaps.is_empty() { continue }
+
+      // To the model's rules, any reading is as good as one of 0, 10 and 20 mm.
+      reopened += 1
+      for choice in 0..3.pow(gaps.size) {
+        var filled = copy model
+        for at, gap in gaps { filled.rain[gap] = 10 * (choice / 3.pow(at) % 3) }
+        expect filled.verdict(adopted, day) == "open"
+      }
+    }
+  }
+
+  expect reopened >= 50 and held_back >= 5
 }

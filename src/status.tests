@@ -266,3 +266,103 @@ test "an adoption can start once a gap is behind it, though a report still needs
     expect_conflict(tom.get("/areas/bay/rules/two-days/trial?{period}"), "rainfall_missing")
   })
 }
+
+test "past a gap, a storm closes an area as usual" {
+  with_server(() => {
+    (_, tom) = set_up_adopted_bay_with_gap()
+    expect tom.post(bay_rain, rain_body("2026-05-15", [25, 0, 0])).status() == 204
+    expect verdicts(tom, [15, 16, 17]) == ["closed_after_rain", "closed_after_rain", "open"]
+    for day in [15, 16] {
+      expect on_may(tom, day).text_at("earliest_reopening") == "2026-05-17"
+    }
+
+    expect_gaps(tom, [15, 16, 17], only_the_ninth)
+  })
+}
+
+test "an area reopens after a second, longer gap, and shows both while it's conditional" {
+  with_server(() => {
+    (olga, tom) = set_up_adopted_bay_with_gap()
+    expect tom.post(bay_rain, rain_body("2026-05-18", [0, 0])).status() == 204
+    expect verdicts(tom, [18, 19]) == ["rainfall_missing", "open"]
+    expect_gaps(
+      tom,
+      [18, 19],
+      `[{"from":"2026-05-09","to":"2026-05-09"},{"from":"2026-05-15","to":"2026-05-17"}]`,
+    )
+
+    lapsed = tom.get("/areas/bay/status?on=2026-06-01")
+    expect verdict(lapsed) == "lapsed" and lapsed.json_at("missing_rainfall") == "[]"
+    expect send(olga, not_approved).status() == 201
+    expect_gaps(tom, [19], "[]")
+  })
+}
+
+test "past a gap, a dirty sample closes an area as usual" {
+  with_server(() => {
+    (_, tom) = set_up_adopted_bay_with_gap()
+    expect submit_dirty_sample(tom, "2026-05-13").status() == 201
+    expect verdicts(tom, [12, 13, 14]) == ["open", "fails_limits", "fails_limits"]
+    for day in [13, 14] {
+      expect on_may(tom, day).json_at("stations.0.failures") == `["too_many_high"]`
+    }
+
+    expect_gaps(tom, [13, 14], only_the_ninth)
+  })
+}
+
+test "a reading that turns up late is used like any other" {
+  with_server(() => {
+    (_, tom) = set_up_adopted_bay_with_gap()
+    expect tom.post(bay_rain, rain_body("2026-05-09", [30])).status() == 204
+    expect verdicts(tom, [10, 11]) == ["closed_after_rain", "open"]
+    expect on_may(tom, 10).text_at("earliest_reopening") == "2026-05-11"
+    expect_gaps(tom, [10, 11], "[]")
+  })
+}
+
+test "a gap doesn't excuse a dirty sample, unless its reading turns out to be a storm" {
+  (mm, expected) = each((0, "fails_limits"), (30, "open"))
+  with_server(() => {
+    (olga, tom) = set_up_adopted_bay_with_gap()
+    expect submit_dirty_sample(tom, "2026-05-10").status() == 201
+    status = on_may(tom, 11)
+    expect verdict(status) == "fails_limits" and status.int_at("stations.0.counted") == 4
+    expect status.json_at("stations.0.failures") == `["too_many_high"]`
+    expect_conflict(send(olga, Form { ..two_days, starts: "2026-05-11" }), "fails_limits")
+
+    expect tom.post(bay_rain, rain_body("2026-05-09", [mm])).status() == 204
+    expect verdict(on_may(tom, 11)) == expected
+  })
+}
+
+test "a recorded storm excuses a dirty sample, even beside a gap" {
+  with_server(() => {
+    (olga, tom) = set_up_adopted_bay_with_gap()
+    expect olga.post(bay_rain, rain_body("2026-05-10", [25])).status() == 204
+    expect submit_dirty_sample(tom, "2026-05-10").status() == 201
+    expect verdicts(tom, [10, 11, 12]) == ["rainfall_missing", "closed_after_rain", "open"]
+    expect column(on_may(tom, 12), "stations.0.excluded", "reason")
+      == ["closed_after_rain", "closed_after_rain"]
+  })
+}
+
+test "a gap isn't taken for a dry day, to give a station its last sample" {
+  with_server(() => {
+    (olga, tom) = set_up_adopted_bay_with_gap()
+    expect tom.post(pier_samples, sample_body("s9", "2026-05-09", [0, 0, 0])).status() == 201
+    spare = on_may(tom, 11)
+    expect verdict(spare) == "open" and spare.int_at("stations.0.counted") == 4
+
+    expect olga.post("{pier_samples}/s8/void", `{"reason":"thawed"}`).status() == 200
+    needed = on_may(tom, 11)
+    expect verdict(needed) == "fails_limits" and needed.int_at("stations.0.counted") == 2
+    expect needed.json_at("stations.0.failures") == `["too_few_samples"]`
+    expect column(needed, "stations.0.excluded", "reason")
+      == ["closed_after_rain", "voided", "rainfall_missing"]
+    expect_conflict(send(olga, Form { ..two_days, starts: "2026-05-11" }), "fails_limits")
+
+    expect tom.post(pier_samples, sample_body("s11", "2026-05-11", [0, 0, 0])).status() == 201
+    expect verdict(on_may(tom, 11)) == "open"
+  })
+}
