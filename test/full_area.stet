@@ -63,6 +63,17 @@ fn submit(api: web.Client, station: Int, number: Int, collected_on: Date, positi
   send(api, "POST", "/areas/bay/stations/{station.zero_pad(3)}/samples", json.encode(sample))
 }
 
+fn record_rain(api: web.Client, run_length: Int) {
+  mm = List.filled_by(run_length, day => if day == storm_day { 200 } else { 0 })
+  for upload in 0..11 {
+    readings = json.object().put("from", "{date(1900, upload * days_per_upload)}").put("mm", mm[..])
+    send(api, "POST", "/areas/bay/rainfall", readings.finish())
+  }
+}
+
+pub fn record_lost_readings(api: web.Client) { record_rain(api, days_per_upload) }
+
+// This leaves out a reading every ten years.
 pub fn fill(api: web.Client) {
   send(api, "PUT", "/areas/bay", `{"name":"Oyster Bay"}`)
   limits =
@@ -76,11 +87,7 @@ pub fn fill(api: web.Client) {
     send(api, "PUT", "/areas/bay/rules/r{rule}", terms.finish())
   }
 
-  mm = List.filled_by(days_per_upload, day => if day == storm_day { 200 } else { 0 })
-  for upload in 0..11 {
-    readings = json.object().put("from", "{date(1900, upload * days_per_upload)}").put("mm", mm[..])
-    send(api, "POST", "/areas/bay/rainfall", readings.finish())
-  }
+  record_rain(api, days_per_upload - 1)
 
   _ = tasks.map_index(
     64,
@@ -166,10 +173,12 @@ fn adopt(api: web.Client, classification: Str, rule: Text?) {
   send(api, "POST", "/areas/bay/adoptions", json.encode(form))
 }
 
-// Fills the quota of adoptions. The last is conditional, and is judged over the longest period.
-pub fn adopt_a_century(api: web.Client) {
-  for _ in 0..999 { adopt(api, "not_approved", none) }
+pub fn use_all_but_two_adoptions(api: web.Client) {
+  for _ in 0..998 { adopt(api, "not_approved", none) }
+}
 
+// This is judged over the longest period.
+pub fn adopt_a_century(api: web.Client) {
   began = Clock.monotonic()
   adopt(api, "conditional", "r49")
   Console.print("adopted in {Clock.monotonic() - began}")
@@ -188,10 +197,13 @@ pub fn record_storm(api: web.Client, day: Str) {
   send(api, "POST", "/areas/bay/rainfall", readings.finish())
 }
 
+pub data Gap is Json { from: Text, to: Text }
+
 pub data Status is Json {
   open: Bool,
   stations: List<Station>,
   retired_stations: List<Retired>,
+  missing_rainfall: List<Gap>,
   earliest_reopening: Text?,
 }
 

@@ -1,10 +1,11 @@
 // Fills one area to its quotas in the built server, kills it, and classifies the area over the
 // longest period. It also adopts a classification for that period, and asks for its last day's
-// status.
+// status, both before and after some lost readings turn up.
 import exec
 import ./full_area {
   adopt_a_century, check_area_is_full, check_every_sample_is_there, classify, fill, list_adoptions,
-  log_in, record_storm, retire_every_station, start, status,
+  log_in, record_lost_readings, record_storm, retire_every_station, start, status,
+  use_all_but_two_adoptions,
 }
 
 fn main() {
@@ -12,6 +13,14 @@ fn main() {
   api = log_in()
   fill(api)
   check_area_is_full(api)
+  use_all_but_two_adoptions(api)
+  adopt_a_century(api)
+  past_gaps = status(api, "2001-12-31")
+  if not past_gaps.open { panic("the area didn't reopen") }
+  if past_gaps.missing_rainfall.size != 10 { panic("the wrong gaps were listed") }
+  check_every_sample_is_there(past_gaps.stations, past_gaps.retired_stations)
+
+  record_lost_readings(api)
   adopt_a_century(api)
 
   _ = exec.stop(server, :kill, 0s)

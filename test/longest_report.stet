@@ -3,8 +3,8 @@
 import exec
 import web
 import ./full_area {
-  check_every_sample_is_there, classify, fill, log_in, retire_every_station, start,
-  void_first_samples, void_the_rest,
+  check_every_sample_is_there, classify, fill, log_in, record_lost_readings, retire_every_station,
+  start, void_first_samples, void_the_rest,
 }
 
 fn check_report(api: web.Client, left_out_count: Int) {
@@ -19,6 +19,7 @@ fn main() {
   server = start()
   api = log_in()
   fill(api)
+  record_lost_readings(api)
   void_the_rest(api)
   check_report(api, 0)
 
