@@ -120,19 +120,19 @@ pub fn assess(station: Station, calendar: Calendar) -> Assessment {
 
   risk = hidden_risk(station, calendar)
   results = counted_at_risk(station, calendar, risk)
-  Assessment {
-    counted: results,
-    excluded: station.samples.filter_map(sample => Excluded {
-      sample,
-      reason: try exclusion(sample, calendar, station.limits, risk),
-    }),
-    failures: standard.failures(results, station.limits),
-  }
+  excluded = station.samples.filter_map(sample => Excluded {
+    sample,
+    reason: try exclusion(sample, calendar, station.limits, risk),
+  })
+
+  spec kept =
+    station.samples.count(sample => exclusion(sample, calendar, station.limits, risk) is none)
+  prove results.size == kept
+  prove excluded.size == station.samples.size - kept
+  Assessment { counted: results, excluded, failures: standard.failures(results, station.limits) }
 }
 
 pub fn counted(station: Station, calendar: Calendar) -> List<Estimate> {
-  claim result == counted_at_risk(station, calendar, hidden_risk(station, calendar))
-
   counted_at_risk(station, calendar, hidden_risk(station, calendar))
 }
 
@@ -142,13 +142,10 @@ fn counted_at_risk(station: Station, calendar: Calendar, risk: Failure?) -> List
       .filter(sample => exclusion(sample, calendar, station.limits, risk) is none)
       .map(sample => sample.estimate)
 
-  station.samples.filter_map(
-    sample => if exclusion(sample, calendar, station.limits, risk) is none {
-      some(sample.estimate)
-    } else {
-      none
-    }
-  )
+  station.samples.filter_map(sample => {
+    reason = exclusion(sample, calendar, station.limits, risk)
+    if reason is none { some(sample.estimate) } else { none }
+  })
 }
 
 // An area with no stations has nothing to show that it's clean.

@@ -56,17 +56,49 @@ pub fn Survey.calendar_under(self, rule: Rule?) -> Calendar? {
     result == Calendar.always_open(@period)
   }
 
+  claim if rule is some(terms) and result is some(calendar) { @has_calendar(calendar, terms) }
+
   // Where no reading is missing, it's the one that a trial uses.
   claim if rule is some(terms) and not @rain_for(terms).has(none) { result == @calendar(terms) }
 
   terms = rule else return Calendar.always_open(@period)
   if @recent_rain(terms).has(none) { return none }
+  prove if not @rain_for(terms).has(none) {
+    @rain_for(terms).filter_map(mm => mm) == @least_rain(terms)
+  } by {
+    readings_keep_their_places(@rain_for(terms))
+  }
+
   @calendar(terms) else @calendar_with_gaps(terms)
+}
+
+pub spec fn Survey.least_rain(self, rule: Rule) -> [Depth] {
+  @rain_for(rule).map(mm => mm else Depth(0))
+}
+
+// Whether the calendar has just the days that the recorded rain closes, and that a gap could.
+spec fn Survey.has_calendar(self, calendar: Calendar, rule: Rule) -> Bool {
+  lead = rule.over_days + rule.close_days - 2
+  calendar.period == @period and every day in 0..@period.days() {
+    calendar.closed[day] == closure.is_closed(rule, @least_rain(rule), day + lead)
+      and calendar.lacks_reading[day] == @rain_for(rule)[day..day + lead + 1].has(none)
+  }
+}
+
+proof fn readings_keep_their_places(readings: [Depth?]) {
+  require not readings.has(none)
+
+  spec rain = readings.filter_map(mm => mm)
+  claim rain.size == readings.size and every at in 0..rain.size { readings[at] == rain[at] }
+
+  if readings.size > 0 { readings_keep_their_places(readings[..readings.size - 1]) }
 }
 
 // The recorded rain is the least that can have fallen, so a day that it closes is surely closed.
 // Any other is only known to be open if it lacks no reading.
 fn Survey.calendar_with_gaps(self, rule: Rule) -> Calendar {
+  claim @has_calendar(result, rule)
+
   needed = @rain_for(rule)
   Calendar {
     period: @period,

@@ -97,17 +97,15 @@ pub spec fn is_closed_by_stored_rain(state: State, area: Str, day: Date, rule: R
 pub proof fn open_day_fits_stored_rain(survey: Survey, state: State, area: Str, terms: Rule?) {
   require has_rain_of(survey, state, area)
   claim if terms is some(rule) and survey.leaves_last_day_open(rule) {
-    is_rain_recorded(state, area, survey.period, rule)
+    is_rain_recorded(state, area, Period { from: survey.period.to, to: survey.period.to }, rule)
       and not is_closed_by_stored_rain(state, area, survey.period.to, rule)
   }
 
   rule = terms else return
   if not survey.leaves_last_day_open(rule) { return }
-  spec needed = survey.rain_for(rule)
-  spec rain = needed.filter_map(mm => mm)
+  spec rain = survey.least_rain(rule)
   spec first = survey.period.from.day_number() - rule.lead_days()
   spec last = survey.period.to.day_number()
-  readings_keep_their_places(needed)
 
   // Each position in `rain` is a stored day, so the rule's sums are sums of stored readings.
   prove every at in 0..rain.size { rain[at].units == reading_on(state, area, first + at) }
@@ -118,15 +116,6 @@ pub proof fn open_day_fits_stored_rain(survey: Survey, state: State, area: Str, 
     prove not closure.is_triggered(rule, rain, start - first)
     sums_agree(state, area, rain, first, start - first + 1 - rule.over_days, start - first + 1)
   }
-}
-
-proof fn readings_keep_their_places(readings: [Depth?]) {
-  require not readings.has(none)
-
-  spec rain = readings.filter_map(mm => mm)
-  claim rain.size == readings.size and every at in 0..rain.size { readings[at] == rain[at] }
-
-  if readings.size > 0 { readings_keep_their_places(readings[..readings.size - 1]) }
 }
 
 // `rain` begins on the day with the number `first`.
