@@ -2,7 +2,7 @@
 import time { Date }
 import ./assessment { Calendar, Station, all_meet, passes }
 import ./closure { Depth, Rule, max_lead_days }
-import ./days { Period }
+import ./days { Period, Span }
 
 // All that's known about an area. `stations` are those to be judged, and `left_out` are the retired
 // ones that have nothing to judge. `rain` begins `max_lead_days` before the period, and has none
@@ -145,6 +145,14 @@ pub spec fn Survey.passes_under(self, rule: Rule) -> Bool {
 
 pub spec fn Survey.leaves_last_day_open(self, rule: Rule) -> Bool {
   @calendar_under(rule) is some(calendar) and not calendar.closed[@period.days() - 1]
+}
+
+// Whether these are just the days that the rule needs, and that have no reading.
+pub spec fn Survey.has_gaps(self, gaps: [Span], rule: Rule) -> Bool {
+  (needed, first) = (@rain_for(rule), @period.from.day_number() - rule.lead_days())
+  every day: Int {
+    days.covers(gaps, day) == (0 <= day - first < needed.size and needed[day - first] is none)
+  }
 }
 
 pub spec fn Survey.days_closed_by(self, rule: Rule) -> Int {

@@ -41,13 +41,35 @@ pub Span is Json
 
 // This is for a day in a Period, or shortly before one, or shortly after a day that has begun.
 pub fn shifted(day: Date, count: Int) -> Date {
+  claim result.day_number() == day.day_number() + count
+
   day.plus_days(count) else panic("those days are in the calendar")
+}
+
+// Whether one of these has the day with that number.
+pub spec fn covers(runs: [Span], day: Int) -> Bool {
+  any run in runs { run.from.day_number() <= day <= run.to.day_number() }
 }
 
 // Returns the runs of days that are marked, where `marks` begins on the day `first`.
 pub fn spans(first: Date, marks: [Bool]) -> List<Span> {
+  spec start = first.day_number()
+  claim every number: Int {
+    covers(result, number) == (0 <= number - start < marks.size and marks[number - start])
+  }
+
   var runs = List<Span>()
   for offset, is_marked in marks {
+    invariant every number: Int {
+      covers(runs, number) == (0 <= number - start < offset and marks[number - start])
+    }
+
+    invariant if offset > 0 and marks[offset - 1] {
+      runs.last() is some(run)
+        and run.from.day_number() <= run.to.day_number()
+        and run.to.day_number() == start + offset - 1
+    }
+
     if not is_marked { continue }
     day = shifted(first, offset)
     if offset > 0 and marks[offset - 1] {

@@ -209,6 +209,8 @@ fn try_stored_rule(state: State, area: Str, rule: Str, period: Period) -> RuleRe
 
 // The days that any of these rules needs, and that have no reading.
 pub fn missing_rainfall(survey: Survey, rules: [Rule]) -> List<Span> {
+  claim if rules is [rule] { survey.has_gaps(result, rule) }
+
   longest = rules.max_by(rule => rule.lead_days()) else return []
   first = days.shifted(survey.period.from, -longest.lead_days())
   days.spans(first, survey.rain_for(longest).map(mm => mm is none))

@@ -96,6 +96,18 @@ fn stored_status(state: State, area: Str, on: Day) -> Status {
       and not surveys.is_closed_by_stored_rain(state, area, on, terms)
   }
 
+  // Or a gap in the readings is hidden, while a conditional adoption is in effect.
+  claim if succeeds {
+    if adoption_on(state, area, on) is some((_, adoption))
+        and on <= adoption.until
+        and adoption.standing is :conditional(rule) {
+      period = Period { from: adoption.from, to: on }
+      surveys.are_stored_gaps(result.missing_rainfall, state, area, period, rule.terms)
+    } else {
+      result.missing_rainfall.is_empty()
+    }
+  }
+
   _ = state.area(area)
   (number, adoption) = adoption_on(state, area, on) else return unjudged(on, :not_adopted, none)
   shown = adoptions.view(number, adoption)
@@ -106,6 +118,7 @@ fn stored_status(state: State, area: Str, on: Day) -> Status {
   status = judge(survey, shown)
   proof survey_has_every_station(status, survey, state, area)
   proof surveys.open_day_fits_stored_rain(survey, state, area, shown.terms)
+  proof surveys.gaps_fit_stored_rain(status.missing_rainfall, survey, state, area, shown.terms)
   status
 }
 
@@ -192,6 +205,7 @@ fn unjudged(on: Day, reason: Reason, adoption: AdoptionView?) -> Status {
     and result.on == on
     and result.reason == reason
     and result.adoption == adoption
+    and result.missing_rainfall.is_empty()
 
   Status { on, open: false, reason, adoption }
 }
@@ -214,6 +228,12 @@ fn judge(survey: Survey, adoption: AdoptionView) -> Status {
 
   claim if result.open { result.clears_survey(survey) }
   claim if result.open and adoption.terms is some(terms) { survey.leaves_last_day_open(terms) }
+
+  claim if adoption.terms is some(terms) {
+    survey.has_gaps(result.missing_rainfall, terms)
+  } else {
+    result.missing_rainfall.is_empty()
+  }
 
   claim if result.reason == :closed_after_rain {
     adoption.terms is some(terms) and result.earliest_reopening == survey.earliest_reopening(terms)

@@ -75,6 +75,35 @@ pub spec fn is_rain_recorded(state: State, area: Str, period: Period, rule: Rule
   }
 }
 
+// Whether these are just those of the same days that have no reading.
+pub spec fn are_stored_gaps(
+  gaps: [Span],
+  state: State,
+  area: Str,
+  period: Period,
+  rule: Rule,
+) -> Bool {
+  first = period.from.day_number() - (rule.close_days - 1) - (rule.over_days - 1)
+  every day: Date {
+    days.covers(gaps, day.day_number())
+      == (first <= day.day_number() <= period.to.day_number()
+        and state.rainfall.row((area, day)) is none)
+  }
+}
+
+pub proof fn gaps_fit_stored_rain(
+  gaps: [Span],
+  survey: Survey,
+  state: State,
+  area: Str,
+  terms: Rule?,
+) {
+  require has_rain_of(survey, state, area)
+  claim if terms is some(rule) and survey.has_gaps(gaps, rule) {
+    are_stored_gaps(gaps, state, area, survey.period, rule)
+  }
+}
+
 // The stored rain on the days with these numbers, from `first` to `last`, in a Depth's units.
 spec fn stored_rain(state: State, area: Str, first: Int, last: Int) -> Int {
   decreases last - first + 1
