@@ -61,9 +61,24 @@ pub fn exclusion(sample: Sample, calendar: Calendar, limits: Limits, risk: Failu
 // because of one. If it passes with them all, this returns the first failure that it would have
 // without some. The worst case for each limit is to lose just those that help to meet it.
 pub fn hidden_risk(station: Station, calendar: Calendar) -> Failure? {
+  spec results = results_of(station.samples, calendar, station.limits, none)
   claim if not calendar.lacks_reading.has(true) { result is none }
+  claim if result is some(failure) { not clears_worst_case(station, calendar, failure) }
+  claim if standard.meets(results, station.limits) {
+    if result is none {
+      every failure: Failure { clears_worst_case(station, calendar, failure) }
+    }
+  } else {
+    result is none
+  }
 
   if not station.samples.any(sample => calendar.lacks_reading_on(sample.collected_on)) {
+    prove every failure: Failure {
+      results_of(station.samples, calendar, station.limits, failure) == results
+    } by {
+      no_doubt_no_risk(station.samples, calendar, station.limits, failure)
+    }
+
     return none
   }
 
@@ -77,6 +92,20 @@ pub fn hidden_risk(station: Station, calendar: Calendar) -> Failure? {
 
   with_them_all = counted_at_risk(station, calendar, none)
   if standard.failures(with_them_all, station.limits).is_empty() { risk } else { none }
+}
+
+spec fn clears_worst_case(station: Station, calendar: Calendar, failure: Failure) -> Bool {
+  worst = results_of(station.samples, calendar, station.limits, failure)
+  standard.avoids(worst, station.limits, failure)
+}
+
+proof fn no_doubt_no_risk(samples: [Sample], calendar: Calendar, limits: Limits, risk: Failure) {
+  require every sample in samples { not calendar.lacks_reading_on(sample.collected_on) }
+  claim results_of(samples, calendar, limits, risk) == results_of(samples, calendar, limits, none)
+
+  if samples.size > 0 {
+    no_doubt_no_risk(samples[..samples.size - 1], calendar, limits, risk)
+  }
 }
 
 // Whether a station is retired and has nothing to judge. This takes no calendar, since a closure
@@ -137,15 +166,23 @@ pub fn counted(station: Station, calendar: Calendar) -> List<Estimate> {
 }
 
 fn counted_at_risk(station: Station, calendar: Calendar, risk: Failure?) -> List<Estimate> {
-  claim result
-    == station.samples
-      .filter(sample => exclusion(sample, calendar, station.limits, risk) is none)
-      .map(sample => sample.estimate)
+  claim result == results_of(station.samples, calendar, station.limits, risk)
 
   station.samples.filter_map(sample => {
     reason = exclusion(sample, calendar, station.limits, risk)
     if reason is none { some(sample.estimate) } else { none }
   })
+}
+
+spec fn results_of(
+  samples: [Sample],
+  calendar: Calendar,
+  limits: Limits,
+  risk: Failure?,
+) -> [Estimate] {
+  samples
+    .filter(sample => exclusion(sample, calendar, limits, risk) is none)
+    .map(sample => sample.estimate)
 }
 
 // An area with no stations has nothing to show that it's clean.
@@ -161,4 +198,63 @@ pub fn passes(stations: [Station], calendar: Calendar) -> Bool {
     and stations.all(
       station => standard.failures(counted(station, calendar), station.limits).is_empty()
     )
+}
+
+// Whether `actual` lacks no reading, and differs from this only on days that are in doubt.
+pub spec fn Calendar.could_be(self, actual: Calendar) -> Bool {
+  actual.period == @period and not actual.lacks_reading.has(true) and every day, closed in @closed {
+    if closed or not @lacks_reading[day] { actual.closed[day] == closed }
+  }
+}
+
+pub proof fn doubt_never_helps(station: Station, known: Calendar, actual: Calendar) {
+  require known.could_be(actual)
+  require standard.meets(counted(station, known), station.limits)
+  claim standard.meets(counted(station, actual), station.limits)
+
+  prove hidden_risk(station, known) is none
+
+  (samples, limits) = (station.samples, station.limits)
+  results = results_of(samples, actual, limits, none)
+  prove counted(station, actual) == results
+  prove every failure: Failure { standard.avoids(results, limits, failure) } by {
+    worst_case_is_worst(samples, limits, known, actual, failure)
+    standard.no_worse_passes_too(
+      results,
+      results_of(samples, known, limits, failure),
+      limits,
+      failure,
+    )
+  }
+
+  prove standard.avoids(results, limits, :too_few_samples)
+    and standard.avoids(results, limits, :mean_too_high)
+    and standard.avoids(results, limits, :too_many_high)
+}
+
+proof fn worst_case_is_worst(
+  samples: [Sample],
+  limits: Limits,
+  known: Calendar,
+  actual: Calendar,
+  failure: Failure,
+) {
+  require known.could_be(actual)
+  claim standard.is_no_worse(
+    results_of(samples, actual, limits, none),
+    results_of(samples, known, limits, failure),
+    limits,
+    failure,
+  )
+
+  last = samples.last() else return
+  earlier = samples[..samples.size - 1]
+  worst_case_is_worst(earlier, limits, known, actual, failure)
+  standard.stays_no_worse(
+    results_of(earlier, actual, limits, none),
+    results_of(earlier, known, limits, failure),
+    last.estimate,
+    limits,
+    failure,
+  )
 }

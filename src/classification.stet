@@ -3,6 +3,7 @@ import time { Date }
 import ./assessment { Calendar, Station, all_meet, passes }
 import ./closure { Depth, Rule, max_lead_days }
 import ./days { Period, Span }
+import ./standard
 
 // All that's known about an area. `stations` are those to be judged, and `left_out` are the retired
 // ones that have nothing to judge. `rain` begins `max_lead_days` before the period, and has none
@@ -107,6 +108,39 @@ fn Survey.calendar_with_gaps(self, rule: Rule) -> Calendar {
       @period.days(),
       day => needed[day..day + rule.lead_days() + 1].has(none),
     ),
+  }
+}
+
+// The harm: an area passes past a gap, though it would fail if the lost readings turned up.
+// `actual` has any readings at all in their place.
+pub proof fn passes_whatever_fell(survey: Survey, actual: Survey, rule: Rule) {
+  require actual.period == survey.period and actual.stations == survey.stations
+  require not actual.rain.has(none)
+  require every at, mm in survey.rain { mm is none or actual.rain[at] == mm }
+  claim if survey.calendar_under(rule) is some(calendar) and all_meet(survey.stations, calendar) {
+    actual.passes_under(rule)
+  }
+
+  known = survey.calendar_under(rule) else return
+  if not all_meet(survey.stations, known) { return }
+  complete = actual.calendar_under(rule) else return
+  (least, fell) = (survey.least_rain(rule), actual.least_rain(rule))
+  prove every day in 0..survey.period.days() {
+    if known.closed[day] or not known.lacks_reading[day] {
+      complete.closed[day] == known.closed[day]
+    }
+  } by {
+    closure.more_rain_still_closes(rule, least, fell, day + rule.lead_days())
+    if not known.lacks_reading[day] {
+      closure.more_rain_still_closes(rule, fell, least, day + rule.lead_days())
+    }
+  }
+
+  prove known.could_be(complete)
+  prove every station in survey.stations {
+    standard.meets(assessment.counted(station, complete), station.limits)
+  } by {
+    assessment.doubt_never_helps(station, known, complete)
   }
 }
 

@@ -37,7 +37,17 @@ pub spec fn meets_share(results: [Estimate], limits: Limits) -> Bool {
   high * 10_000 <= limits.max_high_percent.units * results.size
 }
 
+pub spec fn avoids(results: [Estimate], limits: Limits, failure: Failure) -> Bool {
+  match failure {
+    :too_few_samples => results.size >= limits.min_samples
+    :mean_too_high => meets_mean(results, limits)
+    :too_many_high => meets_share(results, limits)
+  }
+}
+
 spec fn product_of(results: [Estimate], limit: Density) -> Int {
+  claim result > 0
+
   last = results.last() else return 1
   product_of(results[..results.size - 1], limit) * last.counts_as(limit).units
 }
@@ -59,11 +69,7 @@ pub fn failures(results: [Estimate], limits: Limits) -> List<Failure> {
 }
 
 pub fn has_failure(results: [Estimate], limits: Limits, failure: Failure) -> Bool {
-  claim result == match failure {
-    :too_few_samples => results.size < limits.min_samples
-    :mean_too_high => not meets_mean(results, limits)
-    :too_many_high => not meets_share(results, limits)
-  }
+  claim result == not avoids(results, limits, failure)
 
   match failure {
     :too_few_samples => results.size < limits.min_samples
@@ -134,6 +140,75 @@ proof fn above_range_never_helps(results: [Estimate], limit: Density, rest: Int,
   } else {
     above_range_never_helps(earlier, limit, rest * value, count + 1)
   }
+}
+
+// Whether `results` are at least as far from that failure as `worst` are.
+pub spec fn is_no_worse(
+  results: [Estimate],
+  worst: [Estimate],
+  limits: Limits,
+  failure: Failure,
+) -> Bool {
+  limit = limits.max_geometric_mean
+  match failure {
+    :too_few_samples => results.size >= worst.size
+    :mean_too_high => product_of(results, limit) * big.power(limit.units, worst.size)
+      <= product_of(worst, limit) * big.power(limit.units, results.size)
+    :too_many_high => share_excess(results, limits) <= share_excess(worst, limits)
+  }
+}
+
+spec fn share_excess(results: [Estimate], limits: Limits) -> Int {
+  high = results.count(each => each.mark == :above_range or each.density > limits.high_above)
+  high * 10_000 - limits.max_high_percent.units * results.size
+}
+
+// That lasts if both get a result, or only `results` get one that helps, or only `worst` get one
+// that doesn't.
+pub proof fn stays_no_worse(
+  results: [Estimate],
+  worst: [Estimate],
+  next: Estimate,
+  limits: Limits,
+  failure: Failure,
+) {
+  require is_no_worse(results, worst, limits, failure)
+  claim is_no_worse(results + [next], worst + [next], limits, failure)
+  claim if helps_avoid(next, limits, failure) {
+    is_no_worse(results + [next], worst, limits, failure)
+  } else {
+    is_no_worse(results, worst + [next], limits, failure)
+  }
+
+  if failure != :mean_too_high { return }
+  limit = limits.max_geometric_mean
+  value = next.counts_as(limit).units
+  prove product_of(results + [next], limit) == product_of(results, limit) * value
+  prove product_of(worst + [next], limit) == product_of(worst, limit) * value
+  prove big.power(limit.units, results.size + 1)
+    == big.power(limit.units, results.size) * limit.units
+  prove big.power(limit.units, worst.size + 1) == big.power(limit.units, worst.size) * limit.units
+  products_keep_order(
+    product_of(results, limit) * big.power(limit.units, worst.size),
+    product_of(worst, limit) * big.power(limit.units, results.size),
+    min(value, limit.units),
+    max(value, limit.units),
+  )
+}
+
+proof fn products_keep_order(a: Int, b: Int, c: Int, d: Int) {
+  require 0 <= a <= b and 0 <= c <= d
+  claim a * c <= b * d
+}
+
+pub proof fn no_worse_passes_too(
+  results: [Estimate],
+  worst: [Estimate],
+  limits: Limits,
+  failure: Failure,
+) {
+  require is_no_worse(results, worst, limits, failure)
+  claim if avoids(worst, limits, failure) { avoids(results, limits, failure) }
 }
 
 // This is only for people to read. `failures` doesn't use it.
