@@ -216,7 +216,6 @@ pub proof fn doubt_never_helps(station: Station, known: Calendar, actual: Calend
 
   (samples, limits) = (station.samples, station.limits)
   results = results_of(samples, actual, limits, none)
-  prove counted(station, actual) == results
   prove every failure: Failure { standard.avoids(results, limits, failure) } by {
     worst_case_is_worst(samples, limits, known, actual, failure)
     standard.no_worse_passes_too(
@@ -226,10 +225,6 @@ pub proof fn doubt_never_helps(station: Station, known: Calendar, actual: Calend
       failure,
     )
   }
-
-  prove standard.avoids(results, limits, :too_few_samples)
-    and standard.avoids(results, limits, :mean_too_high)
-    and standard.avoids(results, limits, :too_many_high)
 }
 
 proof fn worst_case_is_worst(

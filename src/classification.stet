@@ -66,8 +66,6 @@ pub fn Survey.calendar_under(self, rule: Rule?) -> Calendar? {
   if @recent_rain(terms).has(none) { return none }
   prove if not @rain_for(terms).has(none) {
     @rain_for(terms).filter_map(mm => mm) == @least_rain(terms)
-  } by {
-    readings_keep_their_places(@rain_for(terms))
   }
 
   @calendar(terms) else @calendar_with_gaps(terms)
@@ -84,15 +82,6 @@ spec fn Survey.has_calendar(self, calendar: Calendar, rule: Rule) -> Bool {
     calendar.closed[day] == closure.is_closed(rule, @least_rain(rule), day + lead)
       and calendar.lacks_reading[day] == @rain_for(rule)[day..day + lead + 1].has(none)
   }
-}
-
-proof fn readings_keep_their_places(readings: [Depth?]) {
-  require not readings.has(none)
-
-  spec rain = readings.filter_map(mm => mm)
-  claim rain.size == readings.size and every at in 0..rain.size { readings[at] == rain[at] }
-
-  if readings.size > 0 { readings_keep_their_places(readings[..readings.size - 1]) }
 }
 
 // The recorded rain is the least that can have fallen, so a day that it closes is surely closed.
@@ -136,7 +125,6 @@ pub proof fn passes_whatever_fell(survey: Survey, actual: Survey, rule: Rule) {
     }
   }
 
-  prove known.could_be(complete)
   prove every station in survey.stations {
     standard.meets(assessment.counted(station, complete), station.limits)
   } by {

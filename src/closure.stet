@@ -75,18 +75,4 @@ pub proof fn more_rain_still_closes(rule: Rule, less: [Depth], more: [Depth], da
   require rule.lead_days() <= day < less.size and less.size == more.size
   require every at in day - rule.lead_days()..day + 1 { less[at] <= more[at] }
   claim if is_closed(rule, less, day) { is_closed(rule, more, day) }
-
-  prove every start in day + 1 - rule.close_days..day + 1 {
-    if is_triggered(rule, less, start) { is_triggered(rule, more, start) }
-  } by {
-    more_rain_adds_up(less, more, start + 1 - rule.over_days, start + 1)
-  }
-}
-
-proof fn more_rain_adds_up(less: [Depth], more: [Depth], from: Int, to: Int) {
-  require 0 <= from <= to <= less.size and less.size == more.size
-  require every at in from..to { less[at] <= more[at] }
-  claim less[from..to].sum(mm => mm.units) <= more[from..to].sum(mm => mm.units)
-
-  if from < to { more_rain_adds_up(less, more, from, to - 1) }
 }

@@ -188,17 +188,6 @@ pub proof fn stays_no_worse(
   prove big.power(limit.units, results.size + 1)
     == big.power(limit.units, results.size) * limit.units
   prove big.power(limit.units, worst.size + 1) == big.power(limit.units, worst.size) * limit.units
-  products_keep_order(
-    product_of(results, limit) * big.power(limit.units, worst.size),
-    product_of(worst, limit) * big.power(limit.units, results.size),
-    min(value, limit.units),
-    max(value, limit.units),
-  )
-}
-
-proof fn products_keep_order(a: Int, b: Int, c: Int, d: Int) {
-  require 0 <= a <= b and 0 <= c <= d
-  claim a * c <= b * d
 }
 
 pub proof fn no_worse_passes_too(
