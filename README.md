@@ -55,6 +55,18 @@ Then each day, a technician records the rain, even if it's 0, and any member ask
 On May 9th the bay is `open`. On the 10th it's `closed_after_rain`, and its `earliest_reopening` is
 the 12th. To close it after a spill, adopt `not_approved`.
 
+**If a reading is lost,** leave that day out, and carry on with the next. Don't record it as 0. The
+bay is `rainfall_missing` on that day and the `over_days + close_days - 2` after it, and can then
+reopen with no new adoption. Here the gauge fails on the 11th:
+
+    api POST /areas/bay/rainfall '{"from":"2026-05-12","mm":[0,0]}'
+    api GET '/areas/bay/status?on=2026-05-12'
+    api GET '/areas/bay/status?on=2026-05-13'
+
+The 12th is `rainfall_missing` and the 13th is `open`. Both list the 11th in `missing_rainfall`, as
+does each later day until the adoption ends. If the reading turns up, record it like any other.
+Until then, a sample from the 12th is in doubt (see below): it can fail the bay, but can't make it pass.
+
 ## Routes
 
 The roles are `technician`, `officer` and `admin`, and each may do all that those before it may.
@@ -108,7 +120,8 @@ so >1.6 counts as 15 against a limit of 14.
 `max_geometric_mean`, and at most `max_high_percent` of its results high. A result is high if its
 number is over `high_above`, or it's above the range.
 
-**A sample is excluded** if it's `voided`, `outside_period` or, under a rule, `closed_after_rain`.
+**A sample is excluded** if it's `voided`, `outside_period` or, under a rule, `closed_after_rain`. In a
+status, one that's in doubt may also be excluded as `rainfall_missing`.
 
 **A retired station** is left out of a report's judgment only if it has nothing to judge: it has no
 samples, or each is void or outside the period. It's then in `retired_stations` instead of `stations`,
@@ -128,9 +141,10 @@ with the fewest closed days. Otherwise it's `not_approved`, as is an area with n
 
 **An adoption** is in effect from `starts`, which must have begun, through `until`, and counts samples
 from `from` on. The records for `from` to `starts` must support it, or it gets 409. `approved` needs
-the area to pass with no closure, `conditional` needs its rule's trial to pass, and `not_approved`
-needs nothing. It gets the area's next `number`, and keeps the rule's `terms` even if the rule is
-later changed or deleted. It can't be changed, so to replace it, adopt again.
+the area to pass with no closure, and `not_approved` needs nothing. `conditional` needs it to pass
+under the rule as in a status, with no reading missing that could close `starts`. An adoption gets
+the area's next `number`, and keeps the rule's `terms` even if the rule is later changed or deleted.
+It can't be changed, so to replace it, adopt again.
 
 **A day's status** has the highest-numbered `adoption` that starts on or before it. The area is closed
 for the first of these that applies. Otherwise it's `open`, and `reason` is null.
@@ -140,7 +154,7 @@ for the first of these that applies. Otherwise it's `open`, and `reason` is null
 | `not_adopted` | The day has no adoption |
 | `lapsed` | The day is after its `until`. An older adoption doesn't come back |
 | `not_approved` | That's what was adopted |
-| `rainfall_missing` | The adopted terms can't be tried for `from` to that day. `missing_rainfall` lists the days |
+| `rainfall_missing` | Under adopted terms, that day or one of the `over_days + close_days - 2` before it has no reading |
 | `fails_limits` | The area doesn't pass for `from` to that day, under the adopted terms if there are any |
 | `closed_after_rain` | Those terms close that day |
 
@@ -149,9 +163,23 @@ So a late result, a voiding or a new station can close an area, and it opens aga
 `closed_after_rain`, `earliest_reopening` is the first later day that the terms would leave open if
 no rain fell after the day asked for. It may be past `until`, and it's no promise.
 
+While a conditional adoption is in effect, `missing_rainfall` lists every day with no reading whose
+rain could close a day from `from` to the one asked for, whether or not the area is open. Otherwise
+it's empty.
+
+**A sample is in doubt** if a missing reading could have closed its day, and the recorded rain isn't
+enough to. Its station has to pass whichever of those samples count. So they're counted, and a dirty
+one can fail it. But if it would miss a limit without some of them, the ones that help it meet that
+limit are excluded as `rainfall_missing`, and it fails.
+
 ## Limits that you should know
 
 - **A conditional area is closed until the day's rain is recorded.**
+- **A station can't pass because of a sample in doubt.** Its area stays `fails_limits` after the gap,
+  until it has enough other samples. Each is doubted separately, even two from one day, so this can
+  hold back a station that's near a limit and would have passed with any reading.
+- **Classifications and trials still need every reading,** since they count closed days. So a bay
+  can be open while its classification for the same days is `not_approved`.
 - **An area has at most 1,000 adoptions, `not_approved` included.** One more gets 409, so a full area
   can't be closed that way after a spill. Entering a new station would still close it.
 - **A past day's status comes from today's records,** so it may differ from what was said then.
@@ -190,8 +218,11 @@ Proved of the status that the route returns, whatever is stored:
 - An area is open only if the highest-numbered adoption that has started hasn't lapsed, and is
   `approved` or `conditional`. It must also have a station to judge, and each must pass its own
   limits for `from` to that day, apart from a retired one that has nothing to judge.
-- Under a rule, it's open only if every reading that the adopted terms need is stored, and those
-  readings don't close that day.
+- Under a rule, it's open only if every reading that could close that day is stored, and those
+  readings don't close it.
+- If its stations pass despite a gap, they would pass whatever the missing readings were. Where none
+  is missing, they're judged just as in a trial.
+- `missing_rainfall` covers just the days described above, so a gap is never hidden.
 - It's closed for just the reasons above, and gives the first that applies. Its stations are judged
   and listed by the same proved code as a trial's.
 - `earliest_reopening` is the day described above for `closed_after_rain`, and is otherwise null.
@@ -220,6 +251,6 @@ Only tested:
   JSON. A plain model checks those through the whole server, with two areas at once.
 - Numbering an adoption, giving it its rule's terms, and refusing a day that hasn't begun.
 - What's only there for people to read: the `geometric_mean`, the `reported` text, the dates in
-  `closed` and `missing_rainfall`, the order of stations and excluded samples, how an adoption is
-  shown, and the routes that list or show stored rows.
+  `closed` and in a classification's `missing_rainfall`, the order of stations, excluded samples and
+  gaps, how an adoption is shown, and the routes that list or show stored rows.
 - Sign-in and roles, simultaneous requests, crashes and disk faults, and an area that fills its quotas.
