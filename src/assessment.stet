@@ -162,6 +162,10 @@ pub fn assess(station: Station, calendar: Calendar) -> Assessment {
 }
 
 pub fn counted(station: Station, calendar: Calendar) -> List<Estimate> {
+  claim if not calendar.lacks_reading.has(true) {
+    result == results_of(station.samples, calendar, station.limits, none)
+  }
+
   counted_at_risk(station, calendar, hidden_risk(station, calendar))
 }
 
