@@ -202,12 +202,13 @@ Proved of the classification and the trial that the routes return, whatever is s
   Each station is judged by its own limits. A classification tries just that area's rules.
 - A station is left out just when it's retired and has no sample in the period that isn't void. It's
   then in `retired_stations`, with its stored `retired`. Every other station is judged, with no
-  closure and under every rule, so retiring never hides a result.
+  closure and under every rule, so retiring never hides a result from that period.
 - An area is approved just when it has stations to judge and each meets all three limits, in exact
   arithmetic. It's conditional only if each meets them under the rule in `closure`. No passing rule
   closes fewer days than that one, a tie goes to the code that sorts first, and an area that has a
   passing rule is never left not approved.
-- A result above the range never brings a station's mean within its limit.
+- A result above the range never helps a station's mean to pass. If the mean is within its limit, it
+  would also be without those results.
 - A rule closes just the days described above, and isn't tried if a reading that it needs is missing.
 - Each sample is either counted or listed as excluded, with the right reason and its stored result.
   That goes for a retired station's too.
@@ -218,17 +219,19 @@ Proved of the status that the route returns, whatever is stored:
 - An area is open only if the highest-numbered adoption that has started hasn't lapsed, and is
   `approved` or `conditional`. It must also have a station to judge, and each must pass its own
   limits for `from` to that day, apart from a retired one that has nothing to judge.
-- Under a rule, it's open only if every reading that could close that day is stored, and those
+- Under a rule, an area is open only if every reading that could close that day is stored, and those
   readings don't close it.
-- If its stations pass despite a gap, they would pass whatever the missing readings were. Where none
-  is missing, they're judged just as in a trial.
-- `missing_rainfall` covers just the days described above, so a gap is never hidden.
-- It's closed for just the reasons above, and gives the first that applies. Its stations are judged
-  and listed by the same proved code as a trial's.
+- If the stations pass despite a gap in the readings, they would pass whatever rain fell in it. The
+  reverse doesn't hold: a gap can keep an area closed that would pass with any reading.
+- Where no reading is missing, the stations are judged and listed just as in a trial.
+- While a conditional adoption is in effect, `missing_rainfall` has just the days with no reading
+  whose rain could close a day from the adoption's `from` to the one asked for. Otherwise it's empty,
+  even if readings are missing.
+- An area is closed for just the reasons in the table above, and `reason` is the first that applies.
 - `earliest_reopening` is the day described above for `closed_after_rain`, and is otherwise null.
 
-It's also proved that the check on a new adoption passes just when the records support it. That the
-route makes that check is only tested.
+It's also proved that the check on a new adoption passes just when the records support it, with gaps
+treated as in a status. That the route makes that check, and which code a refusal has, is only tested.
 
 Proved of every route that saves, including any that's added later:
 - A new sample is stored with the result that the MPN code gives for its stored tubes. That's marked
