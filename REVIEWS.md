@@ -69,3 +69,57 @@ is excluded, and a bay can be open while its classification is `not_approved`.
   library's way of starting, so it isn't counted as a bug.
 - 100,000 samples over 100 years, with 50 of the longest rules: adopting took 0.2 s, a status 0.3 s,
   twelve statuses at once 1.1 s, and a classification 3 s, in 180 MB.
+
+## 2027-01-06, a second review, at e6d2ebe
+
+**No new bug.** The code is as it was at 149bdac, so the bug above is still open. Dates and "the
+ticket's area" are as above.
+
+### For the owner to decide
+
+README.md or NOTES.md allows each of these. Each was tried, and could hurt a user. The first three
+leave a bay open.
+
+1. **A long clean record hides a run of dirty results.** A station with `pier`'s limits has 90 weekly
+   0-0-0 from 1 January 2024, and `approved` is adopted from then until 31 December 2026. Every week
+   from 22 September 2025 is 5-5-5 (>1600). The bay stays open through ten of those, and closes on the
+   eleventh, on 1 December. A status counts every sample since the adoption's `from`.
+2. **An officer's upload replaces a recorded storm without warning.** In the ticket's area, a
+   technician records 40 mm for 15 May, which closes it. An officer then sends 0, 0 and 0 from 14 May,
+   as from an old sheet. That gets 204, as a new reading does, and 15 and 16 May are open. No route
+   shows the 40 mm any more.
+3. **New limits reopen a bay under its old adoption, on past days too.** With 5-5-5 on 13 May, the
+   ticket's area is `fails_limits`. Setting `max_high_percent` to 100 opens 13 and 14 May, still under
+   adoption 1. That takes no reason, and no route shows the old limits or who changed them. The log
+   does name the caller. A rule's terms, by contrast, are fixed when it's adopted.
+4. **Recording a past spill closes the bay from then on.** In the ticket's area, `not_approved` for 1 to
+   5 March 2025 gets 201. Then 8 and 13 May 2026 are `lapsed`, though the adoption for May 2026 doesn't
+   overlap it. An officer has to adopt again.
+5. **One late clean result from a retired station closes the bay.** In the ticket's area, `old` is
+   retired with no samples, and 14 May is open. A technician submits 0-0-0 for it, from 2 May, and
+   14 May is `fails_limits`, with `too_few_samples`.
+
+### What else was tried, with no bug found
+
+- Upgrades. Three earlier builds (41309af, 351890f and 8006b79) each stored 100 random areas and were
+  killed. On their data, this build gave the same 9,000 replies, apart from the empty
+  `retired_stations` that the first didn't have. The first two refuse to start on newer data, and
+  leave it whole.
+- "Where no reading is missing, every answer is as before", against the build from before that
+  ticket: 5,600 statuses (among those replies) and 400 adoptions all matched.
+- Accounts: 33 odd names, and each one that was accepted could sign in and be shut out. Changing and
+  resetting passwords, a change that's partly invalid, and wrong guesses. A restart with ADMIN_NAME
+  set doesn't bring back a disabled admin.
+- An `Idempotency-Key` with another body, from another member, and after a kill and a demotion.
+- Codes that begin with one another, another area's cursor, a `null` among readings, other ways to
+  write dates and numbers, and README.md's examples as they're written.
+- About 17,000 trials during rainfall corrections, none of which saw half an upload.
+- 10,000 areas, one with 100,000 samples. While 24 classifications of that one ran (24 s, 520 MB),
+  another area's status and `not_approved` took 0.01 s or less. Sixteen reports of 21 MB at once all
+  came with STET_MEMORY=512M, and SIGTERM let three running ones finish.
+- A limit on file size, in place of a full disk: the upload got 507, and every acknowledged one
+  outlasted a kill. A second server on the same folder, or a flipped byte, is refused at the start.
+- The data changed by hand while in use. Writes get 503 if its folder is removed or its live file is
+  replaced. One write still got 201 after the folder was moved, or the file emptied. With an older
+  copy written over the file, writes still got 201, and the next start refused it as damaged.
+  `/healthz` said `ok` throughout. That's the server library's store, so it isn't counted as a bug.
