@@ -13,7 +13,7 @@ with scenarios
 
 const soak = `{"rain_mm":25,"over_days":2,"close_days":2}`
 
-fn on_may(client: TestClient, day: Int) -> Reply {
+pub fn on_may(client: TestClient, day: Int) -> Reply {
   client.get("/areas/bay/status?on=2026-05-{day.zero_pad(2)}")
 }
 
@@ -26,7 +26,7 @@ pub fn verdict(status: Reply) -> Text {
   if is_open { "open" } else { status.text_at("reason") }
 }
 
-fn verdicts(client: TestClient, days: [Int]) -> List<Text> {
+pub fn verdicts(client: TestClient, days: [Int]) -> List<Text> {
   days.map(day => verdict(on_may(client, day)))
 }
 
@@ -210,7 +210,7 @@ fn set_up_bay_with_gap() -> (TestClient, TestClient) {
   (olga, tom)
 }
 
-fn set_up_adopted_bay_with_gap() -> (TestClient, TestClient) {
+pub fn set_up_adopted_bay_with_gap() -> (TestClient, TestClient) {
   (olga, tom) = set_up_bay_with_gap()
   expect send(olga, two_days).status() == 201
   (olga, tom)
