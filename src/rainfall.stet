@@ -16,7 +16,7 @@ pub fn add_routes(edit router: http.Router<Text>) {
 type Run = List<Depth> where 1 <= it.size <= 3_660
 
 // The rain on `from`, and on each of the days that follow it.
-data Readings is Json { from: Day, mm: Run }
+data Readings is Json { from: Day, mm: Run, correct: Bool = false }
 
 fn record(caller: SignedIn<Text>, request: Request, area: Code, readings: Readings) -> Response {
   database.write(request, caller, (state, tx) => {
@@ -34,7 +34,7 @@ fn record(caller: SignedIn<Text>, request: Request, area: Code, readings: Readin
         )
       }
 
-      state.rainfall.put((area, day), mm)
+      state.set_rain(area, day, mm, readings.correct)
     }
 
     http.empty(204)

@@ -70,7 +70,7 @@ pub type State {
   pub stations: store.Table<(Text, Text), Station> = store.Table(),
   // by area, station and code
   pub samples: store.Table<(Text, Text, Text), Sample> = store.Table(),
-  pub rainfall: store.Table<(Text, Date), Depth> = store.Table(),
+  pub readonly rainfall: store.Table<(Text, Date), Depth> = store.Table(),
   pub closure_rules: store.Table<(Text, Text), Rule> = store.Table(),
   // by area and number
   pub adoptions: store.Table<(Text, Int), Adoption> = store.Table(),
@@ -107,6 +107,16 @@ pub fn State.rain(self, area: Str, span: Span) -> List<Depth?> {
   }
 
   span.from.through(span.to).map(day => @rainfall.get((area, day)))
+}
+
+// Other modules have no other way to change rainfall. `State.rules` says who may.
+pub fn State.set_rain(edit self, area: Str, day: Date, mm: Depth, asks_to_correct: Bool) {
+  // The harm: recorded rain is lost, though nobody meant to change it.
+  proved require if @rainfall.row((area, day)) is some(recorded) and not asks_to_correct {
+    mm >= recorded
+  }
+
+  @rainfall.put((area, day), mm)
 }
 
 pub State is saved_state.Stored {
