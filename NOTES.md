@@ -30,6 +30,7 @@
 13. While a conditional adoption is in effect, a status never hides a gap in the readings.
 14. Where no reading is missing, no sample is in doubt, and a status or an adoption judges the
     stations just as a trial of its terms does.
+15. A recorded reading is lowered or withdrawn only by an officer who asks for a correction.
 
 ## Other rules
 - Every member can read all of the laboratory's records, and strangers none.
@@ -55,8 +56,8 @@
   several such limits, it's the first of `min_samples`, the mean and the share of high results.
 - A station's excluded samples are listed by day, and then by code.
 - A result below the range is high if its number is, as <180 is against a threshold of 43.
-- Only an officer can change a rainfall reading. Anyone may send the same one again. If one reading
-  in a request is refused, none is saved. A reading can't be removed.
+- Changing a reading takes an officer and `"correct": true`. Anyone may send the same one again. A
+  request is refused for the earliest day that's at fault, and then none of it is saved.
 - Of passing rules with equally few closed days, the one whose code sorts first is chosen.
 - A rule that lacks a reading is left out of that choice, so a later reading may bring a better one.
 - A classification isn't stored. It uses the current limits, rules, readings and retirements,

@@ -435,7 +435,7 @@ test "a day without a reading isn't a dry one, and only an officer corrects a re
     expect tom.post(bay_rain, `{"from":"2026-05-01","mm":[12.5,3]}`).status() == 204
     expect tom.post(bay_rain, `{"from":"2026-04-29","mm":[1,40]}`).status() == 403
     expect tom.get(week).json_at("mm") == "[null,0.00,12.50,3.00,null]"
-    expect olga.post(bay_rain, `{"from":"2026-04-29","mm":[1,40]}`).status() == 204
+    expect olga.post(bay_rain, `{"from":"2026-04-29","mm":[1,40],"correct":true}`).status() == 204
     expect tom.get(week).json_at("mm") == "[1.00,40.00,12.50,3.00,null]"
   })
 }

@@ -1,12 +1,13 @@
 // The routes for each area's daily rainfall.
 import error
 import json { Json }
+import time { Date }
 import server/http { Request, Response, SignedIn }
 import server/verbs { Verbs }
 import ./access { Role }
 import ./closure { Depth }
 import ./days { Day, Period, Span, has_begun }
-import ./state { Code, database }
+import ./state { Code, State, database }
 
 pub fn add_routes(edit router: http.Router<Text>) {
   router.write("POST /areas/:area/rainfall", record)
@@ -21,24 +22,37 @@ data Readings is Json { from: Day, mm: Run, correct: Bool = false }
 fn record(caller: SignedIn<Text>, request: Request, area: Code, readings: Readings) -> Response {
   database.write(request, caller, (state, tx) => {
     _ = state.area(area)
-    for offset, mm in readings.mm {
-      day = readings.from.plus_days(offset) else fail in_the_future()
-      if not has_begun(day, tx.now) { fail in_the_future() }
-
-      // Rain decides which samples a rule excludes, so rewriting it is like voiding them.
-      is_correction = state.rainfall.get((area, day)) is some(earlier) and earlier != mm
-      if is_correction and tx.role < Role.officer.rank {
-        fail error.forbidden(
-          "mm[{offset}] would correct a reading, which takes an officer",
-          code: "recorded",
-        )
-      }
-
-      state.set_rain(area, day, mm, readings.correct)
-    }
-
+    save(edit state, area, readings, tx.role >= Role.officer.rank, tx.now)
     http.empty(204)
   })
+}
+
+fn save(edit state: State, area: Str, readings: Readings, is_officer: Bool, now: Moment) {
+  for offset, mm in readings.mm {
+    day = readings.from.plus_days(offset) else fail in_the_future()
+    if not has_begun(day, now) { fail in_the_future() }
+
+    // Rain decides which samples a rule excludes, so rewriting it is like voiding them.
+    if state.rainfall.get((area, day)) is some(recorded) and recorded != mm {
+      if not is_officer { fail takes_an_officer(offset) }
+      if not readings.correct { fail already_recorded(day, recorded) }
+    }
+
+    state.set_rain(area, day, mm, readings.correct)
+  }
+}
+
+fn takes_an_officer(offset: Int) -> error.Error {
+  error.forbidden("mm[{offset}] would correct a reading, which takes an officer", code: "recorded")
+}
+
+fn already_recorded(day: Date, mm: Depth) -> error.Error {
+  // An error's message can have numbers in it, but not a Date or padded text.
+  date: error.Sentence = "{day.year}-{day.month / 10}{day.month % 10}-{day.day / 10}{day.day % 10}"
+  error.conflict(
+    "{date} already has a reading of {mm} mm, so set correct to true if you mean to change it",
+    code: "recorded",
+  )
 }
 
 fn in_the_future() -> error.Error { error.bad_request("the readings run into the future") }

@@ -145,7 +145,7 @@ test "a new station closes an area until it's retired, and so can a corrected re
     expect verdict(reopened) == "open"
       and column(reopened, "retired_stations", "station") == ["reef"]
 
-    expect olga.post(bay_rain, rain_body("2026-05-03", [0])).status() == 204
+    expect olga.post(bay_rain, `{"from":"2026-05-03","mm":[0],"correct":true}`).status() == 204
     expect verdict(on_may(tom, 12)) == "fails_limits"
   })
 }
@@ -339,7 +339,7 @@ test "a gap doesn't excuse a dirty sample, unless its reading turns out to be a 
 test "a recorded storm excuses a dirty sample, even beside a gap" {
   with_server(() => {
     (olga, tom) = set_up_adopted_bay_with_gap()
-    expect olga.post(bay_rain, rain_body("2026-05-10", [25])).status() == 204
+    expect olga.post(bay_rain, `{"from":"2026-05-10","mm":[25],"correct":true}`).status() == 204
     expect submit_dirty_sample(tom, "2026-05-10").status() == 201
     expect verdicts(tom, [10, 11, 12]) == ["rainfall_missing", "closed_after_rain", "open"]
     expect column(on_may(tom, 12), "stations.0.excluded", "reason")

@@ -193,7 +193,7 @@ pub fn list_adoptions(api: web.Client) -> List<Adoption> {
 }
 
 pub fn record_storm(api: web.Client, day: Str) {
-  readings = json.object().put("from", day).put("mm", [200][..])
+  readings = json.object().put("from", day).put("mm", [200][..]).put("correct", true)
   send(api, "POST", "/areas/bay/rainfall", readings.finish())
 }
 
