@@ -119,6 +119,22 @@ pub fn State.set_rain(edit self, area: Str, day: Date, mm: Depth, asks_to_correc
   @rainfall.put((area, day), mm)
 }
 
+// Whether adding this could open the days of a `not_approved` adoption that starts later.
+pub fn State.is_backdated(self, area: Str, added: Adoption) -> Bool {
+  claim result
+    == (added.standing is not :not_approved and any number: Int {
+      @adoptions.row((area, number)) is some(stored)
+        and stored.standing is :not_approved
+        and stored.starts > added.starts
+    })
+
+  if added.standing is :not_approved { return false }
+  rows = @adoptions.all().under(area).to_list()
+  prove every row in rows { row.0.0 == area }
+  prove every row in rows { @adoptions.row((area, row.0.1)) == row.1 }
+  rows.any(((_, stored)) => stored.standing is :not_approved and stored.starts > added.starts)
+}
+
 pub State is saved_state.Stored {
   keeps_members = true
 
@@ -187,6 +203,15 @@ pub State is saved_state.Stored {
     adoptions_are_kept = adoptions.all_old_rows(before.adoptions, _ => false)
     kept_adoptions = tx.keeps_rule("an adoption is never changed or removed", adoptions_are_kept)
     proved require kept_adoptions
+
+    closures_are_kept = adoptions.all_changes(before.adoptions, ((area, _), _, adoption) => {
+      added = adoption else return true
+      not before.is_backdated(area, added)
+    })
+
+    kept_closures =
+      tx.keeps_rule("no adoption undoes a closure that starts later", closures_are_kept)
+    proved require kept_closures
 
     guard_quotas(before, after, edit tx)
   }

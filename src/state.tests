@@ -48,6 +48,8 @@ fn refusal(role: Role, make_edit: fn(edit State)) -> Text? {
     before.adoptions.put((area, 1), adoption)
   }
 
+  before.adoptions.put(("bay-2", 2), Adoption { ..adoption, standing: :not_approved })
+
   var after = copy before, tx = saved_state.fake_tx("ann", Moment.epoch(), role.rank)
   make_edit(edit after)
   saved_state.run_rules(before, after, edit tx)
@@ -167,6 +169,19 @@ test "nobody can change or remove an adoption" {
   )
   expect refusal(:admin, state => state.adoptions.put(("bay", 1), changed)) == never_changed
   expect refusal(:admin, state => state.adoptions.remove(("bay", 1))) == never_changed
+}
+
+test "only a closure can start before one of its own area's closures" {
+  early = Adoption { ..adoption, starts: Date { year: 2026, month: 5, day: 7 } }
+  for opening in [early, Adoption { ..early, standing: :approved }] {
+    expect refusal(:admin, state => state.adoptions.put(("bay-2", 3), opening))
+      == "no adoption undoes a closure that starts later"
+    expect is_allowed(:officer, state => state.adoptions.put(("bay", 2), opening))
+  }
+
+  for allowed in [adoption, Adoption { ..early, standing: :not_approved }] {
+    expect is_allowed(:officer, state => state.adoptions.put(("bay-2", 3), allowed))
+  }
 }
 
 // Adds rows until there are `quota` of them, and then one more. That has to be refused with a
