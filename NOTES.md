@@ -31,6 +31,7 @@
 14. Where no reading is missing, no sample is in doubt, and a status or an adoption judges the
     stations just as a trial of its terms does.
 15. A recorded reading is lowered or withdrawn only by an officer who asks for a correction.
+16. A new adoption never reopens the days of a `not_approved` one that starts later than it does.
 
 ## Other rules
 - Every member can read all of the laboratory's records, and strangers none.
@@ -67,7 +68,8 @@
 - An adoption that the records don't support gets 409 and takes no number. The code is
   `rainfall_missing` if a missing reading could close its `starts`, and otherwise `fails_limits`.
 - A later adoption takes over from the day it starts, even if that's before an earlier one's start.
-  So a backdated one can reopen days that `not_approved` had closed.
+  Any other than `not_approved` gets 409 with `backdated` if a `not_approved` one starts later, even
+  one that has lapsed or been lifted. Stored adoptions keep their effect, whenever they start.
 - A status isn't stored. Only the adoption and its terms are fixed, and the rest is judged afresh.
 - `earliest_reopening` supposes no rain after the day asked for, even where some is recorded. It
   never opens a day, which takes that day's own reading.

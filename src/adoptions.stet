@@ -81,6 +81,10 @@ fn adopt(officer: Officer, request: Request, area: Code, form: AdoptionForm) -> 
       at: tx.now,
     }
 
+    if state.is_backdated(area, adoption) {
+      fail error.conflict("a not_approved adoption starts later than this one", code: "backdated")
+    }
+
     check_support(state, area, adoption)
     number = state.adoptions.count_under(area) + 1
     state.adoptions.insert((area, number), adoption)

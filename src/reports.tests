@@ -484,6 +484,22 @@ fn Model.supports(self, adoption: ModelAdoption) -> Bool {
     or (judged.closed_by_its_rule() is some(closed) and judged.passes(closed))
 }
 
+// Returns those that are adopted, if they're tried in this order.
+fn Model.adopted(self, tried: [ModelAdoption]) -> List<ModelAdoption> {
+  var adopted = List<ModelAdoption>(), latest_closure = 0
+  for adoption in tried {
+    if adoption.classification == "not_approved" {
+      latest_closure = max(latest_closure, adoption.starts)
+    } else if adoption.starts < latest_closure {
+      continue
+    }
+
+    if @supports(adoption) { adopted.push(adoption) }
+  }
+
+  adopted
+}
+
 fn number_on(adopted: [ModelAdoption], day: Int) -> Int? {
   var number: Int? = none
   for at, adoption in adopted {
@@ -517,7 +533,7 @@ fn Model.earliest_reopening(self) -> Int {
 
 // Sends each of these, and returns those that were adopted.
 fn adopt(olga: TestClient, area: Str, model: Model, tried: [ModelAdoption]) -> List<ModelAdoption> {
-  for adoption in tried {
+  for done, adoption in tried {
     form = Form {
       classification: adoption.classification,
       rule: adoption.rule.map(at => model.rules[at].0),
@@ -526,11 +542,12 @@ fn adopt(olga: TestClient, area: Str, model: Model, tried: [ModelAdoption]) -> L
       until: date(adoption.until),
     }
 
+    is_adopted = model.adopted(tried[..done + 1]).size > model.adopted(tried[..done]).size
     expect olga.post("/areas/{area}/adoptions", json.encode(form)).status()
-      == if model.supports(adoption) { 201 } else { 409 }
+      == if is_adopted { 201 } else { 409 }
   }
 
-  tried.filter(adoption => model.supports(adoption))
+  model.adopted(tried)
 }
 
 fn expect_status(olga: TestClient, area: Str, model: Model, adopted: [ModelAdoption], day: Int) {
@@ -580,7 +597,7 @@ test "the model's days have every verdict, each of them often" {
   var counts = Map<Text, Int>()
   for seed in 0..model_count {
     model = random_model(seed)
-    adopted = random_adoptions(seed).filter(adoption => model.supports(adoption))
+    adopted = model.adopted(random_adoptions(seed))
     for day in 10..=20 { counts.increment(model.verdict(adopted, day)) }
   }
 
@@ -591,7 +608,7 @@ test "the model's areas are only open past a gap if they would be whatever fell 
   var reopened = 0, held_back = 0
   for seed in 0..model_count {
     model = random_model(seed)
-    adopted = random_adoptions(seed).filter(adoption => model.supports(adoption))
+    adopted = model.adopted(random_adoptions(seed))
     for day in 10..=20 {
       number = number_on(adopted, day) else continue
       judged = model.under(adopted[number - 1], day)
