@@ -1,4 +1,5 @@
 // Scenes of changing a recorded reading. Dates are in 2026.
+import random
 import server/scenarios { Reply, TestClient, move_clock, wait }
 import ./adoptions { expect_conflict }
 import ./main { bay_rain, hire, race, set_up_bay, with_server }
@@ -77,5 +78,66 @@ test "when two members raise a reading at once, the higher one is kept" {
     statuses = race(i => if i == 0 { send(tom, 15, [40]) } else { send(olga, 14, [1, 10]) })
     kept = recorded(tom, 14, 15)
     expect kept[1] == 40 and statuses == if kept[0] is none { [204, 409] } else { [204, 204] }
+  })
+}
+
+data Upload { by_officer: Bool, from: Int, mm: List<Depth>, correct: Bool }
+
+// With so few days and depths, uploads often meet on a day, and often agree about it.
+fn random_upload(edit rng: random.Rng, today: Int) -> Upload {
+  depths: List<Depth> = [0, 0, 0.01, 40]
+  Upload {
+    by_officer: rng.below(2) == 0,
+    from: today - rng.below(3),
+    mm: List.filled_by(1 + rng.below(3), _ => depths[rng.below(depths.size)]),
+    correct: rng.below(2) == 0,
+  }
+}
+
+// A plain model of an area's rain, by the day of May.
+data Diary { rain: Map<Int, Depth> = Map() }
+
+// Returns the status that the upload should get. `now` is a day and an hour, in UTC.
+fn Diary.enter(edit self, upload: Upload, now: (Int, Int)) -> Int {
+  var rain = copy @rain
+  for offset, mm in upload.mm {
+    day = upload.from + offset
+    if now < (day - 1, 10) { return 400 }
+    if rain.get(day) is some(earlier) {
+      is_correction = mm < earlier or (mm > earlier and now >= (day + 1, 12))
+      if is_correction and not upload.by_officer { return 403 }
+      if is_correction and not upload.correct { return 409 }
+    }
+
+    rain[day] = mm
+  }
+
+  @rain = rain
+  204
+}
+
+test "whoever sends readings, and whenever, just the right ones are saved" {
+  set_time_limit(120s)
+  seed = each(0..4)
+  with_server_at("2026-05-11T00:00:00Z", () => {
+    (olga, tom) = (set_up_bay(), hire("tom", :technician))
+    var rng = random.new(u64(seed)), diary = Diary {}, statuses = Set<Int>()
+    for today in 11..=16 {
+      for hour in 0..24 {
+        for _ in 0..3 {
+          upload = random_upload(edit rng, today)
+          sender = if upload.by_officer { olga } else { tom }
+          expected = diary.enter(upload, (today, hour))
+          expect send(sender, upload.from, upload.mm.map(mm => some(mm)), upload.correct).status()
+            == expected
+          expect recorded(tom, 1, 20) == List.filled_by(20, at => diary.rain.get(at + 1))
+          statuses.add(expected)
+        }
+
+        wait(1h)
+      }
+    }
+
+    expect statuses.size == 4
   })
 }
