@@ -57,8 +57,9 @@
   several such limits, it's the first of `min_samples`, the mean and the share of high results.
 - A station's excluded samples are listed by day, and then by code.
 - A result below the range is high if its number is, as <180 is against a threshold of 43.
-- Changing a reading takes an officer and `"correct": true`. Anyone may send the same one again. A
-  request is refused for the earliest day that's at fault, and then none of it is saved.
+- Any member may send the same reading again, or raise one until 12:00 UTC on the next day. Any other
+  change is a correction, which takes an officer and `"correct": true`.
+- An upload of rain is refused for the earliest day that's at fault, and then none of it is saved.
 - Of passing rules with equally few closed days, the one whose code sorts first is chosen.
 - A rule that lacks a reading is left out of that choice, so a later reading may bring a better one.
 - A classification isn't stored. It uses the current limits, rules, readings and retirements,

@@ -9,6 +9,9 @@ pub type Day = Date where it.year >= 1900, "must be in 1900 or later"
 // The server doesn't know the laboratory's time zone, and the earliest is 14 hours ahead of UTC.
 pub fn has_begun(day: Date, now: Moment) -> Bool { day.start_of_day() <= now + 14h }
 
+// The latest is 12 hours behind, so a day has ended everywhere at 12:00 UTC on the next.
+pub fn has_ended(day: Date, now: Moment) -> Bool { day.start_of_day() + 24h <= now - 12h }
+
 const max_period_days = 36_525
 
 // This includes both ends.

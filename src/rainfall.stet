@@ -6,7 +6,7 @@ import server/http { Request, Response, SignedIn }
 import server/verbs { Verbs }
 import ./access { Role }
 import ./closure { Depth }
-import ./days { Day, Period, Span, has_begun }
+import ./days { Day, Period, Span, has_begun, has_ended }
 import ./state { Code, State, database }
 
 pub fn add_routes(edit router: http.Router<Text>) {
@@ -33,13 +33,18 @@ fn save(edit state: State, area: Str, readings: Readings, is_officer: Bool, now:
     if not has_begun(day, now) { fail in_the_future() }
 
     // Rain decides which samples a rule excludes, so rewriting it is like voiding them.
-    if state.rainfall.get((area, day)) is some(recorded) and recorded != mm {
+    if state.rainfall.get((area, day)) is some(recorded) and is_correction(day, recorded, mm, now) {
       if not is_officer { fail takes_an_officer(offset) }
       if not readings.correct { fail already_recorded(day, recorded) }
     }
 
     state.set_rain(area, day, mm, readings.correct)
   }
+}
+
+// More rain can fall until a day has ended, so raising its reading before then corrects nothing.
+fn is_correction(day: Date, recorded: Depth, mm: Depth, now: Moment) -> Bool {
+  if has_ended(day, now) { mm != recorded } else { mm < recorded }
 }
 
 fn takes_an_officer(offset: Int) -> error.Error {

@@ -6,7 +6,7 @@ import server/saved_state { Tx }
 import server/store
 import ./access { Role }
 import ./closure { Depth, Rule }
-import ./days { Day, Span, fit_a_period }
+import ./days { Day, Span, fit_a_period, has_ended }
 import ./mpn { Estimate, Series }
 import ./standard { Limits }
 
@@ -193,8 +193,12 @@ pub State is saved_state.Stored {
     kept_stations = tx.keeps_rule("every sample has its station", samples_have_stations)
     proved require kept_stations
 
-    only_adds_rain =
-      rainfall.all_changes(before.rainfall, (_, was, now) => was is none or was == now)
+    only_adds_rain = rainfall.all_changes(before.rainfall, ((_, day), old_mm, new_mm) => {
+      was = old_mm else return true
+      now = new_mm else return false
+      now == was or (now > was and not has_ended(day, tx.now))
+    })
+
     tx.guard_rule("only an officer can correct rainfall", only_adds_rain or is_officer)
 
     adopts_nothing = adoptions.all_changes(before.adoptions, (_, _, _) => false)

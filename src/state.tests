@@ -35,7 +35,7 @@ const adoption = Adoption {
 
 // Returns the message of the rule that refuses this role's edit, or its name if it has none. The
 // edit starts from a State with two areas, each of which has rows in every table.
-fn refusal(role: Role, make_edit: fn(edit State)) -> Text? {
+fn refusal_at(now: Moment, role: Role, make_edit: fn(edit State)) -> Text? {
   var before = State {}
   for area in ["bay", "bay-2"] {
     before.areas.put(area, Area { name: "Oyster Bay" })
@@ -50,10 +50,15 @@ fn refusal(role: Role, make_edit: fn(edit State)) -> Text? {
 
   before.adoptions.put(("bay-2", 2), Adoption { ..adoption, standing: :not_approved })
 
-  var after = copy before, tx = saved_state.fake_tx("ann", Moment.epoch(), role.rank)
+  var after = copy before, tx = saved_state.fake_tx("ann", now, role.rank)
   make_edit(edit after)
   saved_state.run_rules(before, after, edit tx)
   tx.broken_rule.map(broken => "{broken.text()}")
+}
+
+// The same, long after the days that those rows are about.
+fn refusal(role: Role, make_edit: fn(edit State)) -> Text? {
+  refusal_at(Date { year: 2027, month: 1, day: 1 }.start_of_day(), role, make_edit)
 }
 
 fn is_allowed(role: Role, make_edit: fn(edit State)) -> Bool { refusal(role, make_edit) is none }
@@ -152,6 +157,17 @@ test "only an officer can correct rainfall" {
   expect is_saved == (role != :technician)
   expect is_allowed(role, state => state.rainfall.remove(("bay", sample.collected_on))) == is_saved
   expect is_allowed(role, state => state.rainfall.put(("bay", Date.from_day_number(0)), 30))
+}
+
+test "anyone can raise a reading until its day has ended everywhere, but not lower or remove it" {
+  (role, mm) = (each(Role.all), each(Depth(11.99), Depth(12.01)))
+  key = (Text("bay"), sample.collected_on)
+  is_officer = role != :technician
+  ends = time.parse("2026-05-02T12:00:00Z") else panic("that's a time")
+  expect (refusal_at(ends - 1ms, role, state => state.rainfall.put(key, mm)) is none)
+    == (is_officer or mm > 12)
+  expect (refusal_at(ends - 1ms, role, state => state.rainfall.remove(key)) is none) == is_officer
+  expect (refusal_at(ends, role, state => state.rainfall.put(key, mm)) is none) == is_officer
 }
 
 test "only an officer can adopt" {
