@@ -1,9 +1,11 @@
 // Scenes of changing a recorded reading. Dates are in 2026.
 import random
-import server/scenarios { Reply, TestClient, move_clock, wait }
+import server/scenarios { Reply, TestClient, kill, move_clock, start, wait }
 import ./adoptions { expect_conflict }
 import ./main { bay_rain, hire, race, set_up_bay, with_server }
-import ./status { on_may, set_up_adopted_bay_with_gap, verdict, verdicts }
+import ./status {
+  expect_gaps, on_may, only_the_ninth, set_up_adopted_bay_with_gap, verdict, verdicts,
+}
 
 with scenarios
 
@@ -40,9 +42,9 @@ test "an old sheet replaces a recorded storm only if an officer asks for a corre
 }
 
 // Runs a scene that starts at this time.
-fn with_server_at(start: Str, scene: fn()) {
+fn with_server_at(moment: Str, scene: fn()) {
   with_server(() => {
-    move_clock((time.parse(start) else panic("that's a time")) - Clock.now())
+    move_clock((time.parse(moment) else panic("that's a time")) - Clock.now())
     scene()
   })
 }
@@ -78,6 +80,55 @@ test "when two members raise a reading at once, the higher one is kept" {
     statuses = race(i => if i == 0 { send(tom, 15, [40]) } else { send(olga, 14, [1, 10]) })
     kept = recorded(tom, 14, 15)
     expect kept[1] == 40 and statuses == if kept[0] is none { [204, 409] } else { [204, 204] }
+  })
+}
+
+test "an officer withdraws a reading, and it's as if it had never been recorded" {
+  with_server(() => {
+    (olga, tom) = set_up_adopted_bay_with_gap()
+    period = "from=2026-05-01&to=2026-05-14"
+    report = tom.get("/areas/bay/classification?{period}")
+    expect send(tom, 9, [0]).status() == 204 and verdict(on_may(tom, 9)) == "open"
+    for correct in [false, true] { expect send(tom, 9, [none], correct).status() == 403 }
+    expect_conflict(send(olga, 9, [none]), "recorded")
+    expect send(olga, 9, [none], correct: true).status() == 204
+
+    kill()
+    start([])
+    expect recorded(tom, 8, 10) == [0, none, 0]
+    expect verdicts(tom, [9, 10, 11]) == ["rainfall_missing", "rainfall_missing", "open"]
+    expect_gaps(tom, [9, 10, 11], only_the_ninth)
+    expect_conflict(tom.get("/areas/bay/rules/two-days/trial?{period}"), "rainfall_missing")
+    expect tom.get("/areas/bay/classification?{period}").body == report.body
+
+    expect send(tom, 9, [30]).status() == 204
+    expect verdict(on_may(tom, 10)) == "closed_after_rain"
+  })
+}
+
+test "a withdrawn storm no longer excuses a dirty sample" {
+  with_server(() => {
+    (olga, tom) = set_up_adopted_bay_with_gap()
+    expect send(olga, 3, [none], correct: true).status() == 204
+    status = on_may(tom, 8)
+    expect verdict(status) == "fails_limits" and status.int_at("stations.0.counted") == 4
+    expect status.json_at("stations.0.failures") == `["too_many_high"]`
+    expect_gaps(tom, [8], `[{"from":"2026-05-03","to":"2026-05-03"}]`)
+  })
+}
+
+test "anyone can send a null for a day that has begun and has no reading" {
+  with_server(() => {
+    (_, tom) = set_up_adopted_bay_with_gap()
+    expect send(tom, 15, [0, none, 0]).status() == 204
+    expect verdicts(tom, [15, 16, 17]) == ["open", "rainfall_missing", "rainfall_missing"]
+    expect_gaps(
+      tom,
+      [16, 17],
+      `[{"from":"2026-05-09","to":"2026-05-09"},{"from":"2026-05-16","to":"2026-05-16"}]`,
+    )
+
+    expect tom.post(bay_rain, `{"from":"2099-01-01","mm":[null]}`).status() == 400
   })
 }
 

@@ -216,9 +216,9 @@ pub fn set_up_adopted_bay_with_gap() -> (TestClient, TestClient) {
   (olga, tom)
 }
 
-const only_the_ninth = `[{"from":"2026-05-09","to":"2026-05-09"}]`
+pub const only_the_ninth = `[{"from":"2026-05-09","to":"2026-05-09"}]`
 
-fn expect_gaps(client: TestClient, days: [Int], gaps: Str) {
+pub fn expect_gaps(client: TestClient, days: [Int], gaps: Str) {
   for day in days {
     expect on_may(client, day).json_at("missing_rainfall") == gaps
   }
