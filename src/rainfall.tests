@@ -132,11 +132,11 @@ test "anyone can send a null for a day that has begun and has no reading" {
   })
 }
 
-data Upload { by_officer: Bool, from: Int, mm: List<Depth>, correct: Bool }
+data Upload { by_officer: Bool, from: Int, mm: List<Depth?>, correct: Bool }
 
 // With so few days and depths, uploads often meet on a day, and often agree about it.
 fn random_upload(edit rng: random.Rng, today: Int) -> Upload {
-  depths: List<Depth> = [0, 0, 0.01, 40]
+  depths: List<Depth?> = [none, 0, 0, 0.01, 40]
   Upload {
     by_officer: rng.below(2) == 0,
     from: today - rng.below(3),
@@ -155,12 +155,16 @@ fn Diary.enter(edit self, upload: Upload, now: (Int, Int)) -> Int {
     day = upload.from + offset
     if now < (day - 1, 10) { return 400 }
     if rain.get(day) is some(earlier) {
-      is_correction = mm < earlier or (mm > earlier and now >= (day + 1, 12))
+      is_correction = match mm {
+        none => true
+        some(depth) => depth < earlier or (depth > earlier and now >= (day + 1, 12))
+      }
+
       if is_correction and not upload.by_officer { return 403 }
       if is_correction and not upload.correct { return 409 }
     }
 
-    rain[day] = mm
+    if mm is some(depth) { rain[day] = depth } else { _ = rain.swap_remove(day) }
   }
 
   @rain = rain
@@ -179,13 +183,12 @@ test "whoever sends readings, and whenever, just the right ones are saved" {
           upload = random_upload(edit rng, today)
           sender = if upload.by_officer { olga } else { tom }
           expected = diary.enter(upload, (today, hour))
-          expect send(sender, upload.from, upload.mm.map(mm => some(mm)), upload.correct).status()
-            == expected
+          expect send(sender, upload.from, upload.mm, upload.correct).status() == expected
           expect recorded(tom, 1, 20) == List.filled_by(20, at => diary.rain.get(at + 1))
           statuses.add(expected)
         }
 
-        wait(1h)
+        wait(1h, jumps: 1)
       }
     }
 
