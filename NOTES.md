@@ -32,6 +32,7 @@
     stations just as a trial of its terms does.
 15. A recorded reading is lowered or withdrawn only by an officer who asks for a correction.
 16. A new adoption never reopens the days of a `not_approved` one that starts later than it does.
+17. A withdrawn reading counts everywhere as one that was never recorded.
 
 ## Other rules
 - Every member can read all of the laboratory's records, and strangers none.
@@ -59,6 +60,8 @@
 - A result below the range is high if its number is, as <180 is against a threshold of 43.
 - Any member may send the same reading again, or raise one until 12:00 UTC on the next day. Any other
   change is a correction, which takes an officer and `"correct": true`.
+- A null in `mm` changes nothing on a day that has no reading. Otherwise it's a correction, and
+  withdraws the reading. It's refused like any other if its day hasn't begun.
 - An upload of rain is refused for the earliest day that's at fault, and then none of it is saved.
 - Of passing rules with equally few closed days, the one whose code sorts first is chosen.
 - A rule that lacks a reading is left out of that choice, so a later reading may bring a better one.

@@ -14,9 +14,9 @@ pub fn add_routes(edit router: http.Router<Text>) {
   router.read("GET /areas/:area/rainfall", show)
 }
 
-type Run = List<Depth> where 1 <= it.size <= 3_660
+type Run = List<Depth?> where 1 <= it.size <= 3_660
 
-// The rain on `from`, and on each of the days that follow it.
+// The rain on `from`, and on each of the days that follow it. A day with no reading is null.
 data Readings is Json { from: Day, mm: Run, correct: Bool = false }
 
 fn record(caller: SignedIn<Text>, request: Request, area: Code, readings: Readings) -> Response {
@@ -43,7 +43,8 @@ fn save(edit state: State, area: Str, readings: Readings, is_officer: Bool, now:
 }
 
 // More rain can fall until a day has ended, so raising its reading before then corrects nothing.
-fn is_correction(day: Date, recorded: Depth, mm: Depth, now: Moment) -> Bool {
+fn is_correction(day: Date, recorded: Depth, sent: Depth?, now: Moment) -> Bool {
+  mm = sent else return true
   if has_ended(day, now) { mm != recorded } else { mm < recorded }
 }
 

@@ -110,13 +110,16 @@ pub fn State.rain(self, area: Str, span: Span) -> List<Depth?> {
 }
 
 // Other modules have no other way to change rainfall. `State.rules` says who may.
-pub fn State.set_rain(edit self, area: Str, day: Date, mm: Depth, asks_to_correct: Bool) {
+pub fn State.set_rain(edit self, area: Str, day: Date, mm: Depth?, asks_to_correct: Bool) {
   // The harm: recorded rain is lost, though nobody meant to change it.
   proved require if @rainfall.row((area, day)) is some(recorded) and not asks_to_correct {
-    mm >= recorded
+    mm is some(depth) and depth >= recorded
   }
 
-  @rainfall.put((area, day), mm)
+  match mm {
+    some(depth) => @rainfall.put((area, day), depth)
+    none => @rainfall.remove((area, day))
+  }
 }
 
 // Whether adding this could open the days of a `not_approved` adoption that starts later.
