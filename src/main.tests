@@ -519,6 +519,33 @@ test "an officer stores, replaces and removes a closure rule" {
   })
 }
 
+fn expect_bad_code(reply: Reply, field: Str) {
+  expect reply.status() == 400 and reply.text_at("field") == field
+  expect reply.text_at("error") == "bad_request"
+  expect reply.text_at("message")
+    == "{field}: must be 1 to 64 of a-z, 0-9, '-', '_' and '.', and not begin with '.'"
+}
+
+test "a new code that isn't allowed gets 400, and is told what a code may be" {
+  with_server(() => {
+    olga = set_up_bay()
+    expect_bad_code(olga.put("/areas/Bay", `{"name":"Oyster Bay"}`), "area")
+    expect_bad_code(olga.put("/areas/bay/stations/Pier", limits), "station")
+    expect_bad_code(olga.put("/areas/bay/stations/.pier", limits), "station")
+    expect_bad_code(olga.put("/areas/bay/rules/R1", rule_body(25, 2)), "rule")
+    expect column(olga.get("/areas"), "areas", "area") == ["bay"]
+    expect column(olga.get("/areas/bay/stations"), "stations", "station") == ["pier"]
+    expect olga.get("/areas/bay/rules").int_at("rules.size") == 0
+
+    // These codes aren't new ones, but are being looked up.
+    for area in ["nowhere", "Bay"] {
+      expect olga.put("/areas/{area}/stations/pier", limits).status() == 404
+    }
+
+    expect olga.delete("/areas/bay/stations/Pier").status() == 404
+  })
+}
+
 test "a write over a quota gets 409, and a full area's rules can still be replaced" {
   with_server(() => {
     olga = set_up_bay()
