@@ -546,6 +546,37 @@ test "a new code that isn't allowed gets 400, and is told what a code may be" {
   })
 }
 
+// A PUT's path ends with the code that it enters. This finds those routes by itself.
+test "every route that enters a code takes just the allowed ones, and explains the rest" {
+  var codes: List<(Text, Bool)> = [("a".repeat(64), true), ("a".repeat(65), false), ("baía", false)]
+  for byte in 32..127 {
+    c = "{Char(u8(byte))}"
+    is_allowed = "abcdefghijklmnopqrstuvwxyz0123456789-_.".contains(c)
+    codes.append([("n{c}a", is_allowed), ("{c}z", is_allowed and c != ".")])
+  }
+
+  with_server(() => {
+    olga = set_up_bay()
+    routes = scenarios.served_routes().filter(((method, _)) => method == "PUT")
+    expect not routes.is_empty()
+    for (_, pattern) in routes {
+      (parent, last) = pattern.cut_last(':')
+      field = (last else panic("{pattern} has no code")).trim_suffix("*")
+      body = match field {
+        "area" => Text(`{"name":"Oyster Bay"}`)
+        "station" => Text(limits)
+        "rule" => rule_body(25, 2)
+        else => panic("add a good body for {pattern}")
+      }
+
+      for (code, is_allowed) in codes {
+        reply = olga.put(parent.replace(":area", "bay") + code.percent_encode(), body)
+        if is_allowed { expect reply.status() == 201 } else { expect_bad_code(reply, field) }
+      }
+    }
+  })
+}
+
 test "a write over a quota gets 409, and a full area's rules can still be replaced" {
   with_server(() => {
     olga = set_up_bay()
