@@ -38,6 +38,8 @@
 - Every member can read all of the laboratory's records, and strangers none.
 - An admin can change any account but their own. A member is disabled, and never removed.
 - A sample's code is unique at its station, even once it's void, so a correction takes a new code.
+- A code that isn't allowed gets 400 where it's being entered, even in an unknown area, and 404 where
+  a path looks it up. A path that can't be read, as with `..` or a control code, gets 400 with no field.
 - The order of a sample's dilutions doesn't affect its result.
 - Voiding and retiring can't be undone, and a second try gets 409. New limits leave a station retired.
 - A retired station still takes samples, and counts toward the quotas. One with no samples can be

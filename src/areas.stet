@@ -6,13 +6,13 @@ import server/verbs { Verbs }
 import ./access { Officer, author }
 import ./legible { NewReason, is_legible }
 import ./standard { Limits }
-import ./state { Area, Code, Name, Retirement, Station, database }
+import ./state { Area, Code, Name, Retirement, Station, database, new_code }
 
 pub fn add_routes(edit router: http.Router<Text>) {
   router.read("GET /areas", list_areas)
-  router.write("PUT /areas/:area", put_area)
+  router.write("PUT /areas/:area*", put_area)
   router.read("GET /areas/:area/stations", list_stations)
-  router.write("PUT /areas/:area/stations/:station", put_station)
+  router.write("PUT /areas/:area/stations/:station*", put_station)
   router.write("DELETE /areas/:area/stations/:station", delete_station)
   router.write("POST /areas/:area/stations/:station/retire", retire_station)
 }
@@ -29,11 +29,17 @@ fn list_areas(_: SignedIn<Text>, request: Request) -> AreaList {
 type NewName = Name where is_legible(it), "must have a letter or a digit, and no control codes"
 data AreaForm is Json { name: NewName }
 
-fn put_area(officer: Officer, request: Request, area: Code, form: AreaForm) -> Response {
+fn put_area(
+  officer: Officer,
+  request: Request,
+  area: http.WithSlashes,
+  form: AreaForm,
+) -> Response {
+  code = new_code("area", area)
   database.write(request, officer.caller, (state, _) => {
-    status: u16 = if state.areas.has(area) { 200 } else { 201 }
-    state.areas.put(area, Area { name: form.name })
-    http.json_of(status, AreaView { area, name: form.name })
+    status: u16 = if state.areas.has(code) { 200 } else { 201 }
+    state.areas.put(code, Area { name: form.name })
+    http.json_of(status, AreaView { area: code, name: form.name })
   })
 }
 
@@ -56,16 +62,17 @@ fn put_station(
   officer: Officer,
   request: Request,
   area: Code,
-  station: Code,
+  station: http.WithSlashes,
   limits: Limits,
 ) -> Response {
+  code = new_code("station", station)
   database.write(request, officer.caller, (state, _) => {
     _ = state.area(area)
-    existing = state.stations.get((area, station))
+    existing = state.stations.get((area, code))
     status: u16 = if existing is none { 201 } else { 200 }
     row = Station { limits, retired: existing?.retired }
-    state.stations.put((area, station), row)
-    http.json_of(status, station_view(station, row))
+    state.stations.put((area, code), row)
+    http.json_of(status, station_view(code, row))
   })
 }
 

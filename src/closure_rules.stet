@@ -4,13 +4,13 @@ import server/http { Request, Response, SignedIn }
 import server/verbs { Verbs }
 import ./access { Officer }
 import ./closure { Rule }
-import ./state { Code, database }
+import ./state { Code, database, new_code }
 
 pub fn add_routes(edit router: http.Router<Text>) {
   router.read("GET /areas/:area/rules", list)
 
   // allow(mass-assignment): an officer sets all of a rule's terms.
-  router.write("PUT /areas/:area/rules/:rule", put)
+  router.write("PUT /areas/:area/rules/:rule*", put)
   router.write("DELETE /areas/:area/rules/:rule", delete)
 }
 
@@ -25,12 +25,19 @@ fn list(_: SignedIn<Text>, request: Request, area: Code) -> RuleList {
   })
 }
 
-fn put(officer: Officer, request: Request, area: Code, rule: Code, terms: Rule) -> Response {
+fn put(
+  officer: Officer,
+  request: Request,
+  area: Code,
+  rule: http.WithSlashes,
+  terms: Rule,
+) -> Response {
+  code = new_code("rule", rule)
   database.write(request, officer.caller, (state, _) => {
     _ = state.area(area)
-    status: u16 = if state.closure_rules.has((area, rule)) { 200 } else { 201 }
-    state.closure_rules.put((area, rule), terms)
-    http.json_of(status, RuleView { rule, terms })
+    status: u16 = if state.closure_rules.has((area, code)) { 200 } else { 201 }
+    state.closure_rules.put((area, code), terms)
+    http.json_of(status, RuleView { rule: code, terms })
   })
 }
 

@@ -533,6 +533,7 @@ test "a new code that isn't allowed gets 400, and is told what a code may be" {
     expect_bad_code(olga.put("/areas/bay/stations/Pier", limits), "station")
     expect_bad_code(olga.put("/areas/bay/stations/.pier", limits), "station")
     expect_bad_code(olga.put("/areas/bay/rules/R1", rule_body(25, 2)), "rule")
+    expect_bad_code(olga.post(pier_samples, sample_body("A", "2026-05-01", [0, 0, 0])), "sample")
     expect column(olga.get("/areas"), "areas", "area") == ["bay"]
     expect column(olga.get("/areas/bay/stations"), "stations", "station") == ["pier"]
     expect olga.get("/areas/bay/rules").int_at("rules.size") == 0
@@ -570,8 +571,12 @@ test "every route that enters a code takes just the allowed ones, and explains t
       }
 
       for (code, is_allowed) in codes {
-        reply = olga.put(parent.replace(":area", "bay") + code.percent_encode(), body)
+        path = parent.replace(":area", "bay") + code.percent_encode()
+        reply = olga.put(path, body)
         if is_allowed { expect reply.status() == 201 } else { expect_bad_code(reply, field) }
+
+        // There are more of these than the quota of rules allows.
+        if is_allowed and field == "rule" { expect olga.delete(path).status() == 204 }
       }
     }
   })
