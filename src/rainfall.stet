@@ -28,6 +28,30 @@ fn record(caller: SignedIn<Text>, request: Request, area: Code, readings: Readin
 }
 
 fn save(edit state: State, area: Str, readings: Readings, is_officer: Bool, now: Moment) {
+  spec first = readings.from.day_number()
+
+  // Each day that was sent has just what was sent for it, and no other reading changes.
+  claim if succeeds {
+    every code: Text, day: Date {
+      state.rainfall.row((code, day))
+        == if code == area and 0 <= day.day_number() - first < readings.mm.size {
+          readings.mm[day.day_number() - first]
+        } else {
+          (old state).rainfall.row((code, day))
+        }
+    }
+  }
+
+  // Unless an officer asks for a correction, a reading can only rise, and only until its day ends.
+  claim if not (is_officer and readings.correct) {
+    every code: Text, day: Date {
+      if (old state).rainfall.row((code, day)) is some(was) {
+        state.rainfall.row((code, day)) is some(kept)
+          and (kept == was or (kept > was and not has_ended(day, now)))
+      }
+    }
+  }
+
   for offset, mm in readings.mm {
     day = readings.from.plus_days(offset) else fail in_the_future()
     if not has_begun(day, now) { fail in_the_future() }

@@ -213,7 +213,8 @@ pub State is saved_state.Stored {
       now == was or (now > was and not has_ended(day, tx.now))
     })
 
-    tx.guard_rule("only an officer can correct rainfall", only_adds_rain or is_officer)
+    kept_rain = tx.keeps_rule("only an officer can correct rainfall", only_adds_rain or is_officer)
+    proved require kept_rain
 
     adopts_nothing = adoptions.all_changes(before.adoptions, (_, _, _) => false)
     tx.guard_rule("only an officer can adopt", adopts_nothing or is_officer)
