@@ -197,6 +197,12 @@ pub fn record_storm(api: web.Client, day: Str) {
   send(api, "POST", "/areas/bay/rainfall", readings.finish())
 }
 
+pub fn withdraw_a_decade(api: web.Client, from: Str) {
+  mm: List<Int?> = List.filled(days_per_upload, none)
+  readings = json.object().put("from", from).put("mm", mm[..]).put("correct", true)
+  send(api, "POST", "/areas/bay/rainfall", readings.finish())
+}
+
 pub data Gap is Json { from: Text, to: Text }
 
 pub data Status is Json {

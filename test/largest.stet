@@ -5,7 +5,7 @@ import exec
 import ./full_area {
   adopt_a_century, check_area_is_full, check_every_sample_is_there, classify, fill, list_adoptions,
   log_in, record_lost_readings, record_storm, retire_every_station, start, status,
-  use_all_but_two_adoptions,
+  use_all_but_two_adoptions, withdraw_a_decade,
 }
 
 fn main() {
@@ -40,6 +40,10 @@ fn main() {
   record_storm(api, "2001-12-31")
   stormy = status(api, "2001-12-31")
   if stormy.open or stormy.earliest_reopening != "2002-12-11" { panic("the storm was misjudged") }
+
+  withdraw_a_decade(api, "1950-01-01")
+  [gap] = status(api, "2001-12-31").missing_rainfall else panic("there should be one gap")
+  if gap.from != "1950-01-01" or gap.to != "1960-01-08" { panic("the wrong days were withdrawn") }
 
   // This lists every sample as excluded.
   one_day = classify(api, "2005-01-01", "2005-01-01")
