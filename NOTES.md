@@ -1,12 +1,7 @@
 # Notes
 
 ## Open questions
-- Does a sample count if a lost reading may have closed its day? The ticket doesn't say. To rely on
-  a clean one would take the gap for dry, against rule 5, and to drop a dirty one could open a bay
-  that fails. So such a sample is *in doubt*: it can count against its station, but the station can't
-  pass because of it. An area that needs one stays `fails_limits` after the gap, until it has more
-  samples. Each is doubted separately, even two from one day, so this can also hold back a station
-  that's near a limit and would have passed with any reading. Is that too strict?
+None.
 
 ## Rules that must always hold
 1. An area is never approved, outright or under a closure rule, while any of its stations fails or
@@ -95,3 +90,5 @@ The owner has settled these, so keep them as they are:
 - Samples from the same station and day each count.
 - An admin sets and resets passwords.
 - The quota of adoptions holds for `not_approved` too.
+- Each sample in doubt is doubted separately, since that errs toward closing.
+- The other limits in README.md that came from REVIEWS.md stay as they are.

@@ -55,7 +55,7 @@ Then each day, a technician records the rain, even if it's 0, and any member ask
 On May 9th the bay is `open`. On the 10th it's `closed_after_rain`, and its `earliest_reopening` is
 the 12th. To close it after a spill, adopt `not_approved`.
 
-**If a reading is lost,** leave that day out, and carry on with the next. Don't record it as 0. The
+**If a reading is lost,** leave that day out or send null, and carry on. Don't record it as 0. The
 bay is `rainfall_missing` on that day and the `over_days + close_days - 2` after it, and can then
 reopen with no new adoption. Here the gauge fails on the 11th:
 
@@ -67,10 +67,23 @@ The 12th is `rainfall_missing` and the 13th is `open`. Both list the 11th in `mi
 does each later day until the adoption ends. If the reading turns up, record it like any other.
 Until then, a sample from the 12th is in doubt (see below): it can fail the bay, but can't make it pass.
 
+**If more rain falls,** send the day's new total. Any member may raise a reading until its day has
+ended everywhere on Earth, at 12:00 UTC on the next day.
+
+**Any other change to a reading is a correction,** and takes an officer and `"correct": true`. A null
+withdraws the reading, which then counts as never recorded:
+
+    api POST /areas/bay/rainfall '{"from":"2026-05-09","mm":[null],"correct":true}'
+
+Without `correct`, an officer gets 409 with `recorded`, and the first such day and its reading. A
+technician gets 403 either way. A refused request saves nothing. New and unchanged readings are
+accepted from anyone.
+
 ## Routes
 
 The roles are `technician`, `officer` and `admin`, and each may do all that those before it may.
-You choose the codes for areas, stations, samples and rules, from a-z, 0-9, `-`, `_` and `.`.
+You choose the codes for areas, stations, samples and rules. Each is 1 to 64 of a-z, 0-9, `-`, `_`
+and `.`, and can't begin with `.`. Any other new code gets 400.
 
 | Route | Role | Body or query |
 |-|-|-|
@@ -96,7 +109,7 @@ These are under `/areas/:area`:
 | `GET /stations/:station/samples` | technician | `?limit=`, and `?cursor=` from the last reply's `next` |
 | `GET /stations/:station/samples/:sample` | technician | |
 | `POST /stations/:station/samples/:sample/void` | officer | `reason` |
-| `POST /rainfall` | technician | `from`, and `mm` for that day and those after it |
+| `POST /rainfall` | technician | `from`, and `mm` for that day and those after it, with null for no reading. An officer may add `correct` |
 | `GET /rainfall` | technician | `?from=&to=` |
 | `GET /rules` | technician | |
 | `PUT /rules/:rule` | officer | `rain_mm`, `over_days`, `close_days` |
@@ -144,7 +157,9 @@ from `from` on. The records for `from` to `starts` must support it, or it gets 4
 the area to pass with no closure, and `not_approved` needs nothing. `conditional` needs it to pass
 under the rule as in a status, with no reading missing that could close `starts`. An adoption gets
 the area's next `number`, and keeps the rule's `terms` even if the rule is later changed or deleted.
-It can't be changed, so to replace it, adopt again.
+It can't be changed, so to replace it, adopt again. But an `approved` or `conditional` one gets 409
+with `backdated` if any of the area's `not_approved` adoptions starts later than it does, whatever
+the records say. `not_approved` may be backdated.
 
 **A day's status** has the highest-numbered `adoption` that starts on or before it. The area is closed
 for the first of these that applies. Otherwise it's `open`, and `reason` is null.
@@ -182,6 +197,15 @@ limit are excluded as `rainfall_missing`, and it fails.
   can be open while its classification for the same days is `not_approved`.
 - **An area has at most 1,000 adoptions, `not_approved` included.** One more gets 409, so a full area
   can't be closed that way after a spill. Entering a new station would still close it.
+- **An adoption that starts on a closure's first day, or later, still lifts it.** So an old one
+  that's sent again undoes a `not_approved` that starts on or before its own `starts`.
+- **Recording a past spill leaves the days after it `lapsed`,** until an officer adopts again.
+- **A status counts every sample since `from`,** so a long clean record can outweigh a run of dirty
+  results, and nothing notices that sampling has stopped.
+- **New limits apply under an old adoption.**
+- **Filling a gap can exclude a dirty sample, and a reading doesn't show who entered it.** Raising
+  a reading before its day has ended can exclude one too, and a technician may do either.
+- **One late result from a retired station can close its area** for too few samples.
 - **A past day's status comes from today's records,** so it may differ from what was said then.
 - **A report speaks only for the period that its request names.** It isn't the area's official
   standing, which is its status. Any member can get `approved` by naming only the clean days, however
@@ -233,18 +257,25 @@ Proved of the status that the route returns, whatever is stored:
 It's also proved that the check on a new adoption passes just when the records support it, with gaps
 treated as in a status. That the route makes that check, and which code a refusal has, is only tested.
 
+Proved of saving an upload of rain: each day that was sent then has just what was sent for it, and
+no other reading changes. So a withdrawn reading leaves nothing behind for a report or a status to
+use. Unless an officer asks for a correction, no reading is lowered or withdrawn.
+
 Proved of every route that saves, including any that's added later:
 - A new sample is stored with the result that the MPN code gives for its stored tubes. That's marked
   below or above the range just when no tube or every tube is positive, and never counts as zero.
 - No route can change or remove a sample, apart from voiding it once, or remove its station.
 - No route can undo or reword a station's retirement. One with no samples can still be removed.
 - No route can change or remove an adoption.
+- No route can add an `approved` or `conditional` adoption that starts before one of its area's stored
+  `not_approved` ones. So a new adoption that starts before a closure opens no day.
+- Only an officer can lower or withdraw a reading.
 
 The proofs trust the library's store. Those about a report or a status stop at the record that its
 handler returns, and don't say that a request is answered.
 
 Checked on every change, and not proved: only an officer changes areas, stations, limits or rules,
-retires a station, voids a sample, corrects rainfall or adopts, and the quotas hold.
+retires a station, voids a sample or adopts, and the quotas hold.
 
 Only tested:
 - The MPN's number, against published tables and a separate search for the likelihood's peak. That
@@ -253,6 +284,8 @@ Only tested:
 - Reading a request, storing what it sent, giving a report the latest saved data, and writing the
   JSON. A plain model checks those through the whole server, with two areas at once.
 - Numbering an adoption, giving it its rule's terms, and refusing a day that hasn't begun.
+- When a day ends, which uploads of rain are accepted, and how an upload, a backdated adoption or a
+  new code is refused. A plain model checks random uploads, hour by hour.
 - What's only there for people to read: the `geometric_mean`, the `reported` text, the dates in
   `closed` and in a classification's `missing_rainfall`, the order of stations, excluded samples and
   gaps, how an adoption is shown, and the routes that list or show stored rows.

@@ -1,5 +1,8 @@
 # Reviews
 
+Each review describes the commit that it names. The owner has since had each finding fixed or settled
+it, and README.md and NOTES.md say what holds today.
+
 ## 2027-01-06, at 149bdac
 
 Dates are in 2026 unless given. "The ticket's area" is the fresh area of the ticket on lost readings.
