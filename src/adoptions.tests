@@ -171,6 +171,18 @@ test "when two officers adopt at once, both are kept, each under its own number"
   })
 }
 
+// This has little to set up, so that it's run in many orders.
+test "when an approval races a later closure, it's never saved after the closure" {
+  with_server(() => {
+    olga = set_up_clean_bay()
+    spill = Form { ..not_approved, starts: "2026-05-12" }
+    statuses = race(i => send(olga, [approved, spill][i]))
+    saved = column(olga.get(bay_adoptions), "adoptions", "classification")
+    expect (statuses == [201, 201] and saved == ["approved", "not_approved"])
+      or (statuses == [409, 201] and saved == ["not_approved"])
+  })
+}
+
 test "when a rule is loosened as it's adopted, the terms that fail are never saved" {
   with_server(() => {
     (olga, otto) = (set_up_fresh_bay(), hire("otto", :officer))
