@@ -77,7 +77,7 @@ withdraws the reading, which then counts as never recorded:
 
 Without `correct`, an officer gets 409 with `recorded`, and the first such day and its reading. A
 technician gets 403 either way. A refused request saves nothing. New and unchanged readings are
-accepted from anyone.
+accepted from any member.
 
 ## Routes
 
