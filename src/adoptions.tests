@@ -1,46 +1,13 @@
 // Scenes of adopting a classification. Dates are in 2026.
 import tasks
 import server/scenarios { Reply, TestClient, kill, start, wait }
-import ./main {
-  column, hire, pier_samples, race, rule_body, sample_body, set_up_bay, set_up_clean_bay,
-  with_server,
+import ./bays { set_up_bay, set_up_clean_bay, set_up_fresh_bay }
+import ./helpers {
+  Form, approved, bay_adoptions, column, expect_conflict, hire, not_approved, race, rule_body, send,
+  two_days, with_server,
 }
 
 with scenarios
-
-pub const bay_adoptions = "/areas/bay/adoptions"
-
-pub data Form is Json {
-  classification: Text,
-  rule: Text? = none,
-  reason: Text = "annual review",
-  from: Text = "2026-05-01",
-  starts: Text = "2026-05-08",
-  until: Text = "2026-05-31",
-}
-
-pub const approved = Form { classification: "approved" }
-pub const two_days = Form { classification: "conditional", rule: "two-days" }
-pub const not_approved = Form { classification: "not_approved", reason: "sewage spill" }
-
-pub fn send(client: TestClient, form: Form) -> Reply {
-  client.post(bay_adoptions, json.encode(form))
-}
-
-pub fn submit_dirty_sample(client: TestClient, day: Str) -> Reply {
-  client.post(pier_samples, sample_body("dirty-{day}", day, [5, 5, 5]))
-}
-
-// The bay passes only under "two-days", which excludes its dirty sample of May 4th.
-pub fn set_up_fresh_bay() -> TestClient {
-  olga = set_up_clean_bay()
-  expect submit_dirty_sample(olga, "2026-05-04").status() == 201
-  olga
-}
-
-pub fn expect_conflict(reply: Reply, code: Str) {
-  expect reply.status() == 409 and reply.text_at("error") == code
-}
 
 test "an officer adopts what the records support, and nothing else is saved" {
   with_server(() => {

@@ -1,15 +1,4 @@
-import ./mpn { Density }
-
-pub fn may(day: Int) -> Day { time.Date.of(2026, 5, day) else panic("May has that day") }
-
-pub fn sampled(day: Int, density: Density) -> Sample {
-  Sample { code: "s{day}", collected_on: may(day), estimate: Estimate { mark: :in_range, density } }
-}
-
-pub fn station_with(samples: [Sample]) -> Station {
-  limits = Limits { min_samples: 2, max_geometric_mean: 14, high_above: 43, max_high_percent: 10 }
-  Station { code: "pier", limits, samples: copy samples }
-}
+import ./fixtures { may, sampled, station_with }
 
 const closed_on_the_third = Calendar {
   period: Period { from: may(2), to: may(4) },

@@ -1,4 +1,5 @@
-import ./assessment { Sample, may, sampled, station_with }
+import ./assessment { Sample }
+import ./fixtures { may, sampled, station_with }
 
 // May, with 30 mm on the 10th and 15 mm on the 20th, and no other rain.
 fn survey_of(samples: [Sample]) -> Survey {

@@ -3,33 +3,17 @@ import json
 import tasks
 import server/access_test { Customer }
 import server/request_search
-import server/scenarios { Reply, TestClient, anonymous, as_user, kill, start, wait }
-import ./adoptions { Form, not_approved }
-import ./mpn { Dilution }
+import server/scenarios { Reply, TestClient, anonymous, kill, start, wait }
+import ./bays {
+  add_mistyped_station, peir_samples, set_up_bay, set_up_clean_bay, set_up_empty_bay,
+  set_up_stormy_bay,
+}
+import ./helpers {
+  Form, bay_rain, column, hire, log_in, not_approved, pier_samples, race, rain_body, retire,
+  rule_body, sample_body, try_login, usual_limits, with_server,
+}
 
 with scenarios
-
-pub fn with_server(scene: fn()) {
-  scenarios.run(main, settings: ["ADMIN_NAME=ada", "ADMIN_PASSWORD=ada password"], scene)
-}
-
-fn try_login(name: Str, password: Str) -> Reply {
-  anonymous().post("/login", json.object().put("name", name).put("password", password).finish())
-}
-
-fn log_in(name: Str) -> TestClient { as_user(name).with_login(try_login(name, "{name} password")) }
-
-// Has the admin add a member, and logs them in.
-pub fn hire(name: Str, role: Role) -> TestClient {
-  member = json.object().put("name", name).put("password", "{name} password").put("role", role.name)
-  expect log_in("ada").post("/members", member.finish()).status() == 201
-  log_in(name)
-}
-
-// Makes two requests at once, in an order that differs from run to run, and returns their statuses.
-pub fn race(request: fn(Int) -> Reply) -> List<Int> {
-  simulate(only: [], () => tasks.map_index(2, i => request(i).status()))
-}
 
 test "an admin adds members, changes their roles and shuts them out" {
   with_server(() => {
@@ -109,22 +93,12 @@ test "an area is created once, and outlasts a crash" {
   })
 }
 
-pub const limits = `{"min_samples":3,"max_geometric_mean":14,"high_above":43,"max_high_percent":10}`
-
-// Sets up the area "bay" with the station "pier", and returns the officer who did.
-pub fn set_up_bay() -> TestClient {
-  olga = hire("olga", :officer)
-  expect olga.put("/areas/bay", `{"name":"Oyster Bay"}`).status() == 201
-  expect olga.put("/areas/bay/stations/pier", limits).status() == 201
-  olga
-}
-
 test "an officer stores, replaces and removes a station's limits" {
   with_server(() => {
     olga = set_up_bay()
-    expect olga.put("/areas/cove/stations/pier", limits).status() == 404
+    expect olga.put("/areas/cove/stations/pier", usual_limits).status() == 404
     expect olga.get("/areas/cove/stations").status() == 404
-    expect olga.put("/areas/bay/stations/pier", limits.replace(":3,", ":30,")).status() == 200
+    expect olga.put("/areas/bay/stations/pier", usual_limits.replace(":3,", ":30,")).status() == 200
     expect olga.get("/areas/bay/stations").int_at("stations.0.limits.min_samples") == 30
     expect olga.delete("/areas/bay/stations/pier").status() == 204
     expect olga.get("/areas/bay/stations").int_at("stations.size") == 0
@@ -142,26 +116,10 @@ test "limits that are missing or out of range are refused" {
       (`"high_above":43,`, ""),
     ]
     for (right, wrong) in mistakes {
-      expect olga.put("/areas/bay/stations/pier", limits.replace(right, wrong)).status() == 400
+      expect olga.put("/areas/bay/stations/pier", usual_limits.replace(right, wrong)).status()
+        == 400
     }
   })
-}
-
-pub const pier_samples = "/areas/bay/stations/pier/samples"
-
-// A five-tube test at 10, 1 and 0.1 mL.
-pub fn sample_body(code: Str, day: Str, positive: [Int; 3]) -> Text {
-  dilutions = [
-    Dilution { ml: 10, tubes: 5, positive: positive[0] },
-    Dilution { ml: 1, tubes: 5, positive: positive[1] },
-    Dilution { ml: 0.1, tubes: 5, positive: positive[2] },
-  ]
-
-  json.object()
-    .put("sample", code)
-    .put("collected_on", day)
-    .put("dilutions", dilutions[..])
-    .finish()
 }
 
 test "a result keeps its mark, even after a crash" {
@@ -324,19 +282,6 @@ test "an officer who is demoted during a request either makes the change or is r
   })
 }
 
-pub fn retire(client: TestClient, station: Str, reason: Str) -> Reply {
-  client.post("/areas/bay/stations/{station}/retire", json.object().put("reason", reason).finish())
-}
-
-const peir_samples = "/areas/bay/stations/peir/samples"
-
-// Enters the station "peir" by mistake, with one sample that's then voided.
-fn add_mistyped_station(olga: TestClient) {
-  expect olga.put("/areas/bay/stations/peir", limits).status() == 201
-  expect olga.post(peir_samples, sample_body("x", "2026-05-02", [1, 0, 0])).status() == 201
-  expect olga.post("{peir_samples}/x/void", `{"reason":"wrong station"}`).status() == 200
-}
-
 test "an officer retires a station once, and that outlasts new limits and a crash" {
   with_server(() => {
     (olga, tom) = (set_up_bay(), hire("tom", :technician))
@@ -355,7 +300,7 @@ test "an officer retires a station once, and that outlasts new limits and a cras
     expect tom.get("/areas/bay/stations").json_at("stations.0") == reply.body
     expect retire(olga, "peir", "second thoughts").status() == 409
 
-    changed = olga.put("/areas/bay/stations/peir", limits.replace(":3,", ":30,"))
+    changed = olga.put("/areas/bay/stations/peir", usual_limits.replace(":3,", ":30,"))
     expect changed.status() == 200 and changed.json_at("retired") == reply.json_at("retired")
 
     kill()
@@ -372,7 +317,7 @@ test "a retired station takes samples, has them voided and is removed like any o
     (olga, tom) = (set_up_bay(), hire("tom", :technician))
     expect retire(olga, "pier", "unsafe").status() == 200
     expect olga.delete("/areas/bay/stations/pier").status() == 204
-    expect olga.put("/areas/bay/stations/pier", limits).status() == 201
+    expect olga.put("/areas/bay/stations/pier", usual_limits).status() == 201
 
     expect retire(olga, "pier", "demolished").status() == 200
     expect tom.post(pier_samples, sample_body("a", "2026-05-01", [5, 2, 0])).status() == 201
@@ -397,7 +342,7 @@ test "when a station is retired as its limits are set, both are kept" {
     statuses = race(i => if i == 0 {
       retire(olga, "pier", "unsafe")
     } else {
-      otto.put("/areas/bay/stations/pier", limits.replace(":3,", ":30,"))
+      otto.put("/areas/bay/stations/pier", usual_limits.replace(":3,", ":30,"))
     })
 
     listed = olga.get("/areas/bay/stations")
@@ -424,8 +369,6 @@ fn submit_with_key(client: TestClient, i: Int) -> Reply {
   body = sample_body("s{i}", "2026-05-01", [1, 0, 0])
   client.with_header("idempotency-key", "key-{i}").post(pier_samples, body)
 }
-
-pub const bay_rain = "/areas/bay/rainfall"
 
 test "a day without a reading isn't a dry one, and only an officer corrects a reading" {
   with_server(() => {
@@ -474,10 +417,6 @@ test "a day can be used from when it begins anywhere, which is 10:00 UTC the day
   })
 }
 
-pub fn rain_body(from: Str, mm: [Int]) -> Text {
-  json.object().put("from", from).put("mm", mm).finish()
-}
-
 test "when two technicians record the same day at once, one of their requests is saved whole" {
   with_server(() => {
     olga = set_up_bay()
@@ -499,10 +438,6 @@ test "a request may record 3,660 days from 1900 on, and a period may have 36,525
     expect olga.get("{bay_rain}?from=1900-01-01&to=2000-01-01").int_at("mm.size") == 36_525
     expect olga.get("{bay_rain}?from=1900-01-01&to=2000-01-02").status() == 400
   })
-}
-
-pub fn rule_body(rain_mm: Int, close_days: Int) -> Text {
-  json.object().put("rain_mm", rain_mm).put("over_days", 1).put("close_days", close_days).finish()
 }
 
 test "an officer stores, replaces and removes a closure rule" {
@@ -530,8 +465,8 @@ test "a new code that isn't allowed gets 400, and is told what a code may be" {
   with_server(() => {
     olga = set_up_bay()
     expect_bad_code(olga.put("/areas/Bay", `{"name":"Oyster Bay"}`), "area")
-    expect_bad_code(olga.put("/areas/bay/stations/Pier", limits), "station")
-    expect_bad_code(olga.put("/areas/bay/stations/.pier", limits), "station")
+    expect_bad_code(olga.put("/areas/bay/stations/Pier", usual_limits), "station")
+    expect_bad_code(olga.put("/areas/bay/stations/.pier", usual_limits), "station")
     expect_bad_code(olga.put("/areas/bay/rules/R1", rule_body(25, 2)), "rule")
     expect_bad_code(olga.post(pier_samples, sample_body("A", "2026-05-01", [0, 0, 0])), "sample")
     expect column(olga.get("/areas"), "areas", "area") == ["bay"]
@@ -540,7 +475,7 @@ test "a new code that isn't allowed gets 400, and is told what a code may be" {
 
     // These codes aren't new ones, but are being looked up.
     for area in ["nowhere", "Bay"] {
-      expect olga.put("/areas/{area}/stations/pier", limits).status() == 404
+      expect olga.put("/areas/{area}/stations/pier", usual_limits).status() == 404
     }
 
     expect olga.delete("/areas/bay/stations/Pier").status() == 404
@@ -565,7 +500,7 @@ test "every route that enters a code takes just the allowed ones, and explains t
       field = (last else panic("{pattern} has no code")).trim_suffix("*")
       body = match field {
         "area" => Text(`{"name":"Oyster Bay"}`)
-        "station" => Text(limits)
+        "station" => Text(usual_limits)
         "rule" => rule_body(25, 2)
         else => panic("add a good body for {pattern}")
       }
@@ -598,18 +533,6 @@ test "a write over a quota gets 409, and a full area's rules can still be replac
 
 const first_of_may = "from=2026-05-01&to=2026-05-08"
 const bay_report = "/areas/bay/classification?{first_of_may}"
-
-// Adds a storm on May 3rd, a dirty sample the day after, and three clean ones.
-fn set_up_stormy_bay() -> TestClient {
-  olga = set_up_bay()
-  expect olga.post(bay_rain, `{"from":"2026-04-29","mm":[0,0,0,0,30,0,0,0,0,0]}`).status() == 204
-  for (day, positive) in [(1, [0, 0, 0]), (4, [5, 5, 5]), (7, [1, 0, 0]), (8, [2, 0, 0])] {
-    expect olga.post(pier_samples, sample_body("s{day}", "2026-05-0{day}", positive)).status()
-      == 201
-  }
-
-  olga
-}
 
 test "an area that's dirty after rain qualifies under the shortest closure that covers it" {
   with_server(() => {
@@ -667,7 +590,7 @@ test "a voided sample is listed with the officer's words, and a new station with
     expect report.text_at("stations.0.excluded.0.reason") == "voided"
     expect report.text_at("stations.0.excluded.0.note") == "thawed"
 
-    expect olga.put("/areas/bay/stations/pier-2", limits).status() == 201
+    expect olga.put("/areas/bay/stations/pier-2", usual_limits).status() == 201
     later = olga.get(bay_report)
     expect later.text_at("classification") == "not_approved"
     expect later.json_at("stations.1.failures") == `["too_few_samples"]`
@@ -738,39 +661,12 @@ test "an area isn't approved on another area's stations, or on another period's 
 
 const two_days_trial = "/areas/bay/rules/two-days/trial?{first_of_may}"
 
-// The bay has no stations yet, a storm on May 3rd, and a rule that closes it then and the day
-// after.
-fn set_up_empty_bay() -> TestClient {
-  olga = hire("olga", :officer)
-  expect olga.put("/areas/bay", `{"name":"Oyster Bay"}`).status() == 201
-  expect olga.post(bay_rain, `{"from":"2026-04-29","mm":[0,0,0,0,30,0,0,0,0,0]}`).status() == 204
-  expect olga.put("/areas/bay/rules/two-days", rule_body(25, 2)).status() == 201
-  olga
-}
-
-// Adds the station "pier", which passes.
-pub fn set_up_clean_bay() -> TestClient {
-  olga = set_up_empty_bay()
-  expect olga.put("/areas/bay/stations/pier", limits).status() == 201
-  for day in [1, 7, 8] {
-    expect olga.post(pier_samples, sample_body("s{day}", "2026-05-0{day}", [0, 0, 0])).status()
-      == 201
-  }
-
-  olga
-}
-
 // Adds a retired station whose one sample is above the range.
 fn add_dirty_retired_station(olga: TestClient, station: Str, day: Str) {
   path = "/areas/bay/stations/{station}"
-  expect olga.put(path, limits).status() == 201
+  expect olga.put(path, usual_limits).status() == 201
   expect olga.post("{path}/samples", sample_body("a", day, [5, 5, 5])).status() == 201
   expect retire(olga, station, "no longer visited").status() == 200
-}
-
-// Returns one field of each item in the reply's list.
-pub fn column(reply: Reply, list: Str, field: Str) -> List<Text> {
-  List.filled_by(reply.int_at("{list}.size"), at => reply.text_at("{list}.{at}.{field}"))
 }
 
 test "retiring a station that was entered by mistake lets its area qualify, until a result comes" {
@@ -884,10 +780,10 @@ fn set_up_people(name: Str) -> Customer {
   expect hire("{name}-spare", :technician).post("/password", passwords.finish()).status() == 200
   expect admin.patch("/members/{name}-spare", `{"role":"officer"}`).status() == 200
   expect officer.put("/areas/{name}", `{"name":"Oyster Bay"}`).status() == 201
-  expect officer.put("/areas/{name}/stations/pier", limits).status() == 201
-  expect officer.put("/areas/{name}/stations/reef", limits).status() == 201
+  expect officer.put("/areas/{name}/stations/pier", usual_limits).status() == 201
+  expect officer.put("/areas/{name}/stations/reef", usual_limits).status() == 201
   expect officer.delete("/areas/{name}/stations/reef").status() == 204
-  expect officer.put("/areas/{name}/stations/creek", limits).status() == 201
+  expect officer.put("/areas/{name}/stations/creek", usual_limits).status() == 201
   expect officer.post("/areas/{name}/stations/creek/retire", `{"reason":"silted up"}`).status()
     == 200
   path = "/areas/{name}/stations/pier/samples"

@@ -1,10 +1,10 @@
 // Scenes of changing a recorded reading. Dates are in 2026.
 import random
-import server/scenarios { Reply, TestClient, kill, move_clock, start, wait }
-import ./adoptions { expect_conflict }
-import ./main { bay_rain, hire, race, set_up_bay, with_server }
-import ./status {
-  expect_gaps, on_may, only_the_ninth, set_up_adopted_bay_with_gap, verdict, verdicts,
+import server/scenarios { Reply, TestClient, kill, start, wait }
+import ./bays { only_the_ninth, set_up_adopted_bay_with_gap, set_up_bay }
+import ./helpers {
+  bay_rain, expect_conflict, expect_gaps, hire, on_may, race, verdict, verdicts, with_server,
+  with_server_at,
 }
 
 with scenarios
@@ -14,7 +14,7 @@ data Sheet is Json { from: Text, mm: List<Depth?>, correct: Bool? }
 fn may(day: Int) -> Text { "2026-05-{day.zero_pad(2)}" }
 
 // Sends the readings from that day of May on.
-fn send(client: TestClient, day: Int, mm: List<Depth?>, correct: Bool? = none) -> Reply {
+fn send_rain(client: TestClient, day: Int, mm: List<Depth?>, correct: Bool? = none) -> Reply {
   client.post(bay_rain, json.encode(Sheet { from: may(day), mm, correct }))
 }
 
@@ -25,59 +25,55 @@ fn recorded(client: TestClient, from: Int, to: Int) -> List<Depth?> {
 test "an old sheet replaces a recorded storm only if an officer asks for a correction" {
   with_server(() => {
     (olga, tom) = set_up_adopted_bay_with_gap()
-    expect send(tom, 15, [40]).status() == 204
-    for refused in [send(olga, 14, [0, 0, 0]), send(olga, 14, [0, 0, 0], correct: false)] {
+    expect send_rain(tom, 15, [40]).status() == 204
+    for refused in [
+      send_rain(olga, 14, [0, 0, 0]),
+      send_rain(olga, 14, [0, 0, 0], correct: false),
+    ] {
       expect_conflict(refused, "recorded")
       expect refused.text_at("message").starts_with("2026-05-15 already has a reading of 40.00 mm")
     }
 
-    expect send(tom, 14, [0, 0, 0], correct: true).status() == 403
+    expect send_rain(tom, 14, [0, 0, 0], correct: true).status() == 403
     expect verdict(on_may(tom, 15)) == "closed_after_rain"
     expect recorded(tom, 14, 16) == [0, 40, none]
 
-    expect send(olga, 14, [0, 40]).status() == 204
-    expect send(olga, 14, [0, 0, 0], correct: true).status() == 204
+    expect send_rain(olga, 14, [0, 40]).status() == 204
+    expect send_rain(olga, 14, [0, 0, 0], correct: true).status() == 204
     expect verdicts(tom, [15, 16]) == ["open", "open"]
-  })
-}
-
-// Runs a scene that starts at this time.
-fn with_server_at(moment: Str, scene: fn()) {
-  with_server(() => {
-    move_clock((time.parse(moment) else panic("that's a time")) - Clock.now())
-    scene()
   })
 }
 
 test "a technician records an afternoon storm, until its day has ended everywhere" {
   with_server_at("2026-05-15T14:00:00Z", () => {
     (olga, tom) = set_up_adopted_bay_with_gap()
-    expect send(tom, 15, [0]).status() == 204 and verdict(on_may(tom, 15)) == "open"
+    expect send_rain(tom, 15, [0]).status() == 204 and verdict(on_may(tom, 15)) == "open"
 
     wait(6h)
-    expect send(tom, 15, [40]).status() == 204
+    expect send_rain(tom, 15, [40]).status() == 204
     status = on_may(tom, 15)
     expect verdict(status) == "closed_after_rain"
     expect status.text_at("earliest_reopening") == "2026-05-17"
-    expect send(tom, 15, [30]).status() == 403
-    expect_conflict(send(olga, 15, [30]), "recorded")
+    expect send_rain(tom, 15, [30]).status() == 403
+    expect_conflict(send_rain(olga, 15, [30]), "recorded")
 
     wait(15h + 59m)  // It's now 11:59 on the 16th.
-    expect send(tom, 15, [45]).status() == 204
+    expect send_rain(tom, 15, [45]).status() == 204
 
     wait(1m)
-    expect send(tom, 15, [50]).status() == 403
-    expect_conflict(send(olga, 15, [50]), "recorded")
+    expect send_rain(tom, 15, [50]).status() == 403
+    expect_conflict(send_rain(olga, 15, [50]), "recorded")
     expect recorded(tom, 15, 15) == [45]
-    expect send(olga, 15, [50], correct: true).status() == 204
+    expect send_rain(olga, 15, [50], correct: true).status() == 204
   })
 }
 
 test "when two members raise a reading at once, the higher one is kept" {
   with_server_at("2026-05-15T14:00:00Z", () => {
     (olga, tom) = (set_up_bay(), hire("tom", :technician))
-    expect send(tom, 15, [0]).status() == 204
-    statuses = race(i => if i == 0 { send(tom, 15, [40]) } else { send(olga, 14, [1, 10]) })
+    expect send_rain(tom, 15, [0]).status() == 204
+    statuses =
+      race(i => if i == 0 { send_rain(tom, 15, [40]) } else { send_rain(olga, 14, [1, 10]) })
     kept = recorded(tom, 14, 15)
     expect kept[1] == 40 and statuses == if kept[0] is none { [204, 409] } else { [204, 204] }
   })
@@ -88,10 +84,10 @@ test "an officer withdraws a reading, and it's as if it had never been recorded"
     (olga, tom) = set_up_adopted_bay_with_gap()
     period = "from=2026-05-01&to=2026-05-14"
     report = tom.get("/areas/bay/classification?{period}")
-    expect send(tom, 9, [0]).status() == 204 and verdict(on_may(tom, 9)) == "open"
-    for correct in [false, true] { expect send(tom, 9, [none], correct).status() == 403 }
-    expect_conflict(send(olga, 9, [none]), "recorded")
-    expect send(olga, 9, [none], correct: true).status() == 204
+    expect send_rain(tom, 9, [0]).status() == 204 and verdict(on_may(tom, 9)) == "open"
+    for correct in [false, true] { expect send_rain(tom, 9, [none], correct).status() == 403 }
+    expect_conflict(send_rain(olga, 9, [none]), "recorded")
+    expect send_rain(olga, 9, [none], correct: true).status() == 204
 
     kill()
     start([])
@@ -101,7 +97,7 @@ test "an officer withdraws a reading, and it's as if it had never been recorded"
     expect_conflict(tom.get("/areas/bay/rules/two-days/trial?{period}"), "rainfall_missing")
     expect tom.get("/areas/bay/classification?{period}").body == report.body
 
-    expect send(tom, 9, [30]).status() == 204
+    expect send_rain(tom, 9, [30]).status() == 204
     expect verdict(on_may(tom, 10)) == "closed_after_rain"
   })
 }
@@ -109,7 +105,7 @@ test "an officer withdraws a reading, and it's as if it had never been recorded"
 test "a withdrawn storm no longer excuses a dirty sample" {
   with_server(() => {
     (olga, tom) = set_up_adopted_bay_with_gap()
-    expect send(olga, 3, [none], correct: true).status() == 204
+    expect send_rain(olga, 3, [none], correct: true).status() == 204
     status = on_may(tom, 8)
     expect verdict(status) == "fails_limits" and status.int_at("stations.0.counted") == 4
     expect status.json_at("stations.0.failures") == `["too_many_high"]`
@@ -120,7 +116,7 @@ test "a withdrawn storm no longer excuses a dirty sample" {
 test "anyone can send a null for a day that has begun and has no reading" {
   with_server(() => {
     (_, tom) = set_up_adopted_bay_with_gap()
-    expect send(tom, 15, [0, none, 0]).status() == 204
+    expect send_rain(tom, 15, [0, none, 0]).status() == 204
     expect verdicts(tom, [15, 16, 17]) == ["open", "rainfall_missing", "rainfall_missing"]
     expect_gaps(
       tom,
@@ -183,7 +179,7 @@ test "whoever sends readings, and whenever, just the right ones are saved" {
           upload = random_upload(edit rng, today)
           sender = if upload.by_officer { olga } else { tom }
           expected = diary.enter(upload, (today, hour))
-          expect send(sender, upload.from, upload.mm, upload.correct).status() == expected
+          expect send_rain(sender, upload.from, upload.mm, upload.correct).status() == expected
           expect recorded(tom, 1, 20) == List.filled_by(20, at => diary.rain.get(at + 1))
           statuses.add(expected)
         }

@@ -2,9 +2,7 @@
 // the README, and calls none of the server's code. Its days are those of May 2026.
 import random
 import server/scenarios { Reply, TestClient }
-import ./adoptions { Form }
-import ./main { column, hire, sample_body, with_server }
-import ./status { verdict }
+import ./helpers { Form, column, hire, sample_body, verdict, with_server }
 
 const model_count = 120
 const first_with_retirements = 40

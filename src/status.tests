@@ -1,42 +1,18 @@
 // Scenes of asking whether an area is open. Dates are in 2026.
-import server/scenarios { Reply, TestClient, kill, start, wait }
-import ./adoptions {
-  Form, approved, bay_adoptions, expect_conflict, not_approved, send, set_up_fresh_bay,
-  submit_dirty_sample, two_days,
+import server/scenarios { kill, start, wait }
+import ./bays {
+  only_the_ninth, set_up_adopted_bay, set_up_adopted_bay_with_gap, set_up_bay, set_up_bay_with_gap,
+  set_up_fresh_bay,
 }
-import ./main {
-  bay_rain, column, hire, limits, pier_samples, race, rain_body, retire, rule_body, sample_body,
-  set_up_bay, with_server,
+import ./helpers {
+  Form, approved, bay_adoptions, bay_rain, column, expect_conflict, expect_gaps, hire, not_approved,
+  on_may, pier_samples, race, rain_body, retire, rule_body, sample_body, send, submit_dirty_sample,
+  two_days, usual_limits, verdict, verdicts, with_server,
 }
 
 with scenarios
 
 const soak = `{"rain_mm":25,"over_days":2,"close_days":2}`
-
-pub fn on_may(client: TestClient, day: Int) -> Reply {
-  client.get("/areas/bay/status?on=2026-05-{day.zero_pad(2)}")
-}
-
-// Returns "open", or why the area is closed.
-pub fn verdict(status: Reply) -> Text {
-  is_open = status.json_at("open") == "true"
-  expect is_open == (status.json_at("reason") == "null")
-  expect (status.json_at("earliest_reopening") != "null")
-    == (status.json_at("reason") == `"closed_after_rain"`)
-  if is_open { "open" } else { status.text_at("reason") }
-}
-
-pub fn verdicts(client: TestClient, days: [Int]) -> List<Text> {
-  days.map(day => verdict(on_may(client, day)))
-}
-
-// Adopts "two-days", and has a technician record a storm on May 10th.
-fn set_up_adopted_bay() -> (TestClient, TestClient) {
-  (olga, tom) = (set_up_fresh_bay(), hire("tom", :technician))
-  expect send(olga, two_days).status() == 201
-  expect tom.post(bay_rain, rain_body("2026-05-09", [0, 25, 0, 0])).status() == 204
-  (olga, tom)
-}
 
 test "an area is closed until an adoption starts" {
   with_server(() => {
@@ -135,7 +111,7 @@ test "a dirty sample closes an area from its day on, until it's voided" {
 test "a new station closes an area until it's retired, and so can a corrected reading" {
   with_server(() => {
     (olga, tom) = set_up_adopted_bay()
-    expect olga.put("/areas/bay/stations/reef", limits).status() == 201
+    expect olga.put("/areas/bay/stations/reef", usual_limits).status() == 201
     blocked = on_may(tom, 12)
     expect verdict(blocked) == "fails_limits" and blocked.text_at("stations.1.station") == "reef"
     expect blocked.json_at("stations.1.failures") == `["too_few_samples"]`
@@ -201,27 +177,6 @@ test "an approved area needs no readings, and a late result closes it" {
     expect submit_dirty_sample(olga, "2026-05-04").status() == 201
     expect verdict(on_may(olga, 20)) == "fails_limits"
   })
-}
-
-// Rain is recorded up to May 14th, apart from the 9th.
-fn set_up_bay_with_gap() -> (TestClient, TestClient) {
-  (olga, tom) = (set_up_fresh_bay(), hire("tom", :technician))
-  expect tom.post(bay_rain, rain_body("2026-05-10", [0, 0, 0, 0, 0])).status() == 204
-  (olga, tom)
-}
-
-pub fn set_up_adopted_bay_with_gap() -> (TestClient, TestClient) {
-  (olga, tom) = set_up_bay_with_gap()
-  expect send(olga, two_days).status() == 201
-  (olga, tom)
-}
-
-pub const only_the_ninth = `[{"from":"2026-05-09","to":"2026-05-09"}]`
-
-pub fn expect_gaps(client: TestClient, days: [Int], gaps: Str) {
-  for day in days {
-    expect on_may(client, day).json_at("missing_rainfall") == gaps
-  }
 }
 
 test "an area reopens once a lost reading is behind it, and still shows the gap" {

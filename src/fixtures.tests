@@ -1,0 +1,17 @@
+// Stations and samples for the tests that don't run the server.
+import time
+import ./assessment { Sample, Station }
+import ./days { Day }
+import ./mpn { Density, Estimate }
+import ./standard { Limits }
+
+pub fn may(day: Int) -> Day { time.Date.of(2026, 5, day) else panic("May has that day") }
+
+pub fn sampled(day: Int, density: Density) -> Sample {
+  Sample { code: "s{day}", collected_on: may(day), estimate: Estimate { mark: :in_range, density } }
+}
+
+pub fn station_with(samples: [Sample]) -> Station {
+  limits = Limits { min_samples: 2, max_geometric_mean: 14, high_above: 43, max_high_percent: 10 }
+  Station { code: "pier", limits, samples: copy samples }
+}
