@@ -23,15 +23,15 @@ pub fn try_login(name: Str, password: Str) -> Reply {
   anonymous().post("/login", json.object().put("name", name).put("password", password).finish())
 }
 
-pub fn log_in(name: Str) -> TestClient {
+pub fn logged_in(name: Str) -> TestClient {
   as_user(name).with_login(try_login(name, "{name} password"))
 }
 
 // Has the admin add a member, and logs them in.
 pub fn hire(name: Str, role: Role) -> TestClient {
   member = json.object().put("name", name).put("password", "{name} password").put("role", role.name)
-  expect log_in("ada").post("/members", member.finish()).status() == 201
-  log_in(name)
+  expect logged_in("ada").post("/members", member.finish()).status() == 201
+  logged_in(name)
 }
 
 // Makes two requests at once, in an order that differs from run to run, and returns their statuses.

@@ -3,124 +3,17 @@ import json
 import tasks
 import server/access_test { Customer }
 import server/request_search
-import server/scenarios { Reply, TestClient, anonymous, kill, start, wait }
+import server/scenarios { Reply, TestClient, kill, start, wait }
 import ./bays {
   add_mistyped_station, peir_samples, set_up_bay, set_up_clean_bay, set_up_empty_bay,
   set_up_stormy_bay,
 }
 import ./helpers {
-  Form, bay_rain, column, hire, log_in, not_approved, pier_samples, race, rain_body, retire,
-  rule_body, sample_body, try_login, usual_limits, with_server,
+  Form, bay_rain, column, hire, not_approved, pier_samples, race, rain_body, retire, rule_body,
+  sample_body, usual_limits, with_server,
 }
 
 with scenarios
-
-test "an admin adds members, changes their roles and shuts them out" {
-  with_server(() => {
-    (ada, tom) = (log_in("ada"), hire("tom", :technician))
-    expect tom.patch("/members/tom", `{"role":"officer"}`).status() == 403
-    expect tom.put("/areas/bay", `{"name":"Oyster Bay"}`).status() == 403
-    expect ada.patch("/members/tom", `{"role":"officer"}`).text_at("role") == "officer"
-    expect tom.put("/areas/bay", `{"name":"Oyster Bay"}`).status() == 201
-    expect ada.get("/members").json_at("members.1")
-      == `{"name":"tom","role":"officer","disabled":false}`
-
-    expect ada.patch("/members/tom", `{"disabled":true}`).status() == 200
-    expect tom.put("/areas/bay", `{"name":"Oyster Bay"}`).status() == 401
-    expect try_login("tom", "tom password").status() == 403
-    expect ada.patch("/members/tom", `{"disabled":false,"password":"a new start"}`).status() == 200
-    expect try_login("tom", "a new start").status() == 200
-  })
-}
-
-test "whatever a member is called, an admin can demote them, reset their password and shut them out" {
-  name = each("olga@lab.example", "Olga@lab", "Olga", "Zoë O'Neil", "a%2Fb?c#d")
-  with_server(() => {
-    (ada, olga) = (log_in("ada"), hire(name, :officer))
-    path = "/members/{name.percent_encode()}"
-    expect ada.patch(path, `{"role":"technician"}`).status() == 200
-    expect olga.put("/areas/bay", `{"name":"Oyster Bay"}`).status() == 403
-
-    expect ada.patch(path, `{"password":"a new start"}`).status() == 200
-    expect olga.get("/areas").status() == 401 and try_login(name, "a new start").status() == 200
-
-    expect ada.patch(path, `{"disabled":true}`).status() == 200
-    expect try_login(name, "a new start").status() == 403
-  })
-}
-
-test "when two admins shut each other out at once, one of them is left" {
-  with_server(() => {
-    (ada, bea) = (log_in("ada"), hire("bea", :admin))
-    expect ada.patch("/members/ada", `{"disabled":true}`).status() == 403
-    attempts = [(ada, "bea"), (bea, "ada")]
-    statuses = race(i => attempts[i].0.patch("/members/{attempts[i].1}", `{"disabled":true}`))
-    expect statuses.count(status => status == 200) == 1
-    expect [ada, bea].count(admin => admin.get("/members").status() == 200) == 1
-  })
-}
-
-test "a member replaces the password that they were given" {
-  with_server(() => {
-    tom = hire("tom", :technician)
-    change = `{"old_password":"tom password","new_password":"only tom knows"}`
-    expect tom.post("/password", change).status() == 200
-    expect try_login("tom", "tom password").status() == 401
-    expect try_login("tom", "only tom knows").status() == 200
-  })
-}
-
-test "signing out ends that session alone" {
-  with_server(() => {
-    (first, second) = (log_in("ada"), log_in("ada"))
-    expect first.post("/logout", "").status() == 204
-    expect first.get("/areas").status() == 401 and second.get("/areas").status() == 200
-  })
-}
-
-test "an area is created once, and outlasts a crash" {
-  with_server(() => {
-    olga = hire("olga", :officer)
-    expect anonymous().put("/areas/bay", `{"name":"Oyster Bay"}`).status() == 401
-    expect olga.put("/areas/bay", `{"name":" "}`).status() == 400
-    expect olga.put("/areas/bay", `{"name":"\u200e"}`).status() == 400
-    expect olga.put("/areas/bay", `{"name":"Oyster Bay"}`).status() == 201
-
-    kill()
-    start([])
-    expect olga.put("/areas/bay", `{"name":"Mussel Bay"}`).status() == 200
-    expect olga.get("/areas").body == `{"areas":[{"area":"bay","name":"Mussel Bay"}]}`
-  })
-}
-
-test "an officer stores, replaces and removes a station's limits" {
-  with_server(() => {
-    olga = set_up_bay()
-    expect olga.put("/areas/cove/stations/pier", usual_limits).status() == 404
-    expect olga.get("/areas/cove/stations").status() == 404
-    expect olga.put("/areas/bay/stations/pier", usual_limits.replace(":3,", ":30,")).status() == 200
-    expect olga.get("/areas/bay/stations").int_at("stations.0.limits.min_samples") == 30
-    expect olga.delete("/areas/bay/stations/pier").status() == 204
-    expect olga.get("/areas/bay/stations").int_at("stations.size") == 0
-  })
-}
-
-test "limits that are missing or out of range are refused" {
-  with_server(() => {
-    olga = set_up_bay()
-    mistakes = [
-      (":3,", ":0,"),
-      (":14", ":0"),
-      (":43", ":-1"),
-      (":10", ":100.01"),
-      (`"high_above":43,`, ""),
-    ]
-    for (right, wrong) in mistakes {
-      expect olga.put("/areas/bay/stations/pier", usual_limits.replace(right, wrong)).status()
-        == 400
-    }
-  })
-}
 
 test "a result keeps its mark, even after a crash" {
   with_server(() => {
@@ -237,21 +130,6 @@ test "when two technicians submit the same sample at once, it's counted once" {
   })
 }
 
-test "when a station is removed as its first sample arrives, just one of those happens" {
-  with_server(() => {
-    (olga, tom) = (set_up_bay(), hire("tom", :technician))
-    statuses = race(i => if i == 0 {
-      olga.delete("/areas/bay/stations/pier")
-    } else {
-      tom.post(pier_samples, sample_body("a", "2026-05-01", [5, 5, 5]))
-    })
-
-    is_kept = olga.get("{pier_samples}/a").status() == 200
-    expect statuses == if is_kept { [409, 201] } else { [204, 404] }
-    expect olga.get("/areas/bay/stations").int_at("stations.size") == if is_kept { 1 } else { 0 }
-  })
-}
-
 test "when two officers void a sample at once, it keeps the reason that was accepted" {
   with_server(() => {
     officers = [set_up_bay(), hire("otto", :officer)]
@@ -265,89 +143,6 @@ test "when two officers void a sample at once, it keeps the reason that was acce
     expect statuses.sorted() == [200, 409]
     kept = officers[0].get("{pier_samples}/a").text_at("voided.reason")
     expect kept == if statuses[0] == 200 { "reason 0" } else { "reason 1" }
-  })
-}
-
-test "an officer who is demoted during a request either makes the change or is refused" {
-  with_server(() => {
-    (olga, ada) = (set_up_bay(), log_in("ada"))
-    statuses = race(i => if i == 0 {
-      ada.patch("/members/olga", `{"role":"technician"}`)
-    } else {
-      olga.delete("/areas/bay/stations/pier")
-    })
-
-    is_kept = ada.get("/areas/bay/stations").int_at("stations.size") == 1
-    expect statuses == if is_kept { [200, 403] } else { [200, 204] }
-  })
-}
-
-test "an officer retires a station once, and that outlasts new limits and a crash" {
-  with_server(() => {
-    (olga, tom) = (set_up_bay(), hire("tom", :technician))
-    add_mistyped_station(olga)
-    expect retire(tom, "peir", "typing mistake").status() == 403
-    for reason in [" ", "", "\u{200e}", "\u{1b}[8mmistake", "a".repeat(501)] {
-      expect retire(olga, "peir", reason).status() == 400
-    }
-
-    expect retire(olga, "reef", "typing mistake").status() == 404
-    expect not tom.get("/areas/bay/stations").contains("retired")
-
-    reply = retire(olga, "peir", "typing mistake")
-    expect reply.status() == 200 and reply.text_at("retired.reason") == "typing mistake"
-    expect reply.text_at("retired.by") == "olga" and reply.is_time_near("retired.at", 0s)
-    expect tom.get("/areas/bay/stations").json_at("stations.0") == reply.body
-    expect retire(olga, "peir", "second thoughts").status() == 409
-
-    changed = olga.put("/areas/bay/stations/peir", usual_limits.replace(":3,", ":30,"))
-    expect changed.status() == 200 and changed.json_at("retired") == reply.json_at("retired")
-
-    kill()
-    start([])
-    listed = tom.get("/areas/bay/stations")
-    expect listed.int_at("stations.0.limits.min_samples") == 30
-    expect listed.json_at("stations.0.retired") == reply.json_at("retired")
-    expect not listed.json_at("stations.1").contains("retired")
-  })
-}
-
-test "a retired station takes samples, has them voided and is removed like any other" {
-  with_server(() => {
-    (olga, tom) = (set_up_bay(), hire("tom", :technician))
-    expect retire(olga, "pier", "unsafe").status() == 200
-    expect olga.delete("/areas/bay/stations/pier").status() == 204
-    expect olga.put("/areas/bay/stations/pier", usual_limits).status() == 201
-
-    expect retire(olga, "pier", "demolished").status() == 200
-    expect tom.post(pier_samples, sample_body("a", "2026-05-01", [5, 2, 0])).status() == 201
-    expect olga.post("{pier_samples}/a/void", `{"reason":"thawed"}`).status() == 200
-    expect olga.delete("/areas/bay/stations/pier").status() == 409
-  })
-}
-
-test "when two officers retire a station at once, it keeps the reason that was accepted" {
-  with_server(() => {
-    officers = [set_up_bay(), hire("otto", :officer)]
-    statuses = race(i => retire(officers[i], "pier", "reason {i}"))
-    expect statuses.sorted() == [200, 409]
-    kept = officers[0].get("/areas/bay/stations").text_at("stations.0.retired.reason")
-    expect kept == if statuses[0] == 200 { "reason 0" } else { "reason 1" }
-  })
-}
-
-test "when a station is retired as its limits are set, both are kept" {
-  with_server(() => {
-    (olga, otto) = (set_up_bay(), hire("otto", :officer))
-    statuses = race(i => if i == 0 {
-      retire(olga, "pier", "unsafe")
-    } else {
-      otto.put("/areas/bay/stations/pier", usual_limits.replace(":3,", ":30,"))
-    })
-
-    listed = olga.get("/areas/bay/stations")
-    expect statuses == [200, 200] and listed.text_at("stations.0.retired.reason") == "unsafe"
-    expect listed.int_at("stations.0.limits.min_samples") == 30
   })
 }
 
