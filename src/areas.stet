@@ -4,7 +4,7 @@ import json { Json }
 import server/http { Request, Response, SignedIn }
 import server/verbs { Verbs }
 import ./access { Officer, author }
-import ./legible { NewReason, is_legible }
+import ./legible { ReasonForm, is_legible }
 import ./standard { Limits }
 import ./state { Area, Code, Name, Retirement, Station, database, new_code }
 
@@ -88,14 +88,12 @@ fn delete_station(officer: Officer, request: Request, area: Code, station: Code)
   })
 }
 
-data RetireForm is Json { reason: NewReason }
-
 fn retire_station(
   officer: Officer,
   request: Request,
   area: Code,
   station: Code,
-  form: RetireForm,
+  form: ReasonForm,
 ) -> Response {
   database.write(request, officer.caller, (state, tx) => {
     var row = state.station(area, station)

@@ -1,11 +1,15 @@
 // Text that one member writes for the others to read. Only requests are held to this, so that it
 // can't keep a stored row from loading.
+import json { Json }
 import unicode
 import ./state { Reason }
 
 // Why an officer voids a sample, retires a station or adopts a classification.
 pub type NewReason = Reason
   where is_legible(it), "must have a letter or a digit, and no control codes"
+
+// The body of a request to void a sample or to retire a station.
+pub data ReasonForm is Json { reason: NewReason }
 
 pub fn is_legible(text: Str) -> Bool {
   chars = text.char_list()

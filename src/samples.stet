@@ -5,7 +5,7 @@ import server/http { Request, Response, SignedIn }
 import server/verbs { Verbs }
 import ./access { Officer, author }
 import ./days { Day, has_begun }
-import ./legible { NewReason }
+import ./legible { ReasonForm }
 import ./mpn { Density, Estimate, Mark, Series }
 import ./state { Code, Sample, Voiding, database }
 
@@ -101,15 +101,13 @@ fn show(_: SignedIn<Text>, area: Code, station: Code, sample: Code) -> SampleVie
   view(sample, database.state().sample(area, station, sample))
 }
 
-data VoidForm is Json { reason: NewReason }
-
 fn void(
   officer: Officer,
   request: Request,
   area: Code,
   station: Code,
   sample: Code,
-  form: VoidForm,
+  form: ReasonForm,
 ) -> Response {
   database.write(request, officer.caller, (state, tx) => {
     _ = state.station(area, station)
