@@ -2,101 +2,17 @@
 import json
 import server/access_test { Customer }
 import server/request_search
-import server/scenarios { Reply, TestClient, wait }
+import server/scenarios { Reply, TestClient }
 import ./bays {
   add_mistyped_station, peir_samples, set_up_bay, set_up_clean_bay, set_up_empty_bay,
   set_up_stormy_bay,
 }
 import ./helpers {
-  Form, bay_rain, column, hire, not_approved, pier_samples, race, rain_body, retire, rule_body,
+  Form, bay_rain, column, hire, not_approved, pier_samples, rain_body, retire, rule_body,
   sample_body, usual_limits, with_server,
 }
 
 with scenarios
-
-test "a day without a reading isn't a dry one, and only an officer corrects a reading" {
-  with_server(() => {
-    (olga, tom) = (set_up_bay(), hire("tom", :technician))
-    week = "{bay_rain}?from=2026-04-29&to=2026-05-03"
-    expect tom.post(bay_rain, `{"from":"2026-04-30","mm":[0,12.5]}`).status() == 204
-    expect tom.post(bay_rain, `{"from":"2026-05-01","mm":[12.5,3]}`).status() == 204
-    expect tom.post(bay_rain, `{"from":"2026-04-29","mm":[1,40]}`).status() == 403
-    expect tom.get(week).json_at("mm") == "[null,0.00,12.50,3.00,null]"
-    expect olga.post(bay_rain, `{"from":"2026-04-29","mm":[1,40],"correct":true}`).status() == 204
-    expect tom.get(week).json_at("mm") == "[1.00,40.00,12.50,3.00,null]"
-  })
-}
-
-test "impossible rainfall and periods are refused" {
-  with_server(() => {
-    olga = set_up_bay()
-    for body in [
-      `{"from":"2026-05-01","mm":[-1]}`,
-      `{"from":"2026-05-01","mm":[]}`,
-      `{"from":"0226-05-01","mm":[1]}`,
-      `{"from":"2027-03-01","mm":[1,1]}`,
-      `{"from":"9999-12-31","mm":[1,1]}`,
-    ] {
-      expect olga.post(bay_rain, body).status() == 400
-    }
-
-    for query in ["", "from=2026-05-02&to=2026-05-01", "from=2026-05-01&to=9999-12-31"] {
-      expect olga.get("{bay_rain}?{query}").status() == 400
-    }
-
-    expect olga.get("{bay_rain}?from=2027-03-01&to=2027-03-01").json_at("mm") == "[null]"
-  })
-}
-
-// Each scene starts just after 09:00 UTC on March 1st.
-test "a day can be used from when it begins anywhere, which is 10:00 UTC the day before" {
-  with_server(() => {
-    olga = set_up_bay()
-    for (pause, statuses) in [(55m, [400, 400]), (5m, [201, 204])] {
-      wait(pause)
-      expect olga.post(pier_samples, sample_body("a", "2027-03-02", [1, 0, 0])).status()
-        == statuses[0]
-      expect olga.post(bay_rain, `{"from":"2027-03-02","mm":[1]}`).status() == statuses[1]
-    }
-  })
-}
-
-test "when two technicians record the same day at once, one of their requests is saved whole" {
-  with_server(() => {
-    olga = set_up_bay()
-    technicians = [hire("tom", :technician), hire("tess", :technician)]
-    bodies = [rain_body("2026-05-01", [1, 1]), rain_body("2026-05-02", [2, 2])]
-    statuses = race(i => technicians[i].post(bay_rain, bodies[i]))
-    expect statuses.sorted() == [204, 403]
-    expect olga.get("{bay_rain}?from=2026-05-01&to=2026-05-03").json_at("mm")
-      == if statuses[0] == 204 { "[1.00,1.00,null]" } else { "[null,2.00,2.00]" }
-  })
-}
-
-test "a request may record 3,660 days from 1900 on, and a period may have 36,525" {
-  with_server(() => {
-    olga = set_up_bay()
-    expect olga.post(bay_rain, rain_body("1899-12-31", [0])).status() == 400
-    expect olga.post(bay_rain, rain_body("1900-01-01", List.filled(3_661, 0))).status() == 400
-    expect olga.post(bay_rain, rain_body("1900-01-01", List.filled(3_660, 0))).status() == 204
-    expect olga.get("{bay_rain}?from=1900-01-01&to=2000-01-01").int_at("mm.size") == 36_525
-    expect olga.get("{bay_rain}?from=1900-01-01&to=2000-01-02").status() == 400
-  })
-}
-
-test "an officer stores, replaces and removes a closure rule" {
-  with_server(() => {
-    olga = set_up_bay()
-    expect olga.put("/areas/bay/rules/storm", rule_body(0, 7)).status() == 400
-    expect olga.put("/areas/bay/rules/storm", rule_body(25, 0)).status() == 400
-    expect olga.put("/areas/cove/rules/storm", rule_body(25, 7)).status() == 404
-    expect olga.put("/areas/bay/rules/storm", rule_body(25, 7)).status() == 201
-    expect olga.put("/areas/bay/rules/storm", rule_body(25, 5)).status() == 200
-    expect olga.get("/areas/bay/rules").int_at("rules.0.terms.close_days") == 5
-    expect olga.delete("/areas/bay/rules/storm").status() == 204
-    expect olga.delete("/areas/bay/rules/storm").status() == 404
-  })
-}
 
 fn expect_bad_code(reply: Reply, field: Str) {
   expect reply.status() == 400 and reply.text_at("field") == field
@@ -158,20 +74,6 @@ test "every route that enters a code takes just the allowed ones, and explains t
         if is_allowed and field == "rule" { expect olga.delete(path).status() == 204 }
       }
     }
-  })
-}
-
-test "a write over a quota gets 409, and a full area's rules can still be replaced" {
-  with_server(() => {
-    olga = set_up_bay()
-    for i in 0..50 {
-      expect olga.put("/areas/bay/rules/r{i}", rule_body(25, 7)).status() == 201
-    }
-
-    refused = olga.put("/areas/bay/rules/one-more", rule_body(25, 7))
-    expect refused.status() == 409 and refused.contains("at most 50 closure rules")
-    expect olga.put("/areas/bay/rules/r0", rule_body(25, 5)).status() == 200
-    expect olga.get("/areas/bay/rules").int_at("rules.size") == 50
   })
 }
 

@@ -1,10 +1,10 @@
-// Scenes of changing a recorded reading. Dates are in 2026.
+// Scenes of recording, raising, correcting and withdrawing readings. Dates are in 2026.
 import random
 import server/scenarios { Reply, TestClient, kill, start, wait }
 import ./bays { only_the_ninth, set_up_adopted_bay_with_gap, set_up_bay }
 import ./helpers {
-  bay_rain, expect_conflict, expect_gaps, hire, on_may, race, verdict, verdicts, with_server,
-  with_server_at,
+  bay_rain, expect_conflict, expect_gaps, hire, on_may, race, rain_body, verdict, verdicts,
+  with_server, with_server_at,
 }
 
 with scenarios
@@ -20,6 +20,63 @@ fn send_rain(client: TestClient, day: Int, mm: List<Depth?>, correct: Bool? = no
 
 fn recorded(client: TestClient, from: Int, to: Int) -> List<Depth?> {
   json.decode<RainfallView>(client.get("{bay_rain}?from={may(from)}&to={may(to)}").body).mm
+}
+
+test "a day without a reading isn't a dry one, and only an officer corrects a reading" {
+  with_server(() => {
+    (olga, tom) = (set_up_bay(), hire("tom", :technician))
+    week = "{bay_rain}?from=2026-04-29&to=2026-05-03"
+    expect tom.post(bay_rain, `{"from":"2026-04-30","mm":[0,12.5]}`).status() == 204
+    expect tom.post(bay_rain, `{"from":"2026-05-01","mm":[12.5,3]}`).status() == 204
+    expect tom.post(bay_rain, `{"from":"2026-04-29","mm":[1,40]}`).status() == 403
+    expect tom.get(week).json_at("mm") == "[null,0.00,12.50,3.00,null]"
+    expect olga.post(bay_rain, `{"from":"2026-04-29","mm":[1,40],"correct":true}`).status() == 204
+    expect tom.get(week).json_at("mm") == "[1.00,40.00,12.50,3.00,null]"
+  })
+}
+
+test "impossible rainfall and periods are refused" {
+  with_server(() => {
+    olga = set_up_bay()
+    for body in [
+      `{"from":"2026-05-01","mm":[-1]}`,
+      `{"from":"2026-05-01","mm":[]}`,
+      `{"from":"0226-05-01","mm":[1]}`,
+      `{"from":"2027-03-01","mm":[1,1]}`,
+      `{"from":"9999-12-31","mm":[1,1]}`,
+    ] {
+      expect olga.post(bay_rain, body).status() == 400
+    }
+
+    for query in ["", "from=2026-05-02&to=2026-05-01", "from=2026-05-01&to=9999-12-31"] {
+      expect olga.get("{bay_rain}?{query}").status() == 400
+    }
+
+    expect olga.get("{bay_rain}?from=2027-03-01&to=2027-03-01").json_at("mm") == "[null]"
+  })
+}
+
+test "a request may record 3,660 days from 1900 on, and a period may have 36,525" {
+  with_server(() => {
+    olga = set_up_bay()
+    expect olga.post(bay_rain, rain_body("1899-12-31", [0])).status() == 400
+    expect olga.post(bay_rain, rain_body("1900-01-01", List.filled(3_661, 0))).status() == 400
+    expect olga.post(bay_rain, rain_body("1900-01-01", List.filled(3_660, 0))).status() == 204
+    expect olga.get("{bay_rain}?from=1900-01-01&to=2000-01-01").int_at("mm.size") == 36_525
+    expect olga.get("{bay_rain}?from=1900-01-01&to=2000-01-02").status() == 400
+  })
+}
+
+test "when two technicians record the same day at once, one of their requests is saved whole" {
+  with_server(() => {
+    olga = set_up_bay()
+    technicians = [hire("tom", :technician), hire("tess", :technician)]
+    bodies = [rain_body("2026-05-01", [1, 1]), rain_body("2026-05-02", [2, 2])]
+    statuses = race(i => technicians[i].post(bay_rain, bodies[i]))
+    expect statuses.sorted() == [204, 403]
+    expect olga.get("{bay_rain}?from=2026-05-01&to=2026-05-03").json_at("mm")
+      == if statuses[0] == 204 { "[1.00,1.00,null]" } else { "[null,2.00,2.00]" }
+  })
 }
 
 test "an old sheet replaces a recorded storm only if an officer asks for a correction" {

@@ -1,0 +1,18 @@
+import server/scenarios { wait }
+import ./bays { set_up_bay }
+import ./helpers { bay_rain, pier_samples, sample_body, with_server }
+
+with scenarios
+
+// Each scene starts just after 09:00 UTC on March 1st.
+test "a day can be used from when it begins anywhere, which is 10:00 UTC the day before" {
+  with_server(() => {
+    olga = set_up_bay()
+    for (pause, statuses) in [(55m, [400, 400]), (5m, [201, 204])] {
+      wait(pause)
+      expect olga.post(pier_samples, sample_body("a", "2027-03-02", [1, 0, 0])).status()
+        == statuses[0]
+      expect olga.post(bay_rain, `{"from":"2027-03-02","mm":[1]}`).status() == statuses[1]
+    }
+  })
+}
