@@ -1,5 +1,5 @@
 // Scenes of asking whether an area is open. Dates are in 2026.
-import server/scenarios { kill, start, wait }
+import server/scenarios { TestClient, kill, start, wait }
 import ./bays {
   only_the_ninth, set_up_adopted_bay, set_up_adopted_bay_with_gap, set_up_bay, set_up_bay_with_gap,
   set_up_fresh_bay,
@@ -8,6 +8,10 @@ import ./helpers {
   Form, approved, bay_adoptions, bay_rain, column, expect_conflict, expect_gaps, hire, not_approved,
   on_may, pier_samples, race, rain_body, retire, rule_body, sample_body, send, submit_dirty_sample,
   two_days, usual_limits, verdict, verdicts, with_server,
+}
+import ./model {
+  Model, ModelAdoption, area_codes, date, expect_stations, model_count, number_on, random_adoptions,
+  random_model, spans_json, upload,
 }
 
 with scenarios
@@ -374,5 +378,72 @@ test "when an old adoption is sent again as a spill is recorded, the area ends u
     status = on_may(tom, 13)
     expect verdict(status) == "not_approved"
     expect statuses == if status.int_at("adoption.number") == 2 { [201, 409] } else { [201, 201] }
+  })
+}
+
+// Sends each of these, and returns those that were adopted.
+fn try_adoptions(
+  olga: TestClient,
+  area: Str,
+  model: Model,
+  tried: [ModelAdoption],
+) -> List<ModelAdoption> {
+  for done, adoption in tried {
+    form = Form {
+      classification: adoption.classification,
+      rule: adoption.rule.map(at => model.rules[at].0),
+      from: date(adoption.from),
+      starts: date(adoption.starts),
+      until: date(adoption.until),
+    }
+
+    is_adopted = model.adopted(tried[..done + 1]).size > model.adopted(tried[..done]).size
+    expect olga.post("/areas/{area}/adoptions", json.encode(form)).status()
+      == if is_adopted { 201 } else { 409 }
+  }
+
+  model.adopted(tried)
+}
+
+fn expect_status(olga: TestClient, area: Str, model: Model, adopted: [ModelAdoption], day: Int) {
+  status = olga.get("/areas/{area}/status?on={date(day)}")
+  expected = model.verdict(adopted, day)
+  expect status.text_at("on") == date(day) and verdict(status) == expected
+  if ["not_adopted", "lapsed", "not_approved"].has(expected) {
+    expect status.json_at("missing_rainfall") == "[]"
+  }
+
+  if ["not_adopted", "lapsed", "not_approved", "rainfall_missing"].has(expected) {
+    expect status.json_at("stations") == "[]" and status.json_at("retired_stations") == "[]"
+  }
+
+  number = number_on(adopted, day) else {
+    expect status.json_at("adoption") == "null"
+    return
+  }
+
+  expect status.json_at("adoption")
+    == olga.get("/areas/{area}/adoptions").json_at("adoptions.{number - 1}")
+  if expected == "lapsed" or expected == "not_approved" { return }
+
+  judged = model.under(adopted[number - 1], day)
+  expect status.json_at("missing_rainfall") == spans_json(judged.missing_rain())
+  if judged.closed_by_its_rule() is some(closed) { expect_stations(status, area, judged, closed) }
+  if expected == "closed_after_rain" {
+    expect status.text_at("earliest_reopening") == date(judged.earliest_reopening())
+  }
+}
+
+test "adoptions and each day's status agree with the plain model" {
+  set_time_limit(5m)
+  first = each(0..model_count / 2) * 2
+  with_server(() => {
+    olga = hire("olga", :officer)
+    for at, area in area_codes { upload(olga, area, random_model(first + at)) }
+    for at, area in area_codes {
+      model = random_model(first + at)
+      adopted = try_adoptions(olga, area, model, random_adoptions(first + at))
+      for day in 10..=20 { expect_status(olga, area, model, adopted, day) }
+    }
   })
 }
