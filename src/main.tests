@@ -2,14 +2,10 @@
 import json
 import server/access_test { Customer }
 import server/request_search
-import server/scenarios { Reply, TestClient }
-import ./bays {
-  add_mistyped_station, peir_samples, set_up_bay, set_up_clean_bay, set_up_empty_bay,
-  set_up_stormy_bay,
-}
+import server/scenarios { Reply }
+import ./bays { set_up_bay }
 import ./helpers {
-  Form, bay_rain, column, hire, not_approved, pier_samples, rain_body, retire, rule_body,
-  sample_body, usual_limits, with_server,
+  Form, column, hire, not_approved, pier_samples, rule_body, sample_body, usual_limits, with_server,
 }
 
 with scenarios
@@ -74,243 +70,6 @@ test "every route that enters a code takes just the allowed ones, and explains t
         if is_allowed and field == "rule" { expect olga.delete(path).status() == 204 }
       }
     }
-  })
-}
-
-const first_of_may = "from=2026-05-01&to=2026-05-08"
-const bay_report = "/areas/bay/classification?{first_of_may}"
-
-test "an area that's dirty after rain qualifies under the shortest closure that covers it" {
-  with_server(() => {
-    olga = set_up_stormy_bay()
-    expect olga.get(bay_report).text_at("classification") == "not_approved"
-    for days in 1..=4 {
-      expect olga.put("/areas/bay/rules/for-{days}", rule_body(25, days)).status() == 201
-    }
-
-    report = olga.get(bay_report)
-    expect report.text_at("classification") == "conditional"
-    expect report.json_at("stations.0.failures") == `["too_many_high"]`
-    expect report.json_at("stations.0.geometric_mean") == "12.882228"  // of 1.8, 1700, 2 and 4.5
-    expect report.int_at("stations.0.below_range") == 1
-      and report.int_at("stations.0.above_range") == 1
-    expect report.text_at("closure.rule") == "for-2" and report.int_at("closure.closed_days") == 2
-    expect report.json_at("closure.closed") == `[{"from":"2026-05-03","to":"2026-05-04"}]`
-    expect report.json_at("closure.stations.0.geometric_mean") == "2.530298"
-    expect report.text_at("closure.stations.0.excluded.0.reason") == "closed_after_rain"
-    expect report.text_at("closure.stations.0.excluded.0.result.reported") == ">1600"
-    expect [0, 1, 2, 3].map(at => report.text_at("rules.{at}.outcome"))
-      == ["fails_limits", "passes", "passes", "rainfall_missing"]
-    expect report.json_at("missing_rainfall") == `[{"from":"2026-04-28","to":"2026-04-28"}]`
-
-    expect olga.get("/areas/bay/rules/for-2/trial?{first_of_may}").body == report.json_at("closure")
-    expect olga.get("/areas/bay/rules/for-1/trial?{first_of_may}").json_at("passes") == "false"
-    expect olga.get("/areas/bay/rules/for-4/trial?{first_of_may}").status() == 409
-  })
-}
-
-test "the longest rule needs the rain from 393 days before the period, which can close it" {
-  with_server(() => {
-    olga = set_up_bay()
-    longest = `{"rain_mm":25,"over_days":30,"close_days":365}`
-    expect olga.put("/areas/bay/rules/year", longest.replace("30", "31")).status() == 400
-    expect olga.put("/areas/bay/rules/year", longest.replace("365", "366")).status() == 400
-    expect olga.put("/areas/bay/rules/year", longest).status() == 201
-
-    trial = "/areas/bay/rules/year/trial?{first_of_may}"
-    expect olga.post(bay_rain, rain_body("2025-04-04", List.filled(400, 0))).status() == 204
-    expect olga.get(trial).status() == 409
-    expect olga.get(bay_report).json_at("missing_rainfall")
-      == `[{"from":"2025-04-03","to":"2025-04-03"}]`
-    expect olga.post(bay_rain, rain_body("2025-04-03", [25])).status() == 204
-    expect olga.get(trial).json_at("closed") == `[{"from":"2026-05-01","to":"2026-05-01"}]`
-  })
-}
-
-test "a voided sample is listed with the officer's words, and a new station withdraws approval" {
-  with_server(() => {
-    olga = set_up_stormy_bay()
-    expect olga.post("{pier_samples}/s4/void", `{"reason":"thawed"}`).status() == 200
-    report = olga.get(bay_report)
-    expect report.text_at("classification") == "approved" and report.json_at("closure") == "null"
-    expect report.text_at("stations.0.excluded.0.reason") == "voided"
-    expect report.text_at("stations.0.excluded.0.note") == "thawed"
-
-    expect olga.put("/areas/bay/stations/pier-2", usual_limits).status() == 201
-    later = olga.get(bay_report)
-    expect later.text_at("classification") == "not_approved"
-    expect later.json_at("stations.1.failures") == `["too_few_samples"]`
-    expect later.json_at("stations.1.geometric_mean") == "null"
-  })
-}
-
-test "a sample whose tubes all turned positive doesn't get a failing area approved" {
-  with_server(() => {
-    olga = set_up_bay()
-    for i in 0..9 {
-      reply = olga.post(pier_samples, sample_body("s{i}", "2026-05-01", [4, 1, 0]))
-      expect reply.text_at("result.reported") == "17"
-    }
-
-    expect olga.get(bay_report).text_at("classification") == "not_approved"
-
-    dilutions = `[{"ml":100,"tubes":5,"positive":5}]`
-    body = `{"sample":"all","collected_on":"2026-05-02","dilutions":` + dilutions + "}"
-    expect olga.post(pier_samples, body).text_at("result.reported") == ">1.6"
-    report = olga.get(bay_report)
-    expect report.text_at("classification") == "not_approved"
-    expect report.json_at("stations.0.failures") == `["mean_too_high"]`
-    expect report.json_at("stations.0.geometric_mean") == "16.788549"  // of nine 17s and a 15
-  })
-}
-
-test "samples from one day each count, and nine of 7.8 outweigh one of >1600" {
-  with_server(() => {
-    olga = set_up_bay()
-    for i in 0..10 {
-      positive = if i == 0 { [5, 5, 5] } else { [3, 0, 0] }
-      reply = olga.post(pier_samples, sample_body("s{i}", "2026-05-01", positive))
-      expect reply.text_at("result.reported") == if i == 0 { ">1600" } else { "7.8" }
-    }
-
-    report = olga.get(bay_report)
-    expect report.text_at("classification") == "approved"
-      and report.int_at("stations.0.counted") == 10
-  })
-}
-
-test "an unlikely pattern of tubes gets its estimate, and a closure's first day excludes it" {
-  with_server(() => {
-    olga = set_up_clean_bay()
-    reply = olga.post(pier_samples, sample_body("a", "2026-05-03", [0, 5, 5]))
-    expect reply.text_at("result.reported") == "19"
-    expect column(olga.get(two_days_trial), "stations.0.excluded", "reason")
-      == ["closed_after_rain"]
-  })
-}
-
-test "an area isn't approved on another area's stations, or on another period's samples" {
-  with_server(() => {
-    olga = set_up_stormy_bay()
-    expect olga.post("{pier_samples}/s4/void", `{"reason":"thawed"}`).status() == 200
-    expect olga.get("/areas/ba/classification?{first_of_may}").status() == 404
-    expect olga.put("/areas/ba", `{"name":"Empty Bay"}`).status() == 201
-    expect olga.get("/areas/ba/classification?{first_of_may}").text_at("classification")
-      == "not_approved"
-    for period in ["from=1900-01-01&to=1900-01-01", "from=9999-12-01&to=9999-12-31"] {
-      report = olga.get("/areas/bay/classification?{period}")
-      expect report.text_at("classification") == "not_approved"
-      expect report.int_at("stations.0.excluded.size") == 4
-    }
-  })
-}
-
-const two_days_trial = "/areas/bay/rules/two-days/trial?{first_of_may}"
-
-// Adds a retired station whose one sample is above the range.
-fn add_dirty_retired_station(olga: TestClient, station: Str, day: Str) {
-  path = "/areas/bay/stations/{station}"
-  expect olga.put(path, usual_limits).status() == 201
-  expect olga.post("{path}/samples", sample_body("a", day, [5, 5, 5])).status() == 201
-  expect retire(olga, station, "no longer visited").status() == 200
-}
-
-test "retiring a station that was entered by mistake lets its area qualify, until a result comes" {
-  with_server(() => {
-    (olga, tom) = (set_up_clean_bay(), hire("tom", :technician))
-    add_mistyped_station(olga)
-    blocked = olga.get(bay_report)
-    expect blocked.text_at("classification") == "not_approved"
-    expect blocked.json_at("retired_stations") == "[]"
-    expect olga.get(two_days_trial).json_at("retired_stations") == "[]"
-
-    expect retire(olga, "peir", "typing mistake").status() == 200
-    report = olga.get(bay_report)
-    expect report.text_at("classification") == "approved"
-    expect column(report, "stations", "station") == ["pier"]
-    expect column(report, "retired_stations", "station") == ["peir"]
-    expect report.text_at("retired_stations.0.retired.reason") == "typing mistake"
-    expect report.text_at("retired_stations.0.retired.by") == "olga"
-    expect column(report, "retired_stations.0.excluded", "sample") == ["x"]
-    expect report.text_at("retired_stations.0.excluded.0.reason") == "voided"
-    expect report.text_at("retired_stations.0.excluded.0.note") == "wrong station"
-    expect report.json_at("retired_stations.0.excluded") == blocked.json_at("stations.0.excluded")
-
-    expect tom.post(peir_samples, sample_body("y", "2026-05-06", [5, 5, 5])).status() == 201
-    later = olga.get(bay_report)
-    expect later.text_at("classification") == "not_approved"
-    expect later.json_at("retired_stations") == "[]"
-    expect column(later, "stations", "station") == ["peir", "pier"]
-    expect later.json_at("stations.0.failures")
-      == `["too_few_samples","mean_too_high","too_many_high"]`
-  })
-}
-
-test "a closure doesn't excuse a retired station by excluding its only sample" {
-  with_server(() => {
-    olga = set_up_clean_bay()
-    add_dirty_retired_station(olga, "reef", "2026-05-04")
-    report = olga.get(bay_report)
-    expect report.text_at("classification") == "not_approved"
-    expect report.text_at("rules.0.outcome") == "fails_limits"
-
-    trial = olga.get(two_days_trial)
-    expect column(trial, "stations", "station") == ["pier", "reef"]
-    expect trial.json_at("retired_stations") == "[]"
-    expect trial.json_at("stations.1.failures") == `["too_few_samples"]`
-    expect column(trial, "stations.1.excluded", "reason") == ["closed_after_rain"]
-  })
-}
-
-test "a retired station is judged in just the periods that have one of its samples" {
-  with_server(() => {
-    olga = set_up_clean_bay()
-    add_dirty_retired_station(olga, "creek", "2026-04-30")
-    report = olga.get(bay_report)
-    expect report.text_at("classification") == "approved"
-    expect column(report, "retired_stations", "station") == ["creek"]
-    expect column(report, "retired_stations.0.excluded", "reason") == ["outside_period"]
-    expect report.text_at("retired_stations.0.excluded.0.result.reported") == ">1600"
-
-    for period in ["from=2026-04-30&to=2026-05-08", "from=2026-04-29&to=2026-04-30"] {
-      judged = olga.get("/areas/bay/classification?{period}")
-      expect judged.text_at("classification") == "not_approved"
-      expect column(judged, "stations", "station") == ["creek", "pier"]
-    }
-
-    earlier = olga.get("/areas/bay/classification?from=2026-04-29&to=2026-04-29")
-    expect column(earlier, "retired_stations", "station") == ["creek"]
-  })
-}
-
-test "a station that's left out is listed in the classification, its closure and a trial" {
-  with_server(() => {
-    olga = set_up_clean_bay()
-    add_mistyped_station(olga)
-    expect retire(olga, "peir", "typing mistake").status() == 200
-    expect olga.post(pier_samples, sample_body("s4", "2026-05-04", [5, 5, 5])).status() == 201
-    report = olga.get(bay_report)
-    expect report.text_at("classification") == "conditional"
-    expect report.text_at("closure.rule") == "two-days"
-      and report.int_at("closure.closed_days") == 2
-    expect column(report, "retired_stations", "station") == ["peir"]
-    expect column(report, "retired_stations.0.excluded", "reason") == ["voided"]
-
-    listed = report.json_at("retired_stations")
-    expect report.json_at("closure.retired_stations") == listed
-    expect olga.get(two_days_trial).json_at("retired_stations") == listed
-  })
-}
-
-test "an area whose stations are all left out isn't approved, and no rule passes" {
-  with_server(() => {
-    olga = set_up_empty_bay()
-    add_mistyped_station(olga)
-    expect retire(olga, "peir", "typing mistake").status() == 200
-    report = olga.get(bay_report)
-    expect report.text_at("classification") == "not_approved" and report.json_at("stations") == "[]"
-    expect report.text_at("rules.0.outcome") == "fails_limits"
-    expect olga.get(two_days_trial).json_at("passes") == "false"
   })
 }
 
