@@ -1,10 +1,12 @@
 // Scenes of adopting a classification. Dates are in 2026.
 import tasks
 import server/scenarios { Reply, TestClient, kill, start, wait }
-import ./bays { set_up_bay, set_up_clean_bay, set_up_fresh_bay }
+import ./bays {
+  set_up_adopted_bay_with_gap, set_up_bay, set_up_bay_with_gap, set_up_clean_bay, set_up_fresh_bay,
+}
 import ./helpers {
-  Form, approved, bay_adoptions, column, expect_conflict, hire, not_approved, race, rule_body, send,
-  two_days, with_server,
+  Form, approved, bay_adoptions, column, expect_conflict, hire, not_approved, on_may, race,
+  rule_body, send, two_days, verdict, verdicts, with_server,
 }
 
 with scenarios
@@ -39,6 +41,23 @@ test "a reading that's missing just before `from` stops only an adoption that st
     form = Form { ..two_days, from: "2026-04-29" }
     expect_conflict(send(olga, Form { ..form, starts: "2026-04-29" }), "rainfall_missing")
     expect send(olga, form).status() == 201
+  })
+}
+
+test "an adoption can start once a gap is behind it, though a report still needs every reading" {
+  with_server(() => {
+    (olga, tom) = set_up_bay_with_gap()
+    expect_conflict(send(olga, Form { ..two_days, starts: "2026-05-10" }), "rainfall_missing")
+    adopted = send(olga, Form { ..two_days, starts: "2026-05-11" })
+    expect adopted.status() == 201 and adopted.int_at("number") == 1
+    expect verdict(on_may(tom, 11)) == "open"
+
+    period = "from=2026-05-01&to=2026-05-14"
+    report = tom.get("/areas/bay/classification?{period}")
+    expect report.text_at("classification") == "not_approved"
+    expect column(report, "rules", "rule") == ["two-days"]
+    expect column(report, "rules", "outcome") == ["rainfall_missing"]
+    expect_conflict(tom.get("/areas/bay/rules/two-days/trial?{period}"), "rainfall_missing")
   })
 }
 
@@ -128,6 +147,49 @@ test "an area lists its 1,000 adoptions in order, and one more gets 409" {
   })
 }
 
+fn spill_from(day: Str) -> Form { Form { ..not_approved, from: day, starts: day } }
+
+test "an old adoption doesn't undo a spill closure, though one that starts with it does" {
+  with_server(() => {
+    (olga, tom) = set_up_adopted_bay_with_gap()
+    expect send(olga, spill_from("2026-05-12")).int_at("number") == 2
+    for form in [two_days, Form { ..two_days, starts: "2026-05-11" }, approved] {
+      expect_conflict(send(olga, form), "backdated")
+    }
+
+    expect send(olga, Form { ..two_days, rule: none }).status() == 400
+    expect send(olga, Form { ..two_days, rule: "unknown" }).status() == 404
+    expect verdicts(tom, [11, 13]) == ["open", "not_approved"]
+    expect tom.get(bay_adoptions).int_at("adoptions.size") == 2
+
+    lifted = send(olga, Form { ..two_days, starts: "2026-05-12" })
+    expect lifted.status() == 201 and lifted.int_at("number") == 3
+    expect verdict(on_may(tom, 13)) == "open"
+  })
+}
+
+test "a spill closure can be backdated, even to before another" {
+  with_server(() => {
+    (olga, tom) = set_up_adopted_bay_with_gap()
+    for day in ["2026-05-07", "2026-05-06"] { expect send(olga, spill_from(day)).status() == 201 }
+    expect verdicts(tom, [8, 13]) == ["not_approved", "not_approved"]
+    expect [8, 13].map(day => on_may(tom, day).int_at("adoption.number")) == [3, 3]
+  })
+}
+
+test "an old adoption doesn't undo a spill closure that has lapsed, or been lifted" {
+  with_server(() => {
+    (olga, tom) = set_up_adopted_bay_with_gap()
+    expect send(olga, Form { ..spill_from("2026-05-12"), until: "2026-05-13" }).status() == 201
+    expect verdict(on_may(tom, 14)) == "lapsed"
+    expect_conflict(send(olga, two_days), "backdated")
+
+    expect send(olga, Form { ..two_days, starts: "2026-05-14" }).status() == 201
+    expect_conflict(send(olga, two_days), "backdated")
+    expect verdicts(tom, [13, 14]) == ["not_approved", "open"]
+  })
+}
+
 test "when two officers adopt at once, both are kept, each under its own number" {
   with_server(() => {
     officers = [set_up_fresh_bay(), hire("otto", :officer)]
@@ -135,6 +197,18 @@ test "when two officers adopt at once, both are kept, each under its own number"
     listed = officers[0].get(bay_adoptions)
     expect column(listed, "adoptions", "by").sorted() == ["olga", "otto"]
     expect listed.int_at("adoptions.0.number") == 1 and listed.int_at("adoptions.1.number") == 2
+  })
+}
+
+test "when an old adoption is sent again as a spill is recorded, the area ends up closed" {
+  with_server(() => {
+    (olga, tom) = set_up_adopted_bay_with_gap()
+    otto = hire("otto", :officer)
+    statuses =
+      race(i => if i == 0 { send(olga, spill_from("2026-05-12")) } else { send(otto, two_days) })
+    status = on_may(tom, 13)
+    expect verdict(status) == "not_approved"
+    expect statuses == if status.int_at("adoption.number") == 2 { [201, 409] } else { [201, 201] }
   })
 }
 

@@ -6,7 +6,7 @@ import ./bays {
 }
 import ./helpers {
   Form, approved, bay_adoptions, bay_rain, column, expect_conflict, expect_gaps, hire, not_approved,
-  on_may, pier_samples, race, rain_body, retire, rule_body, sample_body, send, submit_dirty_sample,
+  on_may, pier_samples, rain_body, retire, rule_body, sample_body, send, submit_dirty_sample,
   two_days, usual_limits, verdict, verdicts, with_server,
 }
 import ./model {
@@ -209,23 +209,6 @@ test "a lost reading closes an area for longer under a rule that adds up several
   })
 }
 
-test "an adoption can start once a gap is behind it, though a report still needs every reading" {
-  with_server(() => {
-    (olga, tom) = set_up_bay_with_gap()
-    expect_conflict(send(olga, Form { ..two_days, starts: "2026-05-10" }), "rainfall_missing")
-    adopted = send(olga, Form { ..two_days, starts: "2026-05-11" })
-    expect adopted.status() == 201 and adopted.int_at("number") == 1
-    expect verdict(on_may(tom, 11)) == "open"
-
-    period = "from=2026-05-01&to=2026-05-14"
-    report = tom.get("/areas/bay/classification?{period}")
-    expect report.text_at("classification") == "not_approved"
-    expect column(report, "rules", "rule") == ["two-days"]
-    expect column(report, "rules", "outcome") == ["rainfall_missing"]
-    expect_conflict(tom.get("/areas/bay/rules/two-days/trial?{period}"), "rainfall_missing")
-  })
-}
-
 test "past a gap, a storm closes an area as usual" {
   with_server(() => {
     (_, tom) = set_up_adopted_bay_with_gap()
@@ -323,61 +306,6 @@ test "a gap isn't taken for a dry day, to give a station its last sample" {
 
     expect tom.post(pier_samples, sample_body("s11", "2026-05-11", [0, 0, 0])).status() == 201
     expect verdict(on_may(tom, 11)) == "open"
-  })
-}
-
-fn spill_from(day: Str) -> Form { Form { ..not_approved, from: day, starts: day } }
-
-test "an old adoption doesn't undo a spill closure, though one that starts with it does" {
-  with_server(() => {
-    (olga, tom) = set_up_adopted_bay_with_gap()
-    expect send(olga, spill_from("2026-05-12")).int_at("number") == 2
-    for form in [two_days, Form { ..two_days, starts: "2026-05-11" }, approved] {
-      expect_conflict(send(olga, form), "backdated")
-    }
-
-    expect send(olga, Form { ..two_days, rule: none }).status() == 400
-    expect send(olga, Form { ..two_days, rule: "unknown" }).status() == 404
-    expect verdicts(tom, [11, 13]) == ["open", "not_approved"]
-    expect tom.get(bay_adoptions).int_at("adoptions.size") == 2
-
-    lifted = send(olga, Form { ..two_days, starts: "2026-05-12" })
-    expect lifted.status() == 201 and lifted.int_at("number") == 3
-    expect verdict(on_may(tom, 13)) == "open"
-  })
-}
-
-test "a spill closure can be backdated, even to before another" {
-  with_server(() => {
-    (olga, tom) = set_up_adopted_bay_with_gap()
-    for day in ["2026-05-07", "2026-05-06"] { expect send(olga, spill_from(day)).status() == 201 }
-    expect verdicts(tom, [8, 13]) == ["not_approved", "not_approved"]
-    expect [8, 13].map(day => on_may(tom, day).int_at("adoption.number")) == [3, 3]
-  })
-}
-
-test "an old adoption doesn't undo a spill closure that has lapsed, or been lifted" {
-  with_server(() => {
-    (olga, tom) = set_up_adopted_bay_with_gap()
-    expect send(olga, Form { ..spill_from("2026-05-12"), until: "2026-05-13" }).status() == 201
-    expect verdict(on_may(tom, 14)) == "lapsed"
-    expect_conflict(send(olga, two_days), "backdated")
-
-    expect send(olga, Form { ..two_days, starts: "2026-05-14" }).status() == 201
-    expect_conflict(send(olga, two_days), "backdated")
-    expect verdicts(tom, [13, 14]) == ["not_approved", "open"]
-  })
-}
-
-test "when an old adoption is sent again as a spill is recorded, the area ends up closed" {
-  with_server(() => {
-    (olga, tom) = set_up_adopted_bay_with_gap()
-    otto = hire("otto", :officer)
-    statuses =
-      race(i => if i == 0 { send(olga, spill_from("2026-05-12")) } else { send(otto, two_days) })
-    status = on_may(tom, 13)
-    expect verdict(status) == "not_approved"
-    expect statuses == if status.int_at("adoption.number") == 2 { [201, 409] } else { [201, 201] }
   })
 }
 
