@@ -5,8 +5,8 @@ import ./bays {
   set_up_adopted_bay_with_gap, set_up_bay, set_up_bay_with_gap, set_up_clean_bay, set_up_fresh_bay,
 }
 import ./helpers {
-  Form, approved, bay_adoptions, column, expect_conflict, hire, not_approved, on_may, race,
-  rule_body, send, two_days, verdict, verdicts, with_server,
+  AdoptionBody, approved, bay_adoptions, column, expect_conflict, hire, not_approved, on_may, race,
+  rule_body, send_adoption, two_days, verdict, verdicts, with_server,
 }
 
 with scenarios
@@ -14,17 +14,26 @@ with scenarios
 test "an officer adopts what the records support, and nothing else is saved" {
   with_server(() => {
     (olga, tom) = (set_up_fresh_bay(), hire("tom", :technician))
-    expect_conflict(send(olga, approved), "fails_limits")
-    expect send(olga, Form { ..two_days, rule: none }).status() == 400
-    expect send(olga, Form { ..two_days, rule: "unknown" }).status() == 404
-    expect send(tom, two_days).status() == 403
-    expect send(olga, Form { ..two_days, until: "2026-05-07" }).status() == 400
-    expect_conflict(send(olga, Form { ..two_days, starts: "2026-05-07" }), "fails_limits")
-    expect_conflict(send(olga, Form { ..two_days, from: "2026-05-02" }), "fails_limits")
-    expect_conflict(send(olga, Form { ..two_days, starts: "2026-05-09" }), "rainfall_missing")
+    expect_conflict(send_adoption(olga, approved), "fails_limits")
+    expect send_adoption(olga, AdoptionBody { ..two_days, rule: none }).status() == 400
+    expect send_adoption(olga, AdoptionBody { ..two_days, rule: "unknown" }).status() == 404
+    expect send_adoption(tom, two_days).status() == 403
+    expect send_adoption(olga, AdoptionBody { ..two_days, until: "2026-05-07" }).status() == 400
+    expect_conflict(
+      send_adoption(olga, AdoptionBody { ..two_days, starts: "2026-05-07" }),
+      "fails_limits",
+    )
+    expect_conflict(
+      send_adoption(olga, AdoptionBody { ..two_days, from: "2026-05-02" }),
+      "fails_limits",
+    )
+    expect_conflict(
+      send_adoption(olga, AdoptionBody { ..two_days, starts: "2026-05-09" }),
+      "rainfall_missing",
+    )
     expect tom.get(bay_adoptions).body == `{"adoptions":[]}`
 
-    reply = send(olga, two_days)
+    reply = send_adoption(olga, two_days)
     expect reply.status() == 201 and reply.is_time_near("at", 0s)
     expect reply.body
       == `{"number":1,"classification":"conditional","rule":"two-days",`
@@ -38,17 +47,23 @@ test "an officer adopts what the records support, and nothing else is saved" {
 test "a reading that's missing just before `from` stops only an adoption that starts near it" {
   with_server(() => {
     olga = set_up_fresh_bay()
-    form = Form { ..two_days, from: "2026-04-29" }
-    expect_conflict(send(olga, Form { ..form, starts: "2026-04-29" }), "rainfall_missing")
-    expect send(olga, form).status() == 201
+    form = AdoptionBody { ..two_days, from: "2026-04-29" }
+    expect_conflict(
+      send_adoption(olga, AdoptionBody { ..form, starts: "2026-04-29" }),
+      "rainfall_missing",
+    )
+    expect send_adoption(olga, form).status() == 201
   })
 }
 
 test "an adoption can start once a gap is behind it, though a report still needs every reading" {
   with_server(() => {
     (olga, tom) = set_up_bay_with_gap()
-    expect_conflict(send(olga, Form { ..two_days, starts: "2026-05-10" }), "rainfall_missing")
-    adopted = send(olga, Form { ..two_days, starts: "2026-05-11" })
+    expect_conflict(
+      send_adoption(olga, AdoptionBody { ..two_days, starts: "2026-05-10" }),
+      "rainfall_missing",
+    )
+    adopted = send_adoption(olga, AdoptionBody { ..two_days, starts: "2026-05-11" })
     expect adopted.status() == 201 and adopted.int_at("number") == 1
     expect verdict(on_may(tom, 11)) == "open"
 
@@ -65,26 +80,31 @@ test "a bad form is refused" {
   with_server(() => {
     olga = set_up_clean_bay()
     for form in [
-      Form { ..approved, classification: "open" },
-      Form { ..approved, rule: "two-days" },
-      Form { ..not_approved, rule: "unknown" },
-      Form { ..approved, reason: " " },
-      Form { ..approved, reason: "\u{200e}" },
-      Form { ..approved, reason: "a".repeat(501) },
-      Form { ..not_approved, from: "2026-05-09" },
-      Form { ..not_approved, from: "1899-12-31", starts: "1900-01-01", until: "1900-01-01" },
-      Form { ..not_approved, until: "2126-05-02" },
-      Form { ..two_days, rule: "unknown", starts: "2099-01-01", until: "2099-01-01" },
+      AdoptionBody { ..approved, classification: "open" },
+      AdoptionBody { ..approved, rule: "two-days" },
+      AdoptionBody { ..not_approved, rule: "unknown" },
+      AdoptionBody { ..approved, reason: " " },
+      AdoptionBody { ..approved, reason: "\u{200e}" },
+      AdoptionBody { ..approved, reason: "a".repeat(501) },
+      AdoptionBody { ..not_approved, from: "2026-05-09" },
+      AdoptionBody {
+        ..not_approved,
+        from: "1899-12-31",
+        starts: "1900-01-01",
+        until: "1900-01-01",
+      },
+      AdoptionBody { ..not_approved, until: "2126-05-02" },
+      AdoptionBody { ..two_days, rule: "unknown", starts: "2099-01-01", until: "2099-01-01" },
     ] {
-      expect send(olga, form).status() == 400
+      expect send_adoption(olga, form).status() == 400
     }
 
-    expect olga.post("/areas/cove/adoptions", json.encode(not_approved)).status() == 404
+    expect send_adoption(olga, not_approved, area: "cove").status() == 404
     expect olga.get("/areas/cove/adoptions").status() == 404
     expect olga.get(bay_adoptions).int_at("adoptions.size") == 0
 
     // This is 36,525 days.
-    expect send(olga, Form { ..approved, until: "2126-05-01" }).status() == 201
+    expect send_adoption(olga, AdoptionBody { ..approved, until: "2126-05-01" }).status() == 201
   })
 }
 
@@ -92,10 +112,16 @@ test "a bad form is refused" {
 test "an adoption can be for a single day, once that has begun anywhere" {
   with_server(() => {
     olga = set_up_bay()
-    form = Form { ..not_approved, from: "2027-03-02", starts: "2027-03-02", until: "2027-03-02" }
-    expect send(olga, form).status() == 400
+    form = AdoptionBody {
+      ..not_approved,
+      from: "2027-03-02",
+      starts: "2027-03-02",
+      until: "2027-03-02",
+    }
+
+    expect send_adoption(olga, form).status() == 400
     wait(1h)
-    expect send(olga, form).status() == 201
+    expect send_adoption(olga, form).status() == 201
   })
 }
 
@@ -103,12 +129,12 @@ test "a clean area can adopt any classification, and each area numbers its own" 
   with_server(() => {
     olga = set_up_clean_bay()
     expect olga.put("/areas/bay-2", `{"name":"Empty Bay"}`).status() == 201
-    expect olga.post("/areas/bay-2/adoptions", json.encode(approved)).status() == 409
-    expect olga.post("/areas/bay-2/adoptions", json.encode(two_days)).status() == 404
-    expect olga.post("/areas/bay-2/adoptions", json.encode(not_approved)).int_at("number") == 1
+    expect send_adoption(olga, approved, area: "bay-2").status() == 409
+    expect send_adoption(olga, two_days, area: "bay-2").status() == 404
+    expect send_adoption(olga, not_approved, area: "bay-2").int_at("number") == 1
 
     for at, form in [two_days, approved, not_approved] {
-      reply = send(olga, form)
+      reply = send_adoption(olga, form)
       expect reply.int_at("number") == at + 1
       expect reply.text_at("classification") == form.classification
       expect reply.contains(`"rule":null,"terms":null`) == (form.rule is none)
@@ -123,7 +149,7 @@ test "a clean area can adopt any classification, and each area numbers its own" 
 test "an adoption keeps its terms when its rule is changed or deleted, and outlasts a crash" {
   with_server(() => {
     olga = set_up_fresh_bay()
-    adopted = send(olga, two_days)
+    adopted = send_adoption(olga, two_days)
     expect olga.put("/areas/bay/rules/two-days", rule_body(100, 2)).status() == 200
     expect olga.get(bay_adoptions).json_at("adoptions.0") == adopted.body
     expect olga.delete("/areas/bay/rules/two-days").status() == 204
@@ -138,8 +164,11 @@ test "an area lists its 1,000 adoptions in order, and one more gets 409" {
   set_time_limit(120s)
   with_server(() => {
     olga = set_up_bay()
-    for number in 1..=1_000 { expect send(olga, not_approved).int_at("number") == number }
-    refused = send(olga, not_approved)
+    for number in 1..=1_000 {
+      expect send_adoption(olga, not_approved).int_at("number") == number
+    }
+
+    refused = send_adoption(olga, not_approved)
     expect refused.status() == 409 and refused.contains("at most 1,000 adoptions")
 
     listed = json.decode<List<AdoptionView>>(olga.get(bay_adoptions).json_at("adoptions"))
@@ -147,22 +176,22 @@ test "an area lists its 1,000 adoptions in order, and one more gets 409" {
   })
 }
 
-fn spill_from(day: Str) -> Form { Form { ..not_approved, from: day, starts: day } }
+fn spill_from(day: Str) -> AdoptionBody { AdoptionBody { ..not_approved, from: day, starts: day } }
 
 test "an old adoption doesn't undo a spill closure, though one that starts with it does" {
   with_server(() => {
     (olga, tom) = set_up_adopted_bay_with_gap()
-    expect send(olga, spill_from("2026-05-12")).int_at("number") == 2
-    for form in [two_days, Form { ..two_days, starts: "2026-05-11" }, approved] {
-      expect_conflict(send(olga, form), "backdated")
+    expect send_adoption(olga, spill_from("2026-05-12")).int_at("number") == 2
+    for form in [two_days, AdoptionBody { ..two_days, starts: "2026-05-11" }, approved] {
+      expect_conflict(send_adoption(olga, form), "backdated")
     }
 
-    expect send(olga, Form { ..two_days, rule: none }).status() == 400
-    expect send(olga, Form { ..two_days, rule: "unknown" }).status() == 404
+    expect send_adoption(olga, AdoptionBody { ..two_days, rule: none }).status() == 400
+    expect send_adoption(olga, AdoptionBody { ..two_days, rule: "unknown" }).status() == 404
     expect verdicts(tom, [11, 13]) == ["open", "not_approved"]
     expect tom.get(bay_adoptions).int_at("adoptions.size") == 2
 
-    lifted = send(olga, Form { ..two_days, starts: "2026-05-12" })
+    lifted = send_adoption(olga, AdoptionBody { ..two_days, starts: "2026-05-12" })
     expect lifted.status() == 201 and lifted.int_at("number") == 3
     expect verdict(on_may(tom, 13)) == "open"
   })
@@ -171,7 +200,10 @@ test "an old adoption doesn't undo a spill closure, though one that starts with 
 test "a spill closure can be backdated, even to before another" {
   with_server(() => {
     (olga, tom) = set_up_adopted_bay_with_gap()
-    for day in ["2026-05-07", "2026-05-06"] { expect send(olga, spill_from(day)).status() == 201 }
+    for day in ["2026-05-07", "2026-05-06"] {
+      expect send_adoption(olga, spill_from(day)).status() == 201
+    }
+
     expect verdicts(tom, [8, 13]) == ["not_approved", "not_approved"]
     expect [8, 13].map(day => on_may(tom, day).int_at("adoption.number")) == [3, 3]
   })
@@ -180,12 +212,14 @@ test "a spill closure can be backdated, even to before another" {
 test "an old adoption doesn't undo a spill closure that has lapsed, or been lifted" {
   with_server(() => {
     (olga, tom) = set_up_adopted_bay_with_gap()
-    expect send(olga, Form { ..spill_from("2026-05-12"), until: "2026-05-13" }).status() == 201
+    expect send_adoption(olga, AdoptionBody { ..spill_from("2026-05-12"), until: "2026-05-13" })
+        .status()
+      == 201
     expect verdict(on_may(tom, 14)) == "lapsed"
-    expect_conflict(send(olga, two_days), "backdated")
+    expect_conflict(send_adoption(olga, two_days), "backdated")
 
-    expect send(olga, Form { ..two_days, starts: "2026-05-14" }).status() == 201
-    expect_conflict(send(olga, two_days), "backdated")
+    expect send_adoption(olga, AdoptionBody { ..two_days, starts: "2026-05-14" }).status() == 201
+    expect_conflict(send_adoption(olga, two_days), "backdated")
     expect verdicts(tom, [13, 14]) == ["not_approved", "open"]
   })
 }
@@ -193,7 +227,7 @@ test "an old adoption doesn't undo a spill closure that has lapsed, or been lift
 test "when two officers adopt at once, both are kept, each under its own number" {
   with_server(() => {
     officers = [set_up_fresh_bay(), hire("otto", :officer)]
-    expect race(i => send(officers[i], [two_days, not_approved][i])) == [201, 201]
+    expect race(i => send_adoption(officers[i], [two_days, not_approved][i])) == [201, 201]
     listed = officers[0].get(bay_adoptions)
     expect column(listed, "adoptions", "by").sorted() == ["olga", "otto"]
     expect listed.int_at("adoptions.0.number") == 1 and listed.int_at("adoptions.1.number") == 2
@@ -204,8 +238,12 @@ test "when an old adoption is sent again as a spill is recorded, the area ends u
   with_server(() => {
     (olga, tom) = set_up_adopted_bay_with_gap()
     otto = hire("otto", :officer)
-    statuses =
-      race(i => if i == 0 { send(olga, spill_from("2026-05-12")) } else { send(otto, two_days) })
+    statuses = race(i => if i == 0 {
+      send_adoption(olga, spill_from("2026-05-12"))
+    } else {
+      send_adoption(otto, two_days)
+    })
+
     status = on_may(tom, 13)
     expect verdict(status) == "not_approved"
     expect statuses == if status.int_at("adoption.number") == 2 { [201, 409] } else { [201, 201] }
@@ -216,8 +254,8 @@ test "when an old adoption is sent again as a spill is recorded, the area ends u
 test "when an approval races a later closure, it's never saved after the closure" {
   with_server(() => {
     olga = set_up_clean_bay()
-    spill = Form { ..not_approved, starts: "2026-05-12" }
-    statuses = race(i => send(olga, [approved, spill][i]))
+    spill = AdoptionBody { ..not_approved, starts: "2026-05-12" }
+    statuses = race(i => send_adoption(olga, [approved, spill][i]))
     saved = column(olga.get(bay_adoptions), "adoptions", "classification")
     expect (statuses == [201, 201] and saved == ["approved", "not_approved"])
       or (statuses == [409, 201] and saved == ["not_approved"])
@@ -228,7 +266,7 @@ test "when a rule is loosened as it's adopted, the terms that fail are never sav
   with_server(() => {
     (olga, otto) = (set_up_fresh_bay(), hire("otto", :officer))
     statuses = race(i => if i == 0 {
-      send(olga, two_days)
+      send_adoption(olga, two_days)
     } else {
       otto.put("/areas/bay/rules/two-days", rule_body(100, 2))
     })
@@ -243,7 +281,10 @@ test "when a rule is loosened as it's adopted, the terms that fail are never sav
 }
 
 fn send_with_key(client: TestClient, i: Int) -> Reply {
-  send(client.with_header("idempotency-key", "key-{i}"), Form { ..two_days, reason: "reason {i}" })
+  send_adoption(client.with_header("idempotency-key", "key-{i}"), AdoptionBody {
+    ..two_days,
+    reason: "reason {i}",
+  })
 }
 
 test "whatever fails, an acknowledged adoption is kept and a retry doesn't save it twice" {

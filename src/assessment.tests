@@ -1,7 +1,7 @@
-import ./fixtures { may, sampled, station_with }
+import ./fixtures { period_in_may, sampled, station_with }
 
 const closed_on_the_third = Calendar {
-  period: Period { from: may(2), to: may(4) },
+  period: period_in_may(2, 4),
   closed: [false, true, false],
   lacks_reading: [false, false, false],
 }
@@ -39,7 +39,7 @@ test "an area passes only if it has stations, and all of them pass" {
 
 // Only May 1st is known to be open, and only the 4th to be closed.
 const with_gaps = Calendar {
-  period: Period { from: may(1), to: may(4) },
+  period: period_in_may(1, 4),
   closed: [false, false, false, true],
   lacks_reading: [false, true, true, true],
 }

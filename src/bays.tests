@@ -1,7 +1,7 @@
 // The areas that scenes start from. Dates are in 2026.
 import server/scenarios { TestClient }
 import ./helpers {
-  bay_rain, hire, pier_samples, rain_body, rule_body, sample_body, send, submit_dirty_sample,
+  hire, may, pier_samples, rule_body, sample_body, send_adoption, send_rain, submit_dirty_sample,
   two_days, usual_limits,
 }
 
@@ -16,7 +16,7 @@ pub fn set_up_bay() -> TestClient {
 // Adds a storm on May 3rd, a dirty sample the day after, and three clean ones.
 pub fn set_up_stormy_bay() -> TestClient {
   olga = set_up_bay()
-  expect olga.post(bay_rain, `{"from":"2026-04-29","mm":[0,0,0,0,30,0,0,0,0,0]}`).status() == 204
+  expect send_rain(olga, "2026-04-29", [0, 0, 0, 0, 30, 0, 0, 0, 0, 0]).status() == 204
   for (day, positive) in [(1, [0, 0, 0]), (4, [5, 5, 5]), (7, [1, 0, 0]), (8, [2, 0, 0])] {
     expect olga.post(pier_samples, sample_body("s{day}", "2026-05-0{day}", positive)).status()
       == 201
@@ -30,7 +30,7 @@ pub fn set_up_stormy_bay() -> TestClient {
 pub fn set_up_empty_bay() -> TestClient {
   olga = hire("olga", :officer)
   expect olga.put("/areas/bay", `{"name":"Oyster Bay"}`).status() == 201
-  expect olga.post(bay_rain, `{"from":"2026-04-29","mm":[0,0,0,0,30,0,0,0,0,0]}`).status() == 204
+  expect send_rain(olga, "2026-04-29", [0, 0, 0, 0, 30, 0, 0, 0, 0, 0]).status() == 204
   expect olga.put("/areas/bay/rules/two-days", rule_body(25, 2)).status() == 201
   olga
 }
@@ -57,21 +57,21 @@ pub fn set_up_fresh_bay() -> TestClient {
 // Adopts "two-days", and has a technician record a storm on May 10th.
 pub fn set_up_adopted_bay() -> (TestClient, TestClient) {
   (olga, tom) = (set_up_fresh_bay(), hire("tom", :technician))
-  expect send(olga, two_days).status() == 201
-  expect tom.post(bay_rain, rain_body("2026-05-09", [0, 25, 0, 0])).status() == 204
+  expect send_adoption(olga, two_days).status() == 201
+  expect send_rain(tom, may(9), [0, 25, 0, 0]).status() == 204
   (olga, tom)
 }
 
 // Rain is recorded up to May 14th, apart from the 9th.
 pub fn set_up_bay_with_gap() -> (TestClient, TestClient) {
   (olga, tom) = (set_up_fresh_bay(), hire("tom", :technician))
-  expect tom.post(bay_rain, rain_body("2026-05-10", [0, 0, 0, 0, 0])).status() == 204
+  expect send_rain(tom, may(10), [0, 0, 0, 0, 0]).status() == 204
   (olga, tom)
 }
 
 pub fn set_up_adopted_bay_with_gap() -> (TestClient, TestClient) {
   (olga, tom) = set_up_bay_with_gap()
-  expect send(olga, two_days).status() == 201
+  expect send_adoption(olga, two_days).status() == 201
   (olga, tom)
 }
 

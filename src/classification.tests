@@ -1,17 +1,12 @@
 import ./assessment { Sample }
-import ./fixtures { may, sampled, station_with }
+import ./fixtures { period_in_may, sampled, station_with }
 
 // May, with 30 mm on the 10th and 15 mm on the 20th, and no other rain.
 fn survey_of(samples: [Sample]) -> Survey {
   var rain = List.filled(max_lead_days + 31, some(Depth(0)))
   rain[max_lead_days + 9] = 30
   rain[max_lead_days + 19] = 15
-  Survey {
-    period: Period { from: may(1), to: may(31) },
-    stations: [station_with(samples)],
-    left_out: [],
-    rain,
-  }
+  Survey { period: period_in_may(1, 31), stations: [station_with(samples)], left_out: [], rain }
 }
 
 fn rule(rain_mm: closure.Trigger, close_days: closure.CloseDays) -> Rule {

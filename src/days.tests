@@ -1,6 +1,6 @@
 import server/scenarios { wait }
 import ./bays { set_up_bay }
-import ./helpers { bay_rain, pier_samples, sample_body, with_server }
+import ./helpers { pier_samples, sample_body, send_rain, with_server }
 
 with scenarios
 
@@ -12,7 +12,7 @@ test "a day can be used from when it begins anywhere, which is 10:00 UTC the day
       wait(pause)
       expect olga.post(pier_samples, sample_body("a", "2027-03-02", [1, 0, 0])).status()
         == statuses[0]
-      expect olga.post(bay_rain, `{"from":"2027-03-02","mm":[1]}`).status() == statuses[1]
+      expect send_rain(olga, "2027-03-02", [1]).status() == statuses[1]
     }
   })
 }

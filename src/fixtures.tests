@@ -1,14 +1,22 @@
 // Stations and samples for the tests that don't run the server.
 import time
 import ./assessment { Sample, Station }
-import ./days { Day }
+import ./days { Day, Period }
 import ./mpn { Density, Estimate }
 import ./standard { Limits }
 
-pub fn may(day: Int) -> Day { time.Date.of(2026, 5, day) else panic("May has that day") }
+fn day_in_may(day: Int) -> Day { time.Date.of(2026, 5, day) else panic("May has that day") }
+
+pub fn period_in_may(from: Int, to: Int) -> Period {
+  Period { from: day_in_may(from), to: day_in_may(to) }
+}
 
 pub fn sampled(day: Int, density: Density) -> Sample {
-  Sample { code: "s{day}", collected_on: may(day), estimate: Estimate { mark: :in_range, density } }
+  Sample {
+    code: "s{day}",
+    collected_on: day_in_may(day),
+    estimate: Estimate { mark: :in_range, density },
+  }
 }
 
 pub fn station_with(samples: [Sample]) -> Station {

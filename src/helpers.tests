@@ -48,6 +48,9 @@ pub fn expect_conflict(reply: Reply, code: Str) {
   expect reply.status() == 409 and reply.text_at("error") == code
 }
 
+// That day of May 2026, as it's written in a request or a reply.
+pub fn may(day: Int) -> Text { "2026-05-{day.zero_pad(2)}" }
+
 pub const usual_limits =
   `{"min_samples":3,"max_geometric_mean":14,"high_above":43,"max_high_percent":10}`
 
@@ -76,10 +79,19 @@ pub fn submit_dirty_sample(client: TestClient, day: Str) -> Reply {
   client.post(pier_samples, sample_body("dirty-{day}", day, [5, 5, 5]))
 }
 
-pub const bay_rain = "/areas/bay/rainfall"
+// This isn't the server's Depth, so that a test can send a depth that's impossible.
+pub type Mm = Decimal(2)
 
-pub fn rain_body(from: Str, mm: [Int]) -> Text {
-  json.object().put("from", from).put("mm", mm).finish()
+data RainBody is Json { from: Text, mm: List<Mm?>, correct: Bool? }
+
+pub fn send_rain(
+  client: TestClient,
+  from: Str,
+  mm: List<Mm?>,
+  correct: Bool? = none,
+  area: Str = "bay",
+) -> Reply {
+  client.post("/areas/{area}/rainfall", json.encode(RainBody { from, mm, correct }))
 }
 
 pub fn rule_body(rain_mm: Int, close_days: Int) -> Text {
@@ -88,7 +100,7 @@ pub fn rule_body(rain_mm: Int, close_days: Int) -> Text {
 
 pub const bay_adoptions = "/areas/bay/adoptions"
 
-pub data Form is Json {
+pub data AdoptionBody is Json {
   classification: Text,
   rule: Text? = none,
   reason: Text = "annual review",
@@ -97,14 +109,14 @@ pub data Form is Json {
   until: Text = "2026-05-31",
 }
 
-pub const approved = Form { classification: "approved" }
+pub const approved = AdoptionBody { classification: "approved" }
 
-pub const two_days = Form { classification: "conditional", rule: "two-days" }
+pub const two_days = AdoptionBody { classification: "conditional", rule: "two-days" }
 
-pub const not_approved = Form { classification: "not_approved", reason: "sewage spill" }
+pub const not_approved = AdoptionBody { classification: "not_approved", reason: "sewage spill" }
 
-pub fn send(client: TestClient, form: Form) -> Reply {
-  client.post(bay_adoptions, json.encode(form))
+pub fn send_adoption(client: TestClient, form: AdoptionBody, area: Str = "bay") -> Reply {
+  client.post("/areas/{area}/adoptions", json.encode(form))
 }
 
 pub fn on_may(client: TestClient, day: Int) -> Reply {

@@ -5,7 +5,8 @@ import server/request_search
 import server/scenarios { Reply }
 import ./bays { set_up_bay }
 import ./helpers {
-  Form, column, hire, not_approved, pier_samples, rule_body, sample_body, usual_limits, with_server,
+  AdoptionBody, column, hire, not_approved, pier_samples, rule_body, sample_body, send_adoption,
+  send_rain, usual_limits, with_server,
 }
 
 with scenarios
@@ -97,8 +98,7 @@ fn set_up_people(name: Str) -> Customer {
   }
 
   expect officer.post("{path}/a/void", `{"reason":"thawed"}`).status() == 200
-  expect technician.post("/areas/{name}/rainfall", `{"from":"2026-04-30","mm":[30,0,0]}`).status()
-    == 204
+  expect send_rain(technician, "2026-04-30", [30, 0, 0], area: name).status() == 204
   expect technician.get("/areas/{name}/rainfall?from=2026-05-01&to=2026-05-02").status() == 200
   expect officer.put("/areas/{name}/rules/storm", rule_body(25, 2)).status() == 201
   period = "from=2026-05-01&to=2026-05-02"
@@ -108,9 +108,9 @@ fn set_up_people(name: Str) -> Customer {
     expect technician.post(path, sample_body(code, "2026-05-02", [1, 0, 0])).status() == 201
   }
 
-  conditional = Form { classification: "conditional", rule: "storm", starts: "2026-05-02" }
-  for form in [Form { ..not_approved, starts: "2026-05-02" }, conditional] {
-    expect officer.post("/areas/{name}/adoptions", json.encode(form)).status() == 201
+  conditional = AdoptionBody { classification: "conditional", rule: "storm", starts: "2026-05-02" }
+  for form in [AdoptionBody { ..not_approved, starts: "2026-05-02" }, conditional] {
+    expect send_adoption(officer, form, area: name).status() == 201
   }
 
   expect technician.get("/areas/{name}/status?on=2026-05-02").status() == 200

@@ -5,7 +5,7 @@
 import json { Json }
 import random
 import server/scenarios { Reply, TestClient }
-import ./helpers { sample_body }
+import ./helpers { Mm, may, sample_body, send_rain }
 
 pub const model_count = 120
 const first_with_retirements = 40
@@ -132,8 +132,6 @@ fn Model.add_retirements(edit self, edit rng: random.Rng) {
   }
 }
 
-pub fn date(day: Int) -> Text { "2026-05-{day.zero_pad(2)}" }
-
 pub fn upload(olga: TestClient, area: Str, model: Model) {
   expect olga.put("/areas/{area}", `{"name":"Oyster Bay"}`).status() == 201
   for station, limits in model.limits {
@@ -146,13 +144,12 @@ pub fn upload(olga: TestClient, area: Str, model: Model) {
   }
 
   for day, mm in model.rain {
-    body = json.object().put("from", date(day)).put("mm", [mm][..]).finish()
-    expect olga.post("/areas/{area}/rainfall", body).status() == 204
+    expect send_rain(olga, may(day), [Mm(mm)], area: area).status() == 204
   }
 
   for sample in model.samples {
     path = "/areas/{area}/stations/{station_codes[sample.station]}/samples"
-    body = sample_body(sample.code, date(sample.day), sample.tubes.positive)
+    body = sample_body(sample.code, may(sample.day), sample.tubes.positive)
     expect olga.post(path, body).status() == 201
     if sample.is_void {
       expect olga.post("{path}/{sample.code}/void", `{"reason":"thawed"}`).status() == 200
@@ -256,7 +253,7 @@ pub fn spans_json(marked: Set<Int>) -> Text {
   ends = marked.keys().sorted().filter(day => not marked.has(day + 1))
   spans = List.filled_by(
     starts.size,
-    at => json.object().put("from", date(starts[at])).put("to", date(ends[at])).finish(),
+    at => json.object().put("from", may(starts[at])).put("to", may(ends[at])).finish(),
   )
   "[{spans.join(",")}]"
 }
@@ -288,7 +285,7 @@ fn expect_excluded(report: Reply, path: Str, model: Model, station: Int, closed:
   for at, sample in excluded {
     listed = "{path}.excluded.{at}"
     expect report.text_at("{listed}.sample") == sample.code
-    expect report.text_at("{listed}.collected_on") == date(sample.day)
+    expect report.text_at("{listed}.collected_on") == may(sample.day)
     expect report.text_at("{listed}.result.reported") == sample.tubes.reported
     expect report.text_at("{listed}.reason") == model.reason(sample, closed)
     expect report.json_at(listed).contains(`"note":"thawed"`) == sample.is_void

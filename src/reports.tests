@@ -5,7 +5,7 @@ import ./bays {
   set_up_stormy_bay,
 }
 import ./helpers {
-  bay_rain, column, hire, pier_samples, rain_body, retire, rule_body, sample_body, usual_limits,
+  Mm, column, hire, pier_samples, retire, rule_body, sample_body, send_rain, usual_limits,
   with_server,
 }
 import ./model {
@@ -56,11 +56,11 @@ test "the longest rule needs the rain from 393 days before the period, which can
     expect olga.put("/areas/bay/rules/year", longest).status() == 201
 
     trial = "/areas/bay/rules/year/trial?{first_of_may}"
-    expect olga.post(bay_rain, rain_body("2025-04-04", List.filled(400, 0))).status() == 204
+    expect send_rain(olga, "2025-04-04", List.filled(400, some(Mm(0)))).status() == 204
     expect olga.get(trial).status() == 409
     expect olga.get(bay_report).json_at("missing_rainfall")
       == `[{"from":"2025-04-03","to":"2025-04-03"}]`
-    expect olga.post(bay_rain, rain_body("2025-04-03", [25])).status() == 204
+    expect send_rain(olga, "2025-04-03", [25]).status() == 204
     expect olga.get(trial).json_at("closed") == `[{"from":"2026-05-01","to":"2026-05-01"}]`
   })
 }

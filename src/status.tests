@@ -5,12 +5,12 @@ import ./bays {
   set_up_fresh_bay,
 }
 import ./helpers {
-  Form, approved, bay_adoptions, bay_rain, column, expect_conflict, expect_gaps, hire, not_approved,
-  on_may, pier_samples, rain_body, retire, rule_body, sample_body, send, submit_dirty_sample,
-  two_days, usual_limits, verdict, verdicts, with_server,
+  AdoptionBody, Mm, approved, bay_adoptions, column, expect_conflict, expect_gaps, hire, may,
+  not_approved, on_may, pier_samples, retire, rule_body, sample_body, send_adoption, send_rain,
+  submit_dirty_sample, two_days, usual_limits, verdict, verdicts, with_server,
 }
 import ./model {
-  Model, ModelAdoption, area_codes, date, expect_stations, model_count, number_on, random_adoptions,
+  Model, ModelAdoption, area_codes, expect_stations, model_count, number_on, random_adoptions,
   random_model, spans_json, upload,
 }
 
@@ -25,7 +25,7 @@ test "an area is closed until an adoption starts" {
       == `{"on":"2026-05-08","open":false,"reason":"not_adopted","adoption":null,"stations":[],`
         + `"retired_stations":[],"missing_rainfall":[],"earliest_reopening":null}`
 
-    adopted = send(olga, two_days)
+    adopted = send_adoption(olga, two_days)
     status = on_may(tom, 8)
     expect verdict(status) == "open" and status.json_at("adoption") == adopted.body
     expect status.int_at("stations.0.counted") == 3
@@ -42,12 +42,12 @@ test "an area is closed until an adoption starts" {
 test "a conditional area is closed until the day's rain is recorded, and after a storm" {
   with_server(() => {
     (olga, tom) = (set_up_fresh_bay(), hire("tom", :technician))
-    expect send(olga, two_days).status() == 201
+    expect send_adoption(olga, two_days).status() == 201
     waiting = on_may(tom, 9)
     expect verdict(waiting) == "rainfall_missing" and waiting.json_at("stations") == "[]"
     expect waiting.json_at("missing_rainfall") == `[{"from":"2026-05-09","to":"2026-05-09"}]`
 
-    expect tom.post(bay_rain, rain_body("2026-05-09", [0, 25, 0, 0])).status() == 204
+    expect send_rain(tom, may(9), [0, 25, 0, 0]).status() == 204
     expect verdicts(tom, [9, 10, 11, 12, 31])
       == ["open", "closed_after_rain", "closed_after_rain", "open", "rainfall_missing"]
     for day in [10, 11] {
@@ -125,7 +125,7 @@ test "a new station closes an area until it's retired, and so can a corrected re
     expect verdict(reopened) == "open"
       and column(reopened, "retired_stations", "station") == ["reef"]
 
-    expect olga.post(bay_rain, `{"from":"2026-05-03","mm":[0],"correct":true}`).status() == 204
+    expect send_rain(olga, may(3), [0], correct: true).status() == 204
     expect verdict(on_may(tom, 12)) == "fails_limits"
   })
 }
@@ -137,9 +137,9 @@ test "the earliest reopening ignores later rain, and may be after the adoption e
     expect olga.put("/areas/bay/rules/soak", soak).status() == 201
     report = olga.get("/areas/bay/classification?from=2026-05-01&to=2026-05-08")
     expect report.text_at("closure.rule") == "two-days"
-    expect send(olga, Form { ..two_days, rule: "soak", until }).status() == 201
+    expect send_adoption(olga, AdoptionBody { ..two_days, rule: "soak", until }).status() == 201
 
-    expect olga.post(bay_rain, rain_body("2026-05-09", [0, 25, 40])).status() == 204
+    expect send_rain(olga, may(9), [0, 25, 40]).status() == 204
     expect verdicts(olga, [10, 11]) == ["closed_after_rain", "closed_after_rain"]
     expect on_may(olga, 10).text_at("earliest_reopening") == "2026-05-13"
     expect on_may(olga, 11).text_at("earliest_reopening") == "2026-05-14"
@@ -150,17 +150,24 @@ test "the latest adoption to have started decides, and an older one doesn't come
   with_server(() => {
     (olga, tom) = set_up_adopted_bay()
     first = tom.get(bay_adoptions).json_at("adoptions.0")
-    spill = send(olga, Form { ..not_approved, starts: "2026-05-12", until: "2026-05-13" })
+    spill = send_adoption(olga, AdoptionBody {
+      ..not_approved,
+      starts: "2026-05-12",
+      until: "2026-05-13",
+    })
+
     expect spill.int_at("number") == 2
     expect verdicts(tom, [9, 12, 13, 14]) == ["open", "not_approved", "not_approved", "lapsed"]
     expect [9, 12, 14].map(day => on_may(tom, day).int_at("adoption.number")) == [1, 2, 2]
 
-    again = send(olga, Form { ..two_days, starts: "2026-05-12" })
+    again = send_adoption(olga, AdoptionBody { ..two_days, starts: "2026-05-12" })
     expect again.int_at("number") == 3 and verdict(on_may(tom, 12)) == "open"
     expect tom.get(bay_adoptions).json_at("adoptions") == "[{first},{spill.body},{again.body}]"
 
     // This starts before the others do, and takes over their days too.
-    expect send(olga, Form { ..not_approved, starts: "2026-05-02" }).int_at("number") == 4
+    expect send_adoption(olga, AdoptionBody { ..not_approved, starts: "2026-05-02" })
+        .int_at("number")
+      == 4
     expect verdicts(tom, [1, 2, 12]) == ["not_adopted", "not_approved", "not_approved"]
   })
 }
@@ -174,8 +181,8 @@ test "an approved area needs no readings, and a late result closes it" {
         == 201
     }
 
-    expect send(olga, two_days).status() == 409
-    adopted = send(olga, approved)
+    expect send_adoption(olga, two_days).status() == 409
+    adopted = send_adoption(olga, approved)
     expect adopted.status() == 201 and adopted.int_at("number") == 1
     expect verdicts(olga, [20, 31]) == ["open", "open"]
     expect submit_dirty_sample(olga, "2026-05-04").status() == 201
@@ -204,7 +211,7 @@ test "a lost reading closes an area for longer under a rule that adds up several
   with_server(() => {
     (olga, tom) = set_up_bay_with_gap()
     expect olga.put("/areas/bay/rules/soak", soak).status() == 201
-    expect send(olga, Form { ..two_days, rule: "soak" }).status() == 201
+    expect send_adoption(olga, AdoptionBody { ..two_days, rule: "soak" }).status() == 201
     expect verdicts(tom, [11, 12]) == ["rainfall_missing", "open"]
   })
 }
@@ -212,7 +219,7 @@ test "a lost reading closes an area for longer under a rule that adds up several
 test "past a gap, a storm closes an area as usual" {
   with_server(() => {
     (_, tom) = set_up_adopted_bay_with_gap()
-    expect tom.post(bay_rain, rain_body("2026-05-15", [25, 0, 0])).status() == 204
+    expect send_rain(tom, may(15), [25, 0, 0]).status() == 204
     expect verdicts(tom, [15, 16, 17]) == ["closed_after_rain", "closed_after_rain", "open"]
     for day in [15, 16] {
       expect on_may(tom, day).text_at("earliest_reopening") == "2026-05-17"
@@ -225,7 +232,7 @@ test "past a gap, a storm closes an area as usual" {
 test "an area reopens after a second, longer gap, and shows both while it's conditional" {
   with_server(() => {
     (olga, tom) = set_up_adopted_bay_with_gap()
-    expect tom.post(bay_rain, rain_body("2026-05-18", [0, 0])).status() == 204
+    expect send_rain(tom, may(18), [0, 0]).status() == 204
     expect verdicts(tom, [18, 19]) == ["rainfall_missing", "open"]
     expect_gaps(
       tom,
@@ -235,7 +242,7 @@ test "an area reopens after a second, longer gap, and shows both while it's cond
 
     lapsed = tom.get("/areas/bay/status?on=2026-06-01")
     expect verdict(lapsed) == "lapsed" and lapsed.json_at("missing_rainfall") == "[]"
-    expect send(olga, not_approved).status() == 201
+    expect send_adoption(olga, not_approved).status() == 201
     expect_gaps(tom, [19], "[]")
   })
 }
@@ -256,7 +263,7 @@ test "past a gap, a dirty sample closes an area as usual" {
 test "a reading that turns up late is used like any other" {
   with_server(() => {
     (_, tom) = set_up_adopted_bay_with_gap()
-    expect tom.post(bay_rain, rain_body("2026-05-09", [30])).status() == 204
+    expect send_rain(tom, may(9), [30]).status() == 204
     expect verdicts(tom, [10, 11]) == ["closed_after_rain", "open"]
     expect on_may(tom, 10).text_at("earliest_reopening") == "2026-05-11"
     expect_gaps(tom, [10, 11], "[]")
@@ -264,16 +271,19 @@ test "a reading that turns up late is used like any other" {
 }
 
 test "a gap doesn't excuse a dirty sample, unless its reading turns out to be a storm" {
-  (mm, expected) = each((0, "fails_limits"), (30, "open"))
+  (mm, expected) = each((Mm(0), "fails_limits"), (Mm(30), "open"))
   with_server(() => {
     (olga, tom) = set_up_adopted_bay_with_gap()
     expect submit_dirty_sample(tom, "2026-05-10").status() == 201
     status = on_may(tom, 11)
     expect verdict(status) == "fails_limits" and status.int_at("stations.0.counted") == 4
     expect status.json_at("stations.0.failures") == `["too_many_high"]`
-    expect_conflict(send(olga, Form { ..two_days, starts: "2026-05-11" }), "fails_limits")
+    expect_conflict(
+      send_adoption(olga, AdoptionBody { ..two_days, starts: "2026-05-11" }),
+      "fails_limits",
+    )
 
-    expect tom.post(bay_rain, rain_body("2026-05-09", [mm])).status() == 204
+    expect send_rain(tom, may(9), [mm]).status() == 204
     expect verdict(on_may(tom, 11)) == expected
   })
 }
@@ -281,7 +291,7 @@ test "a gap doesn't excuse a dirty sample, unless its reading turns out to be a 
 test "a recorded storm excuses a dirty sample, even beside a gap" {
   with_server(() => {
     (olga, tom) = set_up_adopted_bay_with_gap()
-    expect olga.post(bay_rain, `{"from":"2026-05-10","mm":[25],"correct":true}`).status() == 204
+    expect send_rain(olga, may(10), [25], correct: true).status() == 204
     expect submit_dirty_sample(tom, "2026-05-10").status() == 201
     expect verdicts(tom, [10, 11, 12]) == ["rainfall_missing", "closed_after_rain", "open"]
     expect column(on_may(tom, 12), "stations.0.excluded", "reason")
@@ -302,7 +312,10 @@ test "a gap isn't taken for a dry day, to give a station its last sample" {
     expect needed.json_at("stations.0.failures") == `["too_few_samples"]`
     expect column(needed, "stations.0.excluded", "reason")
       == ["closed_after_rain", "voided", "rainfall_missing"]
-    expect_conflict(send(olga, Form { ..two_days, starts: "2026-05-11" }), "fails_limits")
+    expect_conflict(
+      send_adoption(olga, AdoptionBody { ..two_days, starts: "2026-05-11" }),
+      "fails_limits",
+    )
 
     expect tom.post(pier_samples, sample_body("s11", "2026-05-11", [0, 0, 0])).status() == 201
     expect verdict(on_may(tom, 11)) == "open"
@@ -317,26 +330,25 @@ fn try_adoptions(
   tried: [ModelAdoption],
 ) -> List<ModelAdoption> {
   for done, adoption in tried {
-    form = Form {
+    form = AdoptionBody {
       classification: adoption.classification,
       rule: adoption.rule.map(at => model.rules[at].0),
-      from: date(adoption.from),
-      starts: date(adoption.starts),
-      until: date(adoption.until),
+      from: may(adoption.from),
+      starts: may(adoption.starts),
+      until: may(adoption.until),
     }
 
     is_adopted = model.adopted(tried[..done + 1]).size > model.adopted(tried[..done]).size
-    expect olga.post("/areas/{area}/adoptions", json.encode(form)).status()
-      == if is_adopted { 201 } else { 409 }
+    expect send_adoption(olga, form, area).status() == if is_adopted { 201 } else { 409 }
   }
 
   model.adopted(tried)
 }
 
 fn expect_status(olga: TestClient, area: Str, model: Model, adopted: [ModelAdoption], day: Int) {
-  status = olga.get("/areas/{area}/status?on={date(day)}")
+  status = olga.get("/areas/{area}/status?on={may(day)}")
   expected = model.verdict(adopted, day)
-  expect status.text_at("on") == date(day) and verdict(status) == expected
+  expect status.text_at("on") == may(day) and verdict(status) == expected
   if ["not_adopted", "lapsed", "not_approved"].has(expected) {
     expect status.json_at("missing_rainfall") == "[]"
   }
@@ -358,7 +370,7 @@ fn expect_status(olga: TestClient, area: Str, model: Model, adopted: [ModelAdopt
   expect status.json_at("missing_rainfall") == spans_json(judged.missing_rain())
   if judged.closed_by_its_rule() is some(closed) { expect_stations(status, area, judged, closed) }
   if expected == "closed_after_rain" {
-    expect status.text_at("earliest_reopening") == date(judged.earliest_reopening())
+    expect status.text_at("earliest_reopening") == may(judged.earliest_reopening())
   }
 }
 
