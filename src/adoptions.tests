@@ -280,7 +280,7 @@ test "when a rule is loosened as it's adopted, the terms that fail are never sav
   })
 }
 
-fn send_with_key(client: TestClient, i: Int) -> Reply {
+fn send_adoption_with_key(client: TestClient, i: Int) -> Reply {
   send_adoption(client.with_header("idempotency-key", "key-{i}"), AdoptionBody {
     ..two_days,
     reason: "reason {i}",
@@ -290,7 +290,7 @@ fn send_with_key(client: TestClient, i: Int) -> Reply {
 test "whatever fails, an acknowledged adoption is kept and a retry doesn't save it twice" {
   with_server(() => {
     olga = set_up_fresh_bay()
-    replies = simulate(() => tasks.map_index(2, i => send_with_key(olga, i)))
+    replies = simulate(() => tasks.map_index(2, i => send_adoption_with_key(olga, i)))
     for reply in replies {
       if reply.end is :status(201) {
         expect olga.get(bay_adoptions).json_at("adoptions.{reply.int_at("number") - 1}")
@@ -298,7 +298,9 @@ test "whatever fails, an acknowledged adoption is kept and a retry doesn't save 
       }
     }
 
-    expect tasks.map_index(2, i => send_with_key(olga, i)).all(reply => reply.status() == 201)
+    expect tasks
+      .map_index(2, i => send_adoption_with_key(olga, i))
+      .all(reply => reply.status() == 201)
     expect column(olga.get(bay_adoptions), "adoptions", "reason").sorted()
       == ["reason 0", "reason 1"]
   })

@@ -1,7 +1,9 @@
 // Scenes of entering areas and stations, and of removing or retiring a station.
 import server/scenarios { anonymous, kill, start }
 import ./bays { add_mistyped_station, set_up_bay }
-import ./helpers { hire, pier_samples, race, retire, sample_body, usual_limits, with_server }
+import ./helpers {
+  hire, may, pier_samples, race, retire, send_sample, usual_limits, void_sample, with_server,
+}
 
 with scenarios
 
@@ -55,7 +57,7 @@ test "when a station is removed as its first sample arrives, just one of those h
     statuses = race(i => if i == 0 {
       olga.delete("/areas/bay/stations/pier")
     } else {
-      tom.post(pier_samples, sample_body("a", "2026-05-01", [5, 5, 5]))
+      send_sample(tom, "a", may(1), [5, 5, 5])
     })
 
     is_kept = olga.get("{pier_samples}/a").status() == 200
@@ -102,8 +104,8 @@ test "a retired station takes samples, has them voided and is removed like any o
     expect olga.put("/areas/bay/stations/pier", usual_limits).status() == 201
 
     expect retire(olga, "pier", "demolished").status() == 200
-    expect tom.post(pier_samples, sample_body("a", "2026-05-01", [5, 2, 0])).status() == 201
-    expect olga.post("{pier_samples}/a/void", `{"reason":"thawed"}`).status() == 200
+    expect send_sample(tom, "a", may(1), [5, 2, 0]).status() == 201
+    expect void_sample(olga, "a", "thawed").status() == 200
     expect olga.delete("/areas/bay/stations/pier").status() == 409
   })
 }

@@ -1,8 +1,7 @@
 // The areas that scenes start from. Dates are in 2026.
 import server/scenarios { TestClient }
 import ./helpers {
-  hire, may, pier_samples, rule_body, sample_body, send_adoption, send_rain, submit_dirty_sample,
-  two_days, usual_limits,
+  hire, may, rule_body, send_adoption, send_rain, send_sample, two_days, usual_limits, void_sample,
 }
 
 // Sets up the area "bay" with the station "pier", and returns the officer who did.
@@ -18,8 +17,7 @@ pub fn set_up_stormy_bay() -> TestClient {
   olga = set_up_bay()
   expect send_rain(olga, "2026-04-29", [0, 0, 0, 0, 30, 0, 0, 0, 0, 0]).status() == 204
   for (day, positive) in [(1, [0, 0, 0]), (4, [5, 5, 5]), (7, [1, 0, 0]), (8, [2, 0, 0])] {
-    expect olga.post(pier_samples, sample_body("s{day}", "2026-05-0{day}", positive)).status()
-      == 201
+    expect send_sample(olga, "s{day}", may(day), positive).status() == 201
   }
 
   olga
@@ -40,8 +38,7 @@ pub fn set_up_clean_bay() -> TestClient {
   olga = set_up_empty_bay()
   expect olga.put("/areas/bay/stations/pier", usual_limits).status() == 201
   for day in [1, 7, 8] {
-    expect olga.post(pier_samples, sample_body("s{day}", "2026-05-0{day}", [0, 0, 0])).status()
-      == 201
+    expect send_sample(olga, "s{day}", may(day), [0, 0, 0]).status() == 201
   }
 
   olga
@@ -50,7 +47,7 @@ pub fn set_up_clean_bay() -> TestClient {
 // The bay passes only under "two-days", which excludes its dirty sample of May 4th.
 pub fn set_up_fresh_bay() -> TestClient {
   olga = set_up_clean_bay()
-  expect submit_dirty_sample(olga, "2026-05-04").status() == 201
+  expect send_sample(olga, "s4", may(4), [5, 5, 5]).status() == 201
   olga
 }
 
@@ -77,11 +74,9 @@ pub fn set_up_adopted_bay_with_gap() -> (TestClient, TestClient) {
 
 pub const only_the_ninth = `[{"from":"2026-05-09","to":"2026-05-09"}]`
 
-pub const peir_samples = "/areas/bay/stations/peir/samples"
-
 // Enters the station "peir" by mistake, with one sample that's then voided.
 pub fn add_mistyped_station(olga: TestClient) {
   expect olga.put("/areas/bay/stations/peir", usual_limits).status() == 201
-  expect olga.post(peir_samples, sample_body("x", "2026-05-02", [1, 0, 0])).status() == 201
-  expect olga.post("{peir_samples}/x/void", `{"reason":"wrong station"}`).status() == 200
+  expect send_sample(olga, "x", may(2), [1, 0, 0], station: "peir").status() == 201
+  expect void_sample(olga, "x", "wrong station", station: "peir").status() == 200
 }

@@ -1,6 +1,6 @@
 import server/scenarios { wait }
 import ./bays { set_up_bay }
-import ./helpers { pier_samples, sample_body, send_rain, with_server }
+import ./helpers { send_rain, send_sample, with_server }
 
 with scenarios
 
@@ -10,8 +10,7 @@ test "a day can be used from when it begins anywhere, which is 10:00 UTC the day
     olga = set_up_bay()
     for (pause, statuses) in [(55m, [400, 400]), (5m, [201, 204])] {
       wait(pause)
-      expect olga.post(pier_samples, sample_body("a", "2027-03-02", [1, 0, 0])).status()
-        == statuses[0]
+      expect send_sample(olga, "a", "2027-03-02", [1, 0, 0]).status() == statuses[0]
       expect send_rain(olga, "2027-03-02", [1]).status() == statuses[1]
     }
   })

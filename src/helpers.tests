@@ -54,13 +54,15 @@ pub fn may(day: Int) -> Text { "2026-05-{day.zero_pad(2)}" }
 pub const usual_limits =
   `{"min_samples":3,"max_geometric_mean":14,"high_above":43,"max_high_percent":10}`
 
-pub fn retire(client: TestClient, station: Str, reason: Str) -> Reply {
-  client.post("/areas/bay/stations/{station}/retire", json.object().put("reason", reason).finish())
+fn reason_body(reason: Str) -> Text { json.object().put("reason", reason).finish() }
+
+pub fn retire(client: TestClient, station: Str, reason: Str, area: Str = "bay") -> Reply {
+  client.post("/areas/{area}/stations/{station}/retire", reason_body(reason))
 }
 
 pub const pier_samples = "/areas/bay/stations/pier/samples"
 
-// A five-tube test at 10, 1 and 0.1 mL.
+// A five-tube test at 10, 1 and 0.1 mL. 0-0-0 is <1.8, and 5-5-5 is >1600.
 pub fn sample_body(code: Str, day: Str, positive: [Int; 3]) -> Text {
   dilutions = [
     Dilution { ml: 10, tubes: 5, positive: positive[0] },
@@ -75,8 +77,25 @@ pub fn sample_body(code: Str, day: Str, positive: [Int; 3]) -> Text {
     .finish()
 }
 
-pub fn submit_dirty_sample(client: TestClient, day: Str) -> Reply {
-  client.post(pier_samples, sample_body("dirty-{day}", day, [5, 5, 5]))
+pub fn send_sample(
+  client: TestClient,
+  code: Str,
+  day: Str,
+  positive: [Int; 3],
+  station: Str = "pier",
+  area: Str = "bay",
+) -> Reply {
+  client.post("/areas/{area}/stations/{station}/samples", sample_body(code, day, positive))
+}
+
+pub fn void_sample(
+  client: TestClient,
+  code: Str,
+  reason: Str,
+  station: Str = "pier",
+  area: Str = "bay",
+) -> Reply {
+  client.post("/areas/{area}/stations/{station}/samples/{code}/void", reason_body(reason))
 }
 
 // This isn't the server's Depth, so that a test can send a depth that's impossible.

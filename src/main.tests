@@ -5,8 +5,8 @@ import server/request_search
 import server/scenarios { Reply }
 import ./bays { set_up_bay }
 import ./helpers {
-  AdoptionBody, column, hire, not_approved, pier_samples, rule_body, sample_body, send_adoption,
-  send_rain, usual_limits, with_server,
+  AdoptionBody, column, hire, may, not_approved, retire, rule_body, send_adoption, send_rain,
+  send_sample, usual_limits, void_sample, with_server,
 }
 
 with scenarios
@@ -25,7 +25,7 @@ test "a new code that isn't allowed gets 400, and is told what a code may be" {
     expect_bad_code(olga.put("/areas/bay/stations/Pier", usual_limits), "station")
     expect_bad_code(olga.put("/areas/bay/stations/.pier", usual_limits), "station")
     expect_bad_code(olga.put("/areas/bay/rules/R1", rule_body(25, 2)), "rule")
-    expect_bad_code(olga.post(pier_samples, sample_body("A", "2026-05-01", [0, 0, 0])), "sample")
+    expect_bad_code(send_sample(olga, "A", may(1), [0, 0, 0]), "sample")
     expect column(olga.get("/areas"), "areas", "area") == ["bay"]
     expect column(olga.get("/areas/bay/stations"), "stations", "station") == ["pier"]
     expect olga.get("/areas/bay/rules").int_at("rules.size") == 0
@@ -90,14 +90,12 @@ fn set_up_people(name: Str) -> Customer {
   expect officer.put("/areas/{name}/stations/reef", usual_limits).status() == 201
   expect officer.delete("/areas/{name}/stations/reef").status() == 204
   expect officer.put("/areas/{name}/stations/creek", usual_limits).status() == 201
-  expect officer.post("/areas/{name}/stations/creek/retire", `{"reason":"silted up"}`).status()
-    == 200
-  path = "/areas/{name}/stations/pier/samples"
+  expect retire(officer, "creek", "silted up", area: name).status() == 200
   for code in ["a", "b"] {
-    expect technician.post(path, sample_body(code, "2026-05-01", [1, 0, 0])).status() == 201
+    expect send_sample(technician, code, may(1), [1, 0, 0], area: name).status() == 201
   }
 
-  expect officer.post("{path}/a/void", `{"reason":"thawed"}`).status() == 200
+  expect void_sample(officer, "a", "thawed", area: name).status() == 200
   expect send_rain(technician, "2026-04-30", [30, 0, 0], area: name).status() == 204
   expect technician.get("/areas/{name}/rainfall?from=2026-05-01&to=2026-05-02").status() == 200
   expect officer.put("/areas/{name}/rules/storm", rule_body(25, 2)).status() == 201
@@ -105,7 +103,7 @@ fn set_up_people(name: Str) -> Customer {
   expect technician.get("/areas/{name}/classification?{period}").status() == 200
   expect technician.get("/areas/{name}/rules/storm/trial?{period}").status() == 200
   for code in ["c", "d", "e"] {
-    expect technician.post(path, sample_body(code, "2026-05-02", [1, 0, 0])).status() == 201
+    expect send_sample(technician, code, may(2), [1, 0, 0], area: name).status() == 201
   }
 
   conditional = AdoptionBody { classification: "conditional", rule: "storm", starts: "2026-05-02" }

@@ -5,7 +5,7 @@
 import json { Json }
 import random
 import server/scenarios { Reply, TestClient }
-import ./helpers { Mm, may, sample_body, send_rain }
+import ./helpers { Mm, may, retire, send_rain, send_sample, void_sample }
 
 pub const model_count = 120
 const first_with_retirements = 40
@@ -135,11 +135,10 @@ fn Model.add_retirements(edit self, edit rng: random.Rng) {
 pub fn upload(olga: TestClient, area: Str, model: Model) {
   expect olga.put("/areas/{area}", `{"name":"Oyster Bay"}`).status() == 201
   for station, limits in model.limits {
-    path = "/areas/{area}/stations/{station_codes[station]}"
-    expect olga.put(path, json.encode(limits)).status() == 201
+    code = station_codes[station]
+    expect olga.put("/areas/{area}/stations/{code}", json.encode(limits)).status() == 201
     if model.retired.has(station) {
-      body = json.object().put("reason", "gave up {area} {station}").finish()
-      expect olga.post("{path}/retire", body).status() == 200
+      expect retire(olga, code, "gave up {area} {station}", area).status() == 200
     }
   }
 
@@ -148,11 +147,10 @@ pub fn upload(olga: TestClient, area: Str, model: Model) {
   }
 
   for sample in model.samples {
-    path = "/areas/{area}/stations/{station_codes[sample.station]}/samples"
-    body = sample_body(sample.code, may(sample.day), sample.tubes.positive)
-    expect olga.post(path, body).status() == 201
+    (station, day) = (station_codes[sample.station], may(sample.day))
+    expect send_sample(olga, sample.code, day, sample.tubes.positive, station, area).status() == 201
     if sample.is_void {
-      expect olga.post("{path}/{sample.code}/void", `{"reason":"thawed"}`).status() == 200
+      expect void_sample(olga, sample.code, "thawed", station, area).status() == 200
     }
   }
 

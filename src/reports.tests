@@ -1,12 +1,11 @@
 // Scenes of classifying an area and trying a rule. Dates are in 2026.
 import server/scenarios { TestClient }
 import ./bays {
-  add_mistyped_station, peir_samples, set_up_bay, set_up_clean_bay, set_up_empty_bay,
-  set_up_stormy_bay,
+  add_mistyped_station, set_up_bay, set_up_clean_bay, set_up_empty_bay, set_up_stormy_bay,
 }
 import ./helpers {
-  Mm, column, hire, pier_samples, retire, rule_body, sample_body, send_rain, usual_limits,
-  with_server,
+  Mm, column, hire, may, pier_samples, retire, rule_body, send_rain, send_sample, usual_limits,
+  void_sample, with_server,
 }
 import ./model {
   Model, area_codes, expect_stations, model_count, random_model, spans_json, station_codes, upload,
@@ -68,7 +67,7 @@ test "the longest rule needs the rain from 393 days before the period, which can
 test "a voided sample is listed with the officer's words, and a new station withdraws approval" {
   with_server(() => {
     olga = set_up_stormy_bay()
-    expect olga.post("{pier_samples}/s4/void", `{"reason":"thawed"}`).status() == 200
+    expect void_sample(olga, "s4", "thawed").status() == 200
     report = olga.get(bay_report)
     expect report.text_at("classification") == "approved" and report.json_at("closure") == "null"
     expect report.text_at("stations.0.excluded.0.reason") == "voided"
@@ -86,7 +85,7 @@ test "a sample whose tubes all turned positive doesn't get a failing area approv
   with_server(() => {
     olga = set_up_bay()
     for i in 0..9 {
-      reply = olga.post(pier_samples, sample_body("s{i}", "2026-05-01", [4, 1, 0]))
+      reply = send_sample(olga, "s{i}", may(1), [4, 1, 0])
       expect reply.text_at("result.reported") == "17"
     }
 
@@ -107,7 +106,7 @@ test "samples from one day each count, and nine of 7.8 outweigh one of >1600" {
     olga = set_up_bay()
     for i in 0..10 {
       positive = if i == 0 { [5, 5, 5] } else { [3, 0, 0] }
-      reply = olga.post(pier_samples, sample_body("s{i}", "2026-05-01", positive))
+      reply = send_sample(olga, "s{i}", may(1), positive)
       expect reply.text_at("result.reported") == if i == 0 { ">1600" } else { "7.8" }
     }
 
@@ -120,7 +119,7 @@ test "samples from one day each count, and nine of 7.8 outweigh one of >1600" {
 test "an unlikely pattern of tubes gets its estimate, and a closure's first day excludes it" {
   with_server(() => {
     olga = set_up_clean_bay()
-    reply = olga.post(pier_samples, sample_body("a", "2026-05-03", [0, 5, 5]))
+    reply = send_sample(olga, "a", may(3), [0, 5, 5])
     expect reply.text_at("result.reported") == "19"
     expect column(olga.get(two_days_trial), "stations.0.excluded", "reason")
       == ["closed_after_rain"]
@@ -130,7 +129,7 @@ test "an unlikely pattern of tubes gets its estimate, and a closure's first day 
 test "an area isn't approved on another area's stations, or on another period's samples" {
   with_server(() => {
     olga = set_up_stormy_bay()
-    expect olga.post("{pier_samples}/s4/void", `{"reason":"thawed"}`).status() == 200
+    expect void_sample(olga, "s4", "thawed").status() == 200
     expect olga.get("/areas/ba/classification?{first_of_may}").status() == 404
     expect olga.put("/areas/ba", `{"name":"Empty Bay"}`).status() == 201
     expect olga.get("/areas/ba/classification?{first_of_may}").text_at("classification")
@@ -145,9 +144,8 @@ test "an area isn't approved on another area's stations, or on another period's 
 
 // Adds a retired station whose one sample is above the range.
 fn add_dirty_retired_station(olga: TestClient, station: Str, day: Str) {
-  path = "/areas/bay/stations/{station}"
-  expect olga.put(path, usual_limits).status() == 201
-  expect olga.post("{path}/samples", sample_body("a", day, [5, 5, 5])).status() == 201
+  expect olga.put("/areas/bay/stations/{station}", usual_limits).status() == 201
+  expect send_sample(olga, "a", day, [5, 5, 5], station).status() == 201
   expect retire(olga, station, "no longer visited").status() == 200
 }
 
@@ -172,7 +170,7 @@ test "retiring a station that was entered by mistake lets its area qualify, unti
     expect report.text_at("retired_stations.0.excluded.0.note") == "wrong station"
     expect report.json_at("retired_stations.0.excluded") == blocked.json_at("stations.0.excluded")
 
-    expect tom.post(peir_samples, sample_body("y", "2026-05-06", [5, 5, 5])).status() == 201
+    expect send_sample(tom, "y", may(6), [5, 5, 5], station: "peir").status() == 201
     later = olga.get(bay_report)
     expect later.text_at("classification") == "not_approved"
     expect later.json_at("retired_stations") == "[]"
@@ -224,7 +222,7 @@ test "a station that's left out is listed in the classification, its closure and
     olga = set_up_clean_bay()
     add_mistyped_station(olga)
     expect retire(olga, "peir", "typing mistake").status() == 200
-    expect olga.post(pier_samples, sample_body("s4", "2026-05-04", [5, 5, 5])).status() == 201
+    expect send_sample(olga, "s4", may(4), [5, 5, 5]).status() == 201
     report = olga.get(bay_report)
     expect report.text_at("classification") == "conditional"
     expect report.text_at("closure.rule") == "two-days"

@@ -2,7 +2,9 @@
 import tasks
 import server/scenarios { Reply, TestClient, kill, start }
 import ./bays { set_up_bay }
-import ./helpers { hire, pier_samples, race, sample_body, with_server }
+import ./helpers {
+  hire, may, pier_samples, race, sample_body, send_sample, void_sample, with_server,
+}
 
 with scenarios
 
@@ -10,10 +12,10 @@ test "a result keeps its mark, even after a crash" {
   with_server(() => {
     _ = set_up_bay()
     tom = hire("tom", :technician)
-    reply = tom.post(pier_samples, sample_body("a", "2026-05-01", [5, 2, 0]))
+    reply = send_sample(tom, "a", may(1), [5, 2, 0])
     expect reply.status() == 201 and reply.text_at("result.reported") == "49"
-    expect tom.post(pier_samples, sample_body("b", "2026-05-02", [0, 0, 0])).status() == 201
-    expect tom.post(pier_samples, sample_body("c", "2026-05-03", [5, 5, 5])).status() == 201
+    expect send_sample(tom, "b", may(2), [0, 0, 0]).status() == 201
+    expect send_sample(tom, "c", may(3), [5, 5, 5]).status() == 201
 
     kill()
     start([])
@@ -84,28 +86,28 @@ test "when two technicians submit the same sample at once, it's counted once" {
   with_server(() => {
     olga = set_up_bay()
     technicians = [hire("tom", :technician), hire("tess", :technician)]
-    body = sample_body("a", "2026-05-01", [1, 0, 0])
-    statuses = race(i => technicians[i].post(pier_samples, body))
+    statuses = race(i => send_sample(technicians[i], "a", may(1), [1, 0, 0]))
     expect statuses.sorted() == [201, 409]
     expect olga.get(pier_samples).int_at("samples.size") == 1
   })
 }
 
-fn submit_with_key(client: TestClient, i: Int) -> Reply {
-  body = sample_body("s{i}", "2026-05-01", [1, 0, 0])
-  client.with_header("idempotency-key", "key-{i}").post(pier_samples, body)
+fn send_sample_with_key(client: TestClient, i: Int) -> Reply {
+  send_sample(client.with_header("idempotency-key", "key-{i}"), "s{i}", may(1), [1, 0, 0])
 }
 
 // Each run has a different fault: a crash, a power loss, a full disk or a failed sync.
 test "whatever fails, an acknowledged sample is kept and a retry doesn't save it twice" {
   with_server(() => {
     olga = set_up_bay()
-    replies = simulate(() => tasks.map_index(3, i => submit_with_key(olga, i)))
+    replies = simulate(() => tasks.map_index(3, i => send_sample_with_key(olga, i)))
     for i, reply in replies {
       if reply.end is :status(201) { expect olga.get("{pier_samples}/s{i}").status() == 200 }
     }
 
-    expect tasks.map_index(3, i => submit_with_key(olga, i)).all(reply => reply.status() == 201)
+    expect tasks
+      .map_index(3, i => send_sample_with_key(olga, i))
+      .all(reply => reply.status() == 201)
     expect olga.get(pier_samples).int_at("samples.size") == 3
   })
 }
@@ -113,14 +115,13 @@ test "whatever fails, an acknowledged sample is kept and a retry doesn't save it
 test "an officer voids a sample once, and it stays on record" {
   with_server(() => {
     (olga, tom) = (set_up_bay(), hire("tom", :technician))
-    expect tom.post(pier_samples, sample_body("a", "2026-05-01", [5, 2, 0])).status() == 201
-    void = "{pier_samples}/a/void"
-    expect tom.post(void, `{"reason":"thawed"}`).status() == 403
-    expect olga.post(void, `{"reason":" "}`).status() == 400
-    expect olga.post(void, `{"reason":"thawed"}`).text_at("voided.by") == "olga"
-    expect olga.post(void, `{"reason":"late"}`).status() == 409
+    expect send_sample(tom, "a", may(1), [5, 2, 0]).status() == 201
+    expect void_sample(tom, "a", "thawed").status() == 403
+    expect void_sample(olga, "a", " ").status() == 400
+    expect void_sample(olga, "a", "thawed").text_at("voided.by") == "olga"
+    expect void_sample(olga, "a", "late").status() == 409
     expect olga.delete("/areas/bay/stations/pier").status() == 409
-    expect tom.post(pier_samples, sample_body("a", "2026-05-01", [0, 0, 0])).status() == 409
+    expect send_sample(tom, "a", may(1), [0, 0, 0]).status() == 409
     expect tom.get("{pier_samples}/a").text_at("voided.reason") == "thawed"
   })
 }
@@ -128,14 +129,13 @@ test "an officer voids a sample once, and it stays on record" {
 test "a sample can't be voided with a reason that nobody could read" {
   with_server(() => {
     olga = set_up_bay()
-    expect olga.post(pier_samples, sample_body("a", "2026-05-01", [5, 5, 5])).status() == 201
-    void = "{pier_samples}/a/void"
-    for reason in [`\u0000`, `\u200e`, `\u3164 \u00ad`, `\u001b[8mthawed`] {
-      expect olga.post(void, `{"reason":"` + reason + `"}`).status() == 400
+    expect send_sample(olga, "a", may(1), [5, 5, 5]).status() == 201
+    for reason in ["\u{0}", "\u{200e}", "\u{3164} \u{ad}", "\u{1b}[8mthawed"] {
+      expect void_sample(olga, "a", reason).status() == 400
     }
 
     // Line breaks and tabs are fine, and so is a joiner inside a word.
-    reply = olga.post(void, `{"reason":"dégelé:\r\n\t12\u00a0°C, یخ\u200cزده"}`)
+    reply = void_sample(olga, "a", "dégelé:\r\n\t12\u{a0}°C, یخ\u{200c}زده")
     expect reply.status() == 200
   })
 }
@@ -143,13 +143,8 @@ test "a sample can't be voided with a reason that nobody could read" {
 test "when two officers void a sample at once, it keeps the reason that was accepted" {
   with_server(() => {
     officers = [set_up_bay(), hire("otto", :officer)]
-    expect officers[0].post(pier_samples, sample_body("a", "2026-05-01", [1, 0, 0])).status() == 201
-    statuses = race(
-      i => officers[i].post(
-        "{pier_samples}/a/void",
-        json.object().put("reason", "reason {i}").finish(),
-      )
-    )
+    expect send_sample(officers[0], "a", may(1), [1, 0, 0]).status() == 201
+    statuses = race(i => void_sample(officers[i], "a", "reason {i}"))
     expect statuses.sorted() == [200, 409]
     kept = officers[0].get("{pier_samples}/a").text_at("voided.reason")
     expect kept == if statuses[0] == 200 { "reason 0" } else { "reason 1" }

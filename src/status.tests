@@ -6,8 +6,8 @@ import ./bays {
 }
 import ./helpers {
   AdoptionBody, Mm, approved, bay_adoptions, column, expect_conflict, expect_gaps, hire, may,
-  not_approved, on_may, pier_samples, retire, rule_body, sample_body, send_adoption, send_rain,
-  submit_dirty_sample, two_days, usual_limits, verdict, verdicts, with_server,
+  not_approved, on_may, retire, rule_body, send_adoption, send_rain, send_sample, two_days,
+  usual_limits, verdict, verdicts, void_sample, with_server,
 }
 import ./model {
   Model, ModelAdoption, area_codes, expect_stations, model_count, number_on, random_adoptions,
@@ -94,7 +94,7 @@ test "the adopted terms still close an area once their rule is changed or delete
 test "a dirty sample closes an area from its day on, until it's voided" {
   with_server(() => {
     (olga, tom) = set_up_adopted_bay()
-    expect submit_dirty_sample(tom, "2026-05-09").status() == 201
+    expect send_sample(tom, "s9", may(9), [5, 5, 5]).status() == 201
     for day in [9, 10, 12] {
       status = on_may(tom, day)
       expect verdict(status) == "fails_limits"
@@ -104,10 +104,10 @@ test "a dirty sample closes an area from its day on, until it's voided" {
 
     earlier = on_may(tom, 8)
     expect verdict(earlier) == "open"
-    expect earlier.text_at("stations.0.excluded.1.sample") == "dirty-2026-05-09"
+    expect earlier.text_at("stations.0.excluded.1.sample") == "s9"
     expect earlier.text_at("stations.0.excluded.1.reason") == "outside_period"
 
-    expect olga.post("{pier_samples}/dirty-2026-05-09/void", `{"reason":"thawed"}`).status() == 200
+    expect void_sample(olga, "s9", "thawed").status() == 200
     expect verdict(on_may(tom, 12)) == "open"
   })
 }
@@ -177,15 +177,14 @@ test "an approved area needs no readings, and a late result closes it" {
     olga = set_up_bay()
     expect olga.put("/areas/bay/rules/two-days", rule_body(25, 2)).status() == 201
     for day in [1, 7, 8] {
-      expect olga.post(pier_samples, sample_body("s{day}", "2026-05-0{day}", [0, 0, 0])).status()
-        == 201
+      expect send_sample(olga, "s{day}", may(day), [0, 0, 0]).status() == 201
     }
 
     expect send_adoption(olga, two_days).status() == 409
     adopted = send_adoption(olga, approved)
     expect adopted.status() == 201 and adopted.int_at("number") == 1
     expect verdicts(olga, [20, 31]) == ["open", "open"]
-    expect submit_dirty_sample(olga, "2026-05-04").status() == 201
+    expect send_sample(olga, "s4", may(4), [5, 5, 5]).status() == 201
     expect verdict(on_may(olga, 20)) == "fails_limits"
   })
 }
@@ -250,7 +249,7 @@ test "an area reopens after a second, longer gap, and shows both while it's cond
 test "past a gap, a dirty sample closes an area as usual" {
   with_server(() => {
     (_, tom) = set_up_adopted_bay_with_gap()
-    expect submit_dirty_sample(tom, "2026-05-13").status() == 201
+    expect send_sample(tom, "s13", may(13), [5, 5, 5]).status() == 201
     expect verdicts(tom, [12, 13, 14]) == ["open", "fails_limits", "fails_limits"]
     for day in [13, 14] {
       expect on_may(tom, day).json_at("stations.0.failures") == `["too_many_high"]`
@@ -274,7 +273,7 @@ test "a gap doesn't excuse a dirty sample, unless its reading turns out to be a 
   (mm, expected) = each((Mm(0), "fails_limits"), (Mm(30), "open"))
   with_server(() => {
     (olga, tom) = set_up_adopted_bay_with_gap()
-    expect submit_dirty_sample(tom, "2026-05-10").status() == 201
+    expect send_sample(tom, "s10", may(10), [5, 5, 5]).status() == 201
     status = on_may(tom, 11)
     expect verdict(status) == "fails_limits" and status.int_at("stations.0.counted") == 4
     expect status.json_at("stations.0.failures") == `["too_many_high"]`
@@ -292,7 +291,7 @@ test "a recorded storm excuses a dirty sample, even beside a gap" {
   with_server(() => {
     (olga, tom) = set_up_adopted_bay_with_gap()
     expect send_rain(olga, may(10), [25], correct: true).status() == 204
-    expect submit_dirty_sample(tom, "2026-05-10").status() == 201
+    expect send_sample(tom, "s10", may(10), [5, 5, 5]).status() == 201
     expect verdicts(tom, [10, 11, 12]) == ["rainfall_missing", "closed_after_rain", "open"]
     expect column(on_may(tom, 12), "stations.0.excluded", "reason")
       == ["closed_after_rain", "closed_after_rain"]
@@ -302,11 +301,11 @@ test "a recorded storm excuses a dirty sample, even beside a gap" {
 test "a gap isn't taken for a dry day, to give a station its last sample" {
   with_server(() => {
     (olga, tom) = set_up_adopted_bay_with_gap()
-    expect tom.post(pier_samples, sample_body("s9", "2026-05-09", [0, 0, 0])).status() == 201
+    expect send_sample(tom, "s9", may(9), [0, 0, 0]).status() == 201
     spare = on_may(tom, 11)
     expect verdict(spare) == "open" and spare.int_at("stations.0.counted") == 4
 
-    expect olga.post("{pier_samples}/s8/void", `{"reason":"thawed"}`).status() == 200
+    expect void_sample(olga, "s8", "thawed").status() == 200
     needed = on_may(tom, 11)
     expect verdict(needed) == "fails_limits" and needed.int_at("stations.0.counted") == 2
     expect needed.json_at("stations.0.failures") == `["too_few_samples"]`
@@ -317,7 +316,7 @@ test "a gap isn't taken for a dry day, to give a station its last sample" {
       "fails_limits",
     )
 
-    expect tom.post(pier_samples, sample_body("s11", "2026-05-11", [0, 0, 0])).status() == 201
+    expect send_sample(tom, "s11", may(11), [0, 0, 0]).status() == 201
     expect verdict(on_may(tom, 11)) == "open"
   })
 }
