@@ -1,6 +1,6 @@
 // Scenes of members, their roles and their sessions.
 import server/scenarios
-import ./bays { set_up_bay }
+import ./bays { set_up, unsampled }
 import ./helpers { hire, logged_in, race, try_login, with_server }
 
 with scenarios
@@ -52,7 +52,7 @@ test "when two admins shut each other out at once, one of them is left" {
 
 test "an officer who is demoted during a request either makes the change or is refused" {
   with_server(() => {
-    (olga, ada) = (set_up_bay(), logged_in("ada"))
+    (olga, ada) = (set_up(unsampled), logged_in("ada"))
     statuses = race(i => if i == 0 {
       ada.patch("/members/olga", `{"role":"technician"}`)
     } else {

@@ -1,19 +1,17 @@
 // Scenes of adopting a classification. Dates are in 2026.
 import tasks
 import server/scenarios { Reply, TestClient, kill, start, wait }
-import ./bays {
-  set_up_adopted_bay_with_gap, set_up_bay, set_up_bay_with_gap, set_up_clean_bay, set_up_fresh_bay,
-}
+import ./bays { Bay, adopted_with_gap, passes_outright, passes_under_rule, set_up, unsampled }
 import ./helpers {
-  AdoptionBody, approved, bay_adoptions, column, expect_conflict, hire, not_approved, on_may, race,
-  rule_body, send_adoption, two_days, verdict, verdicts, with_server,
+  AdoptionBody, approved, bay_adoptions, column, expect_conflict, hire, not_approved, race,
+  rule_body, send_adoption, status_on_may, two_days, verdict, verdicts, with_server,
 }
 
 with scenarios
 
 test "an officer adopts what the records support, and nothing else is saved" {
   with_server(() => {
-    (olga, tom) = (set_up_fresh_bay(), hire("tom", :technician))
+    (olga, tom) = (set_up(passes_under_rule), hire("tom", :technician))
     expect_conflict(send_adoption(olga, approved), "fails_limits")
     expect send_adoption(olga, AdoptionBody { ..two_days, rule: none }).status() == 400
     expect send_adoption(olga, AdoptionBody { ..two_days, rule: "unknown" }).status() == 404
@@ -46,7 +44,7 @@ test "an officer adopts what the records support, and nothing else is saved" {
 
 test "a reading that's missing just before `from` stops only an adoption that starts near it" {
   with_server(() => {
-    olga = set_up_fresh_bay()
+    olga = set_up(passes_under_rule)
     form = AdoptionBody { ..two_days, from: "2026-04-29" }
     expect_conflict(
       send_adoption(olga, AdoptionBody { ..form, starts: "2026-04-29" }),
@@ -58,14 +56,14 @@ test "a reading that's missing just before `from` stops only an adoption that st
 
 test "an adoption can start once a gap is behind it, though a report still needs every reading" {
   with_server(() => {
-    (olga, tom) = set_up_bay_with_gap()
+    (olga, tom) = (set_up(Bay { ..adopted_with_gap, adoption: none }), hire("tom", :technician))
     expect_conflict(
       send_adoption(olga, AdoptionBody { ..two_days, starts: "2026-05-10" }),
       "rainfall_missing",
     )
     adopted = send_adoption(olga, AdoptionBody { ..two_days, starts: "2026-05-11" })
     expect adopted.status() == 201 and adopted.int_at("number") == 1
-    expect verdict(on_may(tom, 11)) == "open"
+    expect verdict(status_on_may(tom, 11)) == "open"
 
     period = "from=2026-05-01&to=2026-05-14"
     report = tom.get("/areas/bay/classification?{period}")
@@ -78,7 +76,7 @@ test "an adoption can start once a gap is behind it, though a report still needs
 
 test "a bad form is refused" {
   with_server(() => {
-    olga = set_up_clean_bay()
+    olga = set_up(passes_outright)
     for form in [
       AdoptionBody { ..approved, classification: "open" },
       AdoptionBody { ..approved, rule: "two-days" },
@@ -111,7 +109,7 @@ test "a bad form is refused" {
 // Each scene starts just after 09:00 UTC on March 1st, 2027.
 test "an adoption can be for a single day, once that has begun anywhere" {
   with_server(() => {
-    olga = set_up_bay()
+    olga = set_up(unsampled)
     form = AdoptionBody {
       ..not_approved,
       from: "2027-03-02",
@@ -127,7 +125,7 @@ test "an adoption can be for a single day, once that has begun anywhere" {
 
 test "a clean area can adopt any classification, and each area numbers its own" {
   with_server(() => {
-    olga = set_up_clean_bay()
+    olga = set_up(passes_outright)
     expect olga.put("/areas/bay-2", `{"name":"Empty Bay"}`).status() == 201
     expect send_adoption(olga, approved, area: "bay-2").status() == 409
     expect send_adoption(olga, two_days, area: "bay-2").status() == 404
@@ -148,7 +146,7 @@ test "a clean area can adopt any classification, and each area numbers its own" 
 
 test "an adoption keeps its terms when its rule is changed or deleted, and outlasts a crash" {
   with_server(() => {
-    olga = set_up_fresh_bay()
+    olga = set_up(passes_under_rule)
     adopted = send_adoption(olga, two_days)
     expect olga.put("/areas/bay/rules/two-days", rule_body(100, 2)).status() == 200
     expect olga.get(bay_adoptions).json_at("adoptions.0") == adopted.body
@@ -163,7 +161,7 @@ test "an adoption keeps its terms when its rule is changed or deleted, and outla
 test "an area lists its 1,000 adoptions in order, and one more gets 409" {
   set_time_limit(120s)
   with_server(() => {
-    olga = set_up_bay()
+    olga = set_up(unsampled)
     for number in 1..=1_000 {
       expect send_adoption(olga, not_approved).int_at("number") == number
     }
@@ -180,7 +178,7 @@ fn spill_from(day: Str) -> AdoptionBody { AdoptionBody { ..not_approved, from: d
 
 test "an old adoption doesn't undo a spill closure, though one that starts with it does" {
   with_server(() => {
-    (olga, tom) = set_up_adopted_bay_with_gap()
+    (olga, tom) = (set_up(adopted_with_gap), hire("tom", :technician))
     expect send_adoption(olga, spill_from("2026-05-12")).int_at("number") == 2
     for form in [two_days, AdoptionBody { ..two_days, starts: "2026-05-11" }, approved] {
       expect_conflict(send_adoption(olga, form), "backdated")
@@ -193,29 +191,29 @@ test "an old adoption doesn't undo a spill closure, though one that starts with 
 
     lifted = send_adoption(olga, AdoptionBody { ..two_days, starts: "2026-05-12" })
     expect lifted.status() == 201 and lifted.int_at("number") == 3
-    expect verdict(on_may(tom, 13)) == "open"
+    expect verdict(status_on_may(tom, 13)) == "open"
   })
 }
 
 test "a spill closure can be backdated, even to before another" {
   with_server(() => {
-    (olga, tom) = set_up_adopted_bay_with_gap()
+    (olga, tom) = (set_up(adopted_with_gap), hire("tom", :technician))
     for day in ["2026-05-07", "2026-05-06"] {
       expect send_adoption(olga, spill_from(day)).status() == 201
     }
 
     expect verdicts(tom, [8, 13]) == ["not_approved", "not_approved"]
-    expect [8, 13].map(day => on_may(tom, day).int_at("adoption.number")) == [3, 3]
+    expect [8, 13].map(day => status_on_may(tom, day).int_at("adoption.number")) == [3, 3]
   })
 }
 
 test "an old adoption doesn't undo a spill closure that has lapsed, or been lifted" {
   with_server(() => {
-    (olga, tom) = set_up_adopted_bay_with_gap()
+    (olga, tom) = (set_up(adopted_with_gap), hire("tom", :technician))
     expect send_adoption(olga, AdoptionBody { ..spill_from("2026-05-12"), until: "2026-05-13" })
         .status()
       == 201
-    expect verdict(on_may(tom, 14)) == "lapsed"
+    expect verdict(status_on_may(tom, 14)) == "lapsed"
     expect_conflict(send_adoption(olga, two_days), "backdated")
 
     expect send_adoption(olga, AdoptionBody { ..two_days, starts: "2026-05-14" }).status() == 201
@@ -226,7 +224,7 @@ test "an old adoption doesn't undo a spill closure that has lapsed, or been lift
 
 test "when two officers adopt at once, both are kept, each under its own number" {
   with_server(() => {
-    officers = [set_up_fresh_bay(), hire("otto", :officer)]
+    officers = [set_up(passes_under_rule), hire("otto", :officer)]
     expect race(i => send_adoption(officers[i], [two_days, not_approved][i])) == [201, 201]
     listed = officers[0].get(bay_adoptions)
     expect column(listed, "adoptions", "by").sorted() == ["olga", "otto"]
@@ -236,7 +234,7 @@ test "when two officers adopt at once, both are kept, each under its own number"
 
 test "when an old adoption is sent again as a spill is recorded, the area ends up closed" {
   with_server(() => {
-    (olga, tom) = set_up_adopted_bay_with_gap()
+    (olga, tom) = (set_up(adopted_with_gap), hire("tom", :technician))
     otto = hire("otto", :officer)
     statuses = race(i => if i == 0 {
       send_adoption(olga, spill_from("2026-05-12"))
@@ -244,7 +242,7 @@ test "when an old adoption is sent again as a spill is recorded, the area ends u
       send_adoption(otto, two_days)
     })
 
-    status = on_may(tom, 13)
+    status = status_on_may(tom, 13)
     expect verdict(status) == "not_approved"
     expect statuses == if status.int_at("adoption.number") == 2 { [201, 409] } else { [201, 201] }
   })
@@ -253,7 +251,7 @@ test "when an old adoption is sent again as a spill is recorded, the area ends u
 // This has little to set up, so that it's run in many orders.
 test "when an approval races a later closure, it's never saved after the closure" {
   with_server(() => {
-    olga = set_up_clean_bay()
+    olga = set_up(passes_outright)
     spill = AdoptionBody { ..not_approved, starts: "2026-05-12" }
     statuses = race(i => send_adoption(olga, [approved, spill][i]))
     saved = column(olga.get(bay_adoptions), "adoptions", "classification")
@@ -264,7 +262,7 @@ test "when an approval races a later closure, it's never saved after the closure
 
 test "when a rule is loosened as it's adopted, the terms that fail are never saved" {
   with_server(() => {
-    (olga, otto) = (set_up_fresh_bay(), hire("otto", :officer))
+    (olga, otto) = (set_up(passes_under_rule), hire("otto", :officer))
     statuses = race(i => if i == 0 {
       send_adoption(olga, two_days)
     } else {
@@ -289,7 +287,7 @@ fn send_adoption_with_key(client: TestClient, i: Int) -> Reply {
 
 test "whatever fails, an acknowledged adoption is kept and a retry doesn't save it twice" {
   with_server(() => {
-    olga = set_up_fresh_bay()
+    olga = set_up(passes_under_rule)
     replies = simulate(() => tasks.map_index(2, i => send_adoption_with_key(olga, i)))
     for reply in replies {
       if reply.end is :status(201) {

@@ -1,6 +1,6 @@
 // Scenes of entering areas and stations, and of removing or retiring a station.
 import server/scenarios { anonymous, kill, start }
-import ./bays { add_mistyped_station, set_up_bay }
+import ./bays { add_mistyped_station, set_up, unsampled }
 import ./helpers {
   hire, may, pier_samples, race, retire, send_sample, usual_limits, void_sample, with_server,
 }
@@ -24,7 +24,7 @@ test "an area is created once, and outlasts a crash" {
 
 test "an officer stores, replaces and removes a station's limits" {
   with_server(() => {
-    olga = set_up_bay()
+    olga = set_up(unsampled)
     expect olga.put("/areas/cove/stations/pier", usual_limits).status() == 404
     expect olga.get("/areas/cove/stations").status() == 404
     expect olga.put("/areas/bay/stations/pier", usual_limits.replace(":3,", ":30,")).status() == 200
@@ -36,7 +36,7 @@ test "an officer stores, replaces and removes a station's limits" {
 
 test "limits that are missing or out of range are refused" {
   with_server(() => {
-    olga = set_up_bay()
+    olga = set_up(unsampled)
     mistakes = [
       (":3,", ":0,"),
       (":14", ":0"),
@@ -53,7 +53,7 @@ test "limits that are missing or out of range are refused" {
 
 test "when a station is removed as its first sample arrives, just one of those happens" {
   with_server(() => {
-    (olga, tom) = (set_up_bay(), hire("tom", :technician))
+    (olga, tom) = (set_up(unsampled), hire("tom", :technician))
     statuses = race(i => if i == 0 {
       olga.delete("/areas/bay/stations/pier")
     } else {
@@ -68,7 +68,7 @@ test "when a station is removed as its first sample arrives, just one of those h
 
 test "an officer retires a station once, and that outlasts new limits and a crash" {
   with_server(() => {
-    (olga, tom) = (set_up_bay(), hire("tom", :technician))
+    (olga, tom) = (set_up(unsampled), hire("tom", :technician))
     add_mistyped_station(olga)
     expect retire(tom, "peir", "typing mistake").status() == 403
     for reason in [" ", "", "\u{200e}", "\u{1b}[8mmistake", "a".repeat(501)] {
@@ -98,7 +98,7 @@ test "an officer retires a station once, and that outlasts new limits and a cras
 
 test "a retired station takes samples, has them voided and is removed like any other" {
   with_server(() => {
-    (olga, tom) = (set_up_bay(), hire("tom", :technician))
+    (olga, tom) = (set_up(unsampled), hire("tom", :technician))
     expect retire(olga, "pier", "unsafe").status() == 200
     expect olga.delete("/areas/bay/stations/pier").status() == 204
     expect olga.put("/areas/bay/stations/pier", usual_limits).status() == 201
@@ -112,7 +112,7 @@ test "a retired station takes samples, has them voided and is removed like any o
 
 test "when two officers retire a station at once, it keeps the reason that was accepted" {
   with_server(() => {
-    officers = [set_up_bay(), hire("otto", :officer)]
+    officers = [set_up(unsampled), hire("otto", :officer)]
     statuses = race(i => retire(officers[i], "pier", "reason {i}"))
     expect statuses.sorted() == [200, 409]
     kept = officers[0].get("/areas/bay/stations").text_at("stations.0.retired.reason")
@@ -122,7 +122,7 @@ test "when two officers retire a station at once, it keeps the reason that was a
 
 test "when a station is retired as its limits are set, both are kept" {
   with_server(() => {
-    (olga, otto) = (set_up_bay(), hire("otto", :officer))
+    (olga, otto) = (set_up(unsampled), hire("otto", :officer))
     statuses = race(i => if i == 0 {
       retire(olga, "pier", "unsafe")
     } else {

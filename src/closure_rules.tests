@@ -1,13 +1,13 @@
 // Scenes of storing closure rules.
 import server/scenarios
-import ./bays { set_up_bay }
+import ./bays { set_up, unsampled }
 import ./helpers { rule_body, with_server }
 
 with scenarios
 
 test "an officer stores, replaces and removes a closure rule" {
   with_server(() => {
-    olga = set_up_bay()
+    olga = set_up(unsampled)
     expect olga.put("/areas/bay/rules/storm", rule_body(0, 7)).status() == 400
     expect olga.put("/areas/bay/rules/storm", rule_body(25, 0)).status() == 400
     expect olga.put("/areas/cove/rules/storm", rule_body(25, 7)).status() == 404
@@ -21,7 +21,7 @@ test "an officer stores, replaces and removes a closure rule" {
 
 test "a write over a quota gets 409, and a full area's rules can still be replaced" {
   with_server(() => {
-    olga = set_up_bay()
+    olga = set_up(unsampled)
     for i in 0..50 {
       expect olga.put("/areas/bay/rules/r{i}", rule_body(25, 7)).status() == 201
     }

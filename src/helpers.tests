@@ -129,17 +129,15 @@ pub data AdoptionBody is Json {
 }
 
 pub const approved = AdoptionBody { classification: "approved" }
-
 pub const two_days = AdoptionBody { classification: "conditional", rule: "two-days" }
-
 pub const not_approved = AdoptionBody { classification: "not_approved", reason: "sewage spill" }
 
 pub fn send_adoption(client: TestClient, form: AdoptionBody, area: Str = "bay") -> Reply {
   client.post("/areas/{area}/adoptions", json.encode(form))
 }
 
-pub fn on_may(client: TestClient, day: Int) -> Reply {
-  client.get("/areas/bay/status?on=2026-05-{day.zero_pad(2)}")
+pub fn status_on_may(client: TestClient, day: Int, area: Str = "bay") -> Reply {
+  client.get("/areas/{area}/status?on={may(day)}")
 }
 
 // Returns "open", or why the area is closed.
@@ -152,11 +150,11 @@ pub fn verdict(status: Reply) -> Text {
 }
 
 pub fn verdicts(client: TestClient, days: [Int]) -> List<Text> {
-  days.map(day => verdict(on_may(client, day)))
+  days.map(day => verdict(status_on_may(client, day)))
 }
 
 pub fn expect_gaps(client: TestClient, days: [Int], gaps: Str) {
   for day in days {
-    expect on_may(client, day).json_at("missing_rainfall") == gaps
+    expect status_on_may(client, day).json_at("missing_rainfall") == gaps
   }
 }

@@ -3,7 +3,7 @@ import json
 import server/access_test { Customer }
 import server/request_search
 import server/scenarios { Reply }
-import ./bays { set_up_bay }
+import ./bays { set_up, unsampled }
 import ./helpers {
   AdoptionBody, column, hire, may, not_approved, retire, rule_body, send_adoption, send_rain,
   send_sample, usual_limits, void_sample, with_server,
@@ -20,7 +20,7 @@ fn expect_bad_code(reply: Reply, field: Str) {
 
 test "a new code that isn't allowed gets 400, and is told what a code may be" {
   with_server(() => {
-    olga = set_up_bay()
+    olga = set_up(unsampled)
     expect_bad_code(olga.put("/areas/Bay", `{"name":"Oyster Bay"}`), "area")
     expect_bad_code(olga.put("/areas/bay/stations/Pier", usual_limits), "station")
     expect_bad_code(olga.put("/areas/bay/stations/.pier", usual_limits), "station")
@@ -49,7 +49,7 @@ test "every route that enters a code takes just the allowed ones, and explains t
   }
 
   with_server(() => {
-    olga = set_up_bay()
+    olga = set_up(unsampled)
     routes = scenarios.served_routes().filter(((method, _)) => method == "PUT")
     expect not routes.is_empty()
     for (_, pattern) in routes {

@@ -1,9 +1,9 @@
 // Scenes of recording, raising, correcting and withdrawing readings. Dates are in 2026.
 import random
 import server/scenarios { TestClient, kill, start, wait }
-import ./bays { only_the_ninth, set_up_adopted_bay_with_gap, set_up_bay }
+import ./bays { adopted_with_gap, only_the_ninth, set_up, unsampled }
 import ./helpers {
-  Mm, expect_conflict, expect_gaps, hire, may, on_may, race, send_rain, verdict, verdicts,
+  Mm, expect_conflict, expect_gaps, hire, may, race, send_rain, status_on_may, verdict, verdicts,
   with_server, with_server_at,
 }
 
@@ -17,7 +17,7 @@ fn recorded(client: TestClient, from: Int, to: Int) -> List<Mm?> {
 
 test "a day without a reading isn't a dry one, and only an officer corrects a reading" {
   with_server(() => {
-    (olga, tom) = (set_up_bay(), hire("tom", :technician))
+    (olga, tom) = (set_up(unsampled), hire("tom", :technician))
     week = "{bay_rain}?from=2026-04-29&to=2026-05-03"
     expect send_rain(tom, "2026-04-30", [0, 12.5]).status() == 204
     expect send_rain(tom, may(1), [12.5, 3]).status() == 204
@@ -31,7 +31,7 @@ test "a day without a reading isn't a dry one, and only an officer corrects a re
 // `send_rain` always writes two places, so this has JSON of its own.
 test "a reading may be written with fewer than two places" {
   with_server(() => {
-    olga = set_up_bay()
+    olga = set_up(unsampled)
     expect olga.post(bay_rain, `{"from":"2026-05-01","mm":[0,12.5,3,null]}`).status() == 204
     expect recorded(olga, 1, 4) == [0, 12.5, 3, none]
   })
@@ -39,7 +39,7 @@ test "a reading may be written with fewer than two places" {
 
 test "impossible rainfall and periods are refused" {
   with_server(() => {
-    olga = set_up_bay()
+    olga = set_up(unsampled)
     expect send_rain(olga, may(1), [-1]).status() == 400
     expect send_rain(olga, may(1), []).status() == 400
     expect send_rain(olga, "0226-05-01", [1]).status() == 400
@@ -56,7 +56,7 @@ test "impossible rainfall and periods are refused" {
 
 test "a request may record 3,660 days from 1900 on, and a period may have 36,525" {
   with_server(() => {
-    olga = set_up_bay()
+    olga = set_up(unsampled)
     expect send_rain(olga, "1899-12-31", [0]).status() == 400
     expect send_rain(olga, "1900-01-01", List.filled(3_661, some(Mm(0)))).status() == 400
     expect send_rain(olga, "1900-01-01", List.filled(3_660, some(Mm(0)))).status() == 204
@@ -67,7 +67,7 @@ test "a request may record 3,660 days from 1900 on, and a period may have 36,525
 
 test "when two technicians record the same day at once, one of their requests is saved whole" {
   with_server(() => {
-    olga = set_up_bay()
+    olga = set_up(unsampled)
     technicians = [hire("tom", :technician), hire("tess", :technician)]
     depths: List<Mm?> = [1, 2]
     statuses = race(i => send_rain(technicians[i], may(1 + i), [depths[i], depths[i]]))
@@ -79,7 +79,7 @@ test "when two technicians record the same day at once, one of their requests is
 
 test "an old sheet replaces a recorded storm only if an officer asks for a correction" {
   with_server(() => {
-    (olga, tom) = set_up_adopted_bay_with_gap()
+    (olga, tom) = (set_up(adopted_with_gap), hire("tom", :technician))
     expect send_rain(tom, may(15), [40]).status() == 204
     for refused in [
       send_rain(olga, may(14), [0, 0, 0]),
@@ -90,7 +90,7 @@ test "an old sheet replaces a recorded storm only if an officer asks for a corre
     }
 
     expect send_rain(tom, may(14), [0, 0, 0], correct: true).status() == 403
-    expect verdict(on_may(tom, 15)) == "closed_after_rain"
+    expect verdict(status_on_may(tom, 15)) == "closed_after_rain"
     expect recorded(tom, 14, 16) == [0, 40, none]
 
     expect send_rain(olga, may(14), [0, 40]).status() == 204
@@ -101,12 +101,13 @@ test "an old sheet replaces a recorded storm only if an officer asks for a corre
 
 test "a technician records an afternoon storm, until its day has ended everywhere" {
   with_server_at("2026-05-15T14:00:00Z", () => {
-    (olga, tom) = set_up_adopted_bay_with_gap()
-    expect send_rain(tom, may(15), [0]).status() == 204 and verdict(on_may(tom, 15)) == "open"
+    (olga, tom) = (set_up(adopted_with_gap), hire("tom", :technician))
+    expect send_rain(tom, may(15), [0]).status() == 204
+      and verdict(status_on_may(tom, 15)) == "open"
 
     wait(6h)
     expect send_rain(tom, may(15), [40]).status() == 204
-    status = on_may(tom, 15)
+    status = status_on_may(tom, 15)
     expect verdict(status) == "closed_after_rain"
     expect status.text_at("earliest_reopening") == "2026-05-17"
     expect send_rain(tom, may(15), [30]).status() == 403
@@ -125,7 +126,7 @@ test "a technician records an afternoon storm, until its day has ended everywher
 
 test "when two members raise a reading at once, the higher one is kept" {
   with_server_at("2026-05-15T14:00:00Z", () => {
-    (olga, tom) = (set_up_bay(), hire("tom", :technician))
+    (olga, tom) = (set_up(unsampled), hire("tom", :technician))
     expect send_rain(tom, may(15), [0]).status() == 204
     statuses = race(i => if i == 0 {
       send_rain(tom, may(15), [40])
@@ -140,10 +141,10 @@ test "when two members raise a reading at once, the higher one is kept" {
 
 test "an officer withdraws a reading, and it's as if it had never been recorded" {
   with_server(() => {
-    (olga, tom) = set_up_adopted_bay_with_gap()
+    (olga, tom) = (set_up(adopted_with_gap), hire("tom", :technician))
     period = "from=2026-05-01&to=2026-05-14"
     report = tom.get("/areas/bay/classification?{period}")
-    expect send_rain(tom, may(9), [0]).status() == 204 and verdict(on_may(tom, 9)) == "open"
+    expect send_rain(tom, may(9), [0]).status() == 204 and verdict(status_on_may(tom, 9)) == "open"
     for correct in [false, true] {
       expect send_rain(tom, may(9), [none], correct).status() == 403
     }
@@ -160,15 +161,15 @@ test "an officer withdraws a reading, and it's as if it had never been recorded"
     expect tom.get("/areas/bay/classification?{period}").body == report.body
 
     expect send_rain(tom, may(9), [30]).status() == 204
-    expect verdict(on_may(tom, 10)) == "closed_after_rain"
+    expect verdict(status_on_may(tom, 10)) == "closed_after_rain"
   })
 }
 
 test "a withdrawn storm no longer excuses a dirty sample" {
   with_server(() => {
-    (olga, tom) = set_up_adopted_bay_with_gap()
+    (olga, tom) = (set_up(adopted_with_gap), hire("tom", :technician))
     expect send_rain(olga, may(3), [none], correct: true).status() == 204
-    status = on_may(tom, 8)
+    status = status_on_may(tom, 8)
     expect verdict(status) == "fails_limits" and status.int_at("stations.0.counted") == 4
     expect status.json_at("stations.0.failures") == `["too_many_high"]`
     expect_gaps(tom, [8], `[{"from":"2026-05-03","to":"2026-05-03"}]`)
@@ -177,7 +178,8 @@ test "a withdrawn storm no longer excuses a dirty sample" {
 
 test "anyone can send a null for a day that has begun and has no reading" {
   with_server(() => {
-    (_, tom) = set_up_adopted_bay_with_gap()
+    _ = set_up(adopted_with_gap)
+    tom = hire("tom", :technician)
     expect send_rain(tom, may(15), [0, none, 0]).status() == 204
     expect verdicts(tom, [15, 16, 17]) == ["open", "rainfall_missing", "rainfall_missing"]
     expect_gaps(
@@ -233,7 +235,7 @@ test "whoever sends readings, and whenever, just the right ones are saved" {
   set_time_limit(120s)
   seed = each(0..4)
   with_server_at("2026-05-11T00:00:00Z", () => {
-    (olga, tom) = (set_up_bay(), hire("tom", :technician))
+    (olga, tom) = (set_up(unsampled), hire("tom", :technician))
     var rng = random.new(u64(seed)), diary = Diary {}, statuses = Set<Int>()
     for today in 11..=16 {
       for hour in 0..24 {

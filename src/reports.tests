@@ -1,8 +1,6 @@
 // Scenes of classifying an area and trying a rule. Dates are in 2026.
 import server/scenarios { TestClient }
-import ./bays {
-  add_mistyped_station, set_up_bay, set_up_clean_bay, set_up_empty_bay, set_up_stormy_bay,
-}
+import ./bays { Bay, add_mistyped_station, passes_outright, set_up, unsampled }
 import ./helpers {
   Mm, column, hire, may, pier_samples, retire, rule_body, send_rain, send_sample, usual_limits,
   void_sample, with_server,
@@ -17,9 +15,15 @@ const first_of_may = "from=2026-05-01&to=2026-05-08"
 const bay_report = "/areas/bay/classification?{first_of_may}"
 const two_days_trial = "/areas/bay/rules/two-days/trial?{first_of_may}"
 
+// The samples are <1.8, >1600 on the day after the storm, 2 and 4.5.
+const dirty_with_no_rule = Bay {
+  samples: [(1, [0, 0, 0]), (4, [5, 5, 5]), (7, [1, 0, 0]), (8, [2, 0, 0])],
+  rain: passes_outright.rain,
+}
+
 test "an area that's dirty after rain qualifies under the shortest closure that covers it" {
   with_server(() => {
-    olga = set_up_stormy_bay()
+    olga = set_up(dirty_with_no_rule)
     expect olga.get(bay_report).text_at("classification") == "not_approved"
     for days in 1..=4 {
       expect olga.put("/areas/bay/rules/for-{days}", rule_body(25, days)).status() == 201
@@ -48,7 +52,7 @@ test "an area that's dirty after rain qualifies under the shortest closure that 
 
 test "the longest rule needs the rain from 393 days before the period, which can close it" {
   with_server(() => {
-    olga = set_up_bay()
+    olga = set_up(unsampled)
     longest = `{"rain_mm":25,"over_days":30,"close_days":365}`
     expect olga.put("/areas/bay/rules/year", longest.replace("30", "31")).status() == 400
     expect olga.put("/areas/bay/rules/year", longest.replace("365", "366")).status() == 400
@@ -66,7 +70,7 @@ test "the longest rule needs the rain from 393 days before the period, which can
 
 test "a voided sample is listed with the officer's words, and a new station withdraws approval" {
   with_server(() => {
-    olga = set_up_stormy_bay()
+    olga = set_up(dirty_with_no_rule)
     expect void_sample(olga, "s4", "thawed").status() == 200
     report = olga.get(bay_report)
     expect report.text_at("classification") == "approved" and report.json_at("closure") == "null"
@@ -83,7 +87,7 @@ test "a voided sample is listed with the officer's words, and a new station with
 
 test "a sample whose tubes all turned positive doesn't get a failing area approved" {
   with_server(() => {
-    olga = set_up_bay()
+    olga = set_up(unsampled)
     for i in 0..9 {
       reply = send_sample(olga, "s{i}", may(1), [4, 1, 0])
       expect reply.text_at("result.reported") == "17"
@@ -103,7 +107,7 @@ test "a sample whose tubes all turned positive doesn't get a failing area approv
 
 test "samples from one day each count, and nine of 7.8 outweigh one of >1600" {
   with_server(() => {
-    olga = set_up_bay()
+    olga = set_up(unsampled)
     for i in 0..10 {
       positive = if i == 0 { [5, 5, 5] } else { [3, 0, 0] }
       reply = send_sample(olga, "s{i}", may(1), positive)
@@ -118,7 +122,7 @@ test "samples from one day each count, and nine of 7.8 outweigh one of >1600" {
 
 test "an unlikely pattern of tubes gets its estimate, and a closure's first day excludes it" {
   with_server(() => {
-    olga = set_up_clean_bay()
+    olga = set_up(passes_outright)
     reply = send_sample(olga, "a", may(3), [0, 5, 5])
     expect reply.text_at("result.reported") == "19"
     expect column(olga.get(two_days_trial), "stations.0.excluded", "reason")
@@ -128,7 +132,7 @@ test "an unlikely pattern of tubes gets its estimate, and a closure's first day 
 
 test "an area isn't approved on another area's stations, or on another period's samples" {
   with_server(() => {
-    olga = set_up_stormy_bay()
+    olga = set_up(dirty_with_no_rule)
     expect void_sample(olga, "s4", "thawed").status() == 200
     expect olga.get("/areas/ba/classification?{first_of_may}").status() == 404
     expect olga.put("/areas/ba", `{"name":"Empty Bay"}`).status() == 201
@@ -151,7 +155,7 @@ fn add_dirty_retired_station(olga: TestClient, station: Str, day: Str) {
 
 test "retiring a station that was entered by mistake lets its area qualify, until a result comes" {
   with_server(() => {
-    (olga, tom) = (set_up_clean_bay(), hire("tom", :technician))
+    (olga, tom) = (set_up(passes_outright), hire("tom", :technician))
     add_mistyped_station(olga)
     blocked = olga.get(bay_report)
     expect blocked.text_at("classification") == "not_approved"
@@ -182,7 +186,7 @@ test "retiring a station that was entered by mistake lets its area qualify, unti
 
 test "a closure doesn't excuse a retired station by excluding its only sample" {
   with_server(() => {
-    olga = set_up_clean_bay()
+    olga = set_up(passes_outright)
     add_dirty_retired_station(olga, "reef", "2026-05-04")
     report = olga.get(bay_report)
     expect report.text_at("classification") == "not_approved"
@@ -198,7 +202,7 @@ test "a closure doesn't excuse a retired station by excluding its only sample" {
 
 test "a retired station is judged in just the periods that have one of its samples" {
   with_server(() => {
-    olga = set_up_clean_bay()
+    olga = set_up(passes_outright)
     add_dirty_retired_station(olga, "creek", "2026-04-30")
     report = olga.get(bay_report)
     expect report.text_at("classification") == "approved"
@@ -219,7 +223,7 @@ test "a retired station is judged in just the periods that have one of its sampl
 
 test "a station that's left out is listed in the classification, its closure and a trial" {
   with_server(() => {
-    olga = set_up_clean_bay()
+    olga = set_up(passes_outright)
     add_mistyped_station(olga)
     expect retire(olga, "peir", "typing mistake").status() == 200
     expect send_sample(olga, "s4", may(4), [5, 5, 5]).status() == 201
@@ -238,7 +242,7 @@ test "a station that's left out is listed in the classification, its closure and
 
 test "an area whose stations are all left out isn't approved, and no rule passes" {
   with_server(() => {
-    olga = set_up_empty_bay()
+    olga = set_up(Bay { ..passes_outright, stations: [], samples: [] })
     add_mistyped_station(olga)
     expect retire(olga, "peir", "typing mistake").status() == 200
     report = olga.get(bay_report)

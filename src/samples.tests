@@ -1,7 +1,7 @@
 // Scenes of submitting, listing and voiding samples.
 import tasks
 import server/scenarios { Reply, TestClient, kill, start }
-import ./bays { set_up_bay }
+import ./bays { set_up, unsampled }
 import ./helpers {
   hire, may, pier_samples, race, sample_body, send_sample, void_sample, with_server,
 }
@@ -10,7 +10,7 @@ with scenarios
 
 test "a result keeps its mark, even after a crash" {
   with_server(() => {
-    _ = set_up_bay()
+    _ = set_up(unsampled)
     tom = hire("tom", :technician)
     reply = send_sample(tom, "a", may(1), [5, 2, 0])
     expect reply.status() == 201 and reply.text_at("result.reported") == "49"
@@ -31,7 +31,7 @@ test "a result keeps its mark, even after a crash" {
 
 test "a sample is stored as it was sent, with who sent it" {
   with_server(() => {
-    (olga, tom) = (set_up_bay(), hire("tom", :technician))
+    (olga, tom) = (set_up(unsampled), hire("tom", :technician))
     dilutions = `[{"ml":1.000000,"tubes":3,"positive":1},{"ml":10.000000,"tubes":5,"positive":4}]`
     body = `{"sample":"a","collected_on":"2026-05-01","dilutions":` + dilutions + "}"
     sent = tom.post(pier_samples, body)
@@ -44,7 +44,7 @@ test "a sample is stored as it was sent, with who sent it" {
 
 test "a test may have 10 dilutions of 100 tubes of 1,000 mL, and no more" {
   with_server(() => {
-    olga = set_up_bay()
+    olga = set_up(unsampled)
     for (count, tubes, ml, status) in [
       (11, 100, "1000", 400),
       (10, 101, "1000", 400),
@@ -60,7 +60,7 @@ test "a test may have 10 dilutions of 100 tubes of 1,000 mL, and no more" {
 
 test "an impossible sample is refused" {
   with_server(() => {
-    olga = set_up_bay()
+    olga = set_up(unsampled)
     body = sample_body("a", "2026-05-01", [5, 2, 0])
     mistakes = [
       (`"positive":2`, `"positive":6`),
@@ -84,7 +84,7 @@ test "an impossible sample is refused" {
 
 test "when two technicians submit the same sample at once, it's counted once" {
   with_server(() => {
-    olga = set_up_bay()
+    olga = set_up(unsampled)
     technicians = [hire("tom", :technician), hire("tess", :technician)]
     statuses = race(i => send_sample(technicians[i], "a", may(1), [1, 0, 0]))
     expect statuses.sorted() == [201, 409]
@@ -99,7 +99,7 @@ fn send_sample_with_key(client: TestClient, i: Int) -> Reply {
 // Each run has a different fault: a crash, a power loss, a full disk or a failed sync.
 test "whatever fails, an acknowledged sample is kept and a retry doesn't save it twice" {
   with_server(() => {
-    olga = set_up_bay()
+    olga = set_up(unsampled)
     replies = simulate(() => tasks.map_index(3, i => send_sample_with_key(olga, i)))
     for i, reply in replies {
       if reply.end is :status(201) { expect olga.get("{pier_samples}/s{i}").status() == 200 }
@@ -114,7 +114,7 @@ test "whatever fails, an acknowledged sample is kept and a retry doesn't save it
 
 test "an officer voids a sample once, and it stays on record" {
   with_server(() => {
-    (olga, tom) = (set_up_bay(), hire("tom", :technician))
+    (olga, tom) = (set_up(unsampled), hire("tom", :technician))
     expect send_sample(tom, "a", may(1), [5, 2, 0]).status() == 201
     expect void_sample(tom, "a", "thawed").status() == 403
     expect void_sample(olga, "a", " ").status() == 400
@@ -128,7 +128,7 @@ test "an officer voids a sample once, and it stays on record" {
 
 test "a sample can't be voided with a reason that nobody could read" {
   with_server(() => {
-    olga = set_up_bay()
+    olga = set_up(unsampled)
     expect send_sample(olga, "a", may(1), [5, 5, 5]).status() == 201
     for reason in ["\u{0}", "\u{200e}", "\u{3164} \u{ad}", "\u{1b}[8mthawed"] {
       expect void_sample(olga, "a", reason).status() == 400
@@ -142,7 +142,7 @@ test "a sample can't be voided with a reason that nobody could read" {
 
 test "when two officers void a sample at once, it keeps the reason that was accepted" {
   with_server(() => {
-    officers = [set_up_bay(), hire("otto", :officer)]
+    officers = [set_up(unsampled), hire("otto", :officer)]
     expect send_sample(officers[0], "a", may(1), [1, 0, 0]).status() == 201
     statuses = race(i => void_sample(officers[i], "a", "reason {i}"))
     expect statuses.sorted() == [200, 409]

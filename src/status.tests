@@ -1,12 +1,11 @@
 // Scenes of asking whether an area is open. Dates are in 2026.
 import server/scenarios { TestClient, kill, start, wait }
 import ./bays {
-  only_the_ninth, set_up_adopted_bay, set_up_adopted_bay_with_gap, set_up_bay, set_up_bay_with_gap,
-  set_up_fresh_bay,
+  Bay, adopted_with_gap, only_the_ninth, passes_outright, passes_under_rule, set_up, unsampled,
 }
 import ./helpers {
   AdoptionBody, Mm, approved, bay_adoptions, column, expect_conflict, expect_gaps, hire, may,
-  not_approved, on_may, retire, rule_body, send_adoption, send_rain, send_sample, two_days,
+  not_approved, retire, rule_body, send_adoption, send_rain, send_sample, status_on_may, two_days,
   usual_limits, verdict, verdicts, void_sample, with_server,
 }
 import ./model {
@@ -18,20 +17,27 @@ with scenarios
 
 const soak = `{"rain_mm":25,"over_days":2,"close_days":2}`
 
+// May 9th has its reading, and there is a second storm on the 10th.
+const adopted_with_second_storm = Bay {
+  ..passes_under_rule,
+  rain: passes_under_rule.rain + [(may(9), [0, 25, 0, 0])],
+  adoption: two_days,
+}
+
 test "an area is closed until an adoption starts" {
   with_server(() => {
-    (olga, tom) = (set_up_fresh_bay(), hire("tom", :technician))
-    expect on_may(tom, 8).body
+    (olga, tom) = (set_up(passes_under_rule), hire("tom", :technician))
+    expect status_on_may(tom, 8).body
       == `{"on":"2026-05-08","open":false,"reason":"not_adopted","adoption":null,"stations":[],`
         + `"retired_stations":[],"missing_rainfall":[],"earliest_reopening":null}`
 
     adopted = send_adoption(olga, two_days)
-    status = on_may(tom, 8)
+    status = status_on_may(tom, 8)
     expect verdict(status) == "open" and status.json_at("adoption") == adopted.body
     expect status.int_at("stations.0.counted") == 3
     expect column(status, "stations.0.excluded", "collected_on") == ["2026-05-04"]
     expect column(status, "stations.0.excluded", "reason") == ["closed_after_rain"]
-    expect verdict(on_may(tom, 7)) == "not_adopted"
+    expect verdict(status_on_may(tom, 7)) == "not_adopted"
 
     expect tom.get("/areas/ba/status?on=2026-05-08").status() == 404
     expect olga.put("/areas/ba", `{"name":"Empty Bay"}`).status() == 201
@@ -41,9 +47,9 @@ test "an area is closed until an adoption starts" {
 
 test "a conditional area is closed until the day's rain is recorded, and after a storm" {
   with_server(() => {
-    (olga, tom) = (set_up_fresh_bay(), hire("tom", :technician))
+    (olga, tom) = (set_up(passes_under_rule), hire("tom", :technician))
     expect send_adoption(olga, two_days).status() == 201
-    waiting = on_may(tom, 9)
+    waiting = status_on_may(tom, 9)
     expect verdict(waiting) == "rainfall_missing" and waiting.json_at("stations") == "[]"
     expect waiting.json_at("missing_rainfall") == `[{"from":"2026-05-09","to":"2026-05-09"}]`
 
@@ -51,10 +57,10 @@ test "a conditional area is closed until the day's rain is recorded, and after a
     expect verdicts(tom, [9, 10, 11, 12, 31])
       == ["open", "closed_after_rain", "closed_after_rain", "open", "rainfall_missing"]
     for day in [10, 11] {
-      expect on_may(tom, day).text_at("earliest_reopening") == "2026-05-12"
+      expect status_on_may(tom, day).text_at("earliest_reopening") == "2026-05-12"
     }
 
-    expect on_may(tom, 31).json_at("missing_rainfall")
+    expect status_on_may(tom, 31).json_at("missing_rainfall")
       == `[{"from":"2026-05-13","to":"2026-05-31"}]`
     expect verdict(tom.get("/areas/bay/status?on=2026-06-01")) == "lapsed"
     expect tom.get("/areas/bay/status?on=2099-01-01").status() == 400
@@ -64,7 +70,7 @@ test "a conditional area is closed until the day's rain is recorded, and after a
 // Each scene starts just after 09:00 UTC on March 1st, 2027.
 test "a status is for a day that has begun anywhere, from 1900 on" {
   with_server(() => {
-    olga = set_up_bay()
+    olga = set_up(unsampled)
     for query in ["", "on=", "on=2026-02-30", "on=1899-12-31", "on=2027-03-02", "on=9999-12-31"] {
       expect olga.get("/areas/bay/status?{query}").status() == 400
     }
@@ -78,14 +84,14 @@ test "a status is for a day that has begun anywhere, from 1900 on" {
 
 test "the adopted terms still close an area once their rule is changed or deleted" {
   with_server(() => {
-    (olga, tom) = set_up_adopted_bay()
+    (olga, tom) = (set_up(adopted_with_second_storm), hire("tom", :technician))
     expect olga.put("/areas/bay/rules/two-days", rule_body(100, 2)).status() == 200
-    expect verdict(on_may(tom, 10)) == "closed_after_rain"
+    expect verdict(status_on_may(tom, 10)) == "closed_after_rain"
     expect olga.delete("/areas/bay/rules/two-days").status() == 204
 
     kill()
     start([])
-    status = on_may(tom, 10)
+    status = status_on_may(tom, 10)
     expect verdict(status) == "closed_after_rain"
     expect status.json_at("adoption.terms.rain_mm") == "25.00"
   })
@@ -93,47 +99,47 @@ test "the adopted terms still close an area once their rule is changed or delete
 
 test "a dirty sample closes an area from its day on, until it's voided" {
   with_server(() => {
-    (olga, tom) = set_up_adopted_bay()
+    (olga, tom) = (set_up(adopted_with_second_storm), hire("tom", :technician))
     expect send_sample(tom, "s9", may(9), [5, 5, 5]).status() == 201
     for day in [9, 10, 12] {
-      status = on_may(tom, day)
+      status = status_on_may(tom, day)
       expect verdict(status) == "fails_limits"
       expect status.json_at("stations.0.failures") == `["too_many_high"]`
       expect status.json_at("earliest_reopening") == "null"
     }
 
-    earlier = on_may(tom, 8)
+    earlier = status_on_may(tom, 8)
     expect verdict(earlier) == "open"
     expect earlier.text_at("stations.0.excluded.1.sample") == "s9"
     expect earlier.text_at("stations.0.excluded.1.reason") == "outside_period"
 
     expect void_sample(olga, "s9", "thawed").status() == 200
-    expect verdict(on_may(tom, 12)) == "open"
+    expect verdict(status_on_may(tom, 12)) == "open"
   })
 }
 
 test "a new station closes an area until it's retired, and so can a corrected reading" {
   with_server(() => {
-    (olga, tom) = set_up_adopted_bay()
+    (olga, tom) = (set_up(adopted_with_second_storm), hire("tom", :technician))
     expect olga.put("/areas/bay/stations/reef", usual_limits).status() == 201
-    blocked = on_may(tom, 12)
+    blocked = status_on_may(tom, 12)
     expect verdict(blocked) == "fails_limits" and blocked.text_at("stations.1.station") == "reef"
     expect blocked.json_at("stations.1.failures") == `["too_few_samples"]`
 
     expect retire(olga, "reef", "never visited").status() == 200
-    reopened = on_may(tom, 12)
+    reopened = status_on_may(tom, 12)
     expect verdict(reopened) == "open"
       and column(reopened, "retired_stations", "station") == ["reef"]
 
     expect send_rain(olga, may(3), [0], correct: true).status() == 204
-    expect verdict(on_may(tom, 12)) == "fails_limits"
+    expect verdict(status_on_may(tom, 12)) == "fails_limits"
   })
 }
 
 test "the earliest reopening ignores later rain, and may be after the adoption ends" {
   until = each("2026-05-31", "2026-05-11")
   with_server(() => {
-    olga = set_up_fresh_bay()
+    olga = set_up(passes_under_rule)
     expect olga.put("/areas/bay/rules/soak", soak).status() == 201
     report = olga.get("/areas/bay/classification?from=2026-05-01&to=2026-05-08")
     expect report.text_at("closure.rule") == "two-days"
@@ -141,14 +147,14 @@ test "the earliest reopening ignores later rain, and may be after the adoption e
 
     expect send_rain(olga, may(9), [0, 25, 40]).status() == 204
     expect verdicts(olga, [10, 11]) == ["closed_after_rain", "closed_after_rain"]
-    expect on_may(olga, 10).text_at("earliest_reopening") == "2026-05-13"
-    expect on_may(olga, 11).text_at("earliest_reopening") == "2026-05-14"
+    expect status_on_may(olga, 10).text_at("earliest_reopening") == "2026-05-13"
+    expect status_on_may(olga, 11).text_at("earliest_reopening") == "2026-05-14"
   })
 }
 
 test "the latest adoption to have started decides, and an older one doesn't come back" {
   with_server(() => {
-    (olga, tom) = set_up_adopted_bay()
+    (olga, tom) = (set_up(adopted_with_second_storm), hire("tom", :technician))
     first = tom.get(bay_adoptions).json_at("adoptions.0")
     spill = send_adoption(olga, AdoptionBody {
       ..not_approved,
@@ -158,10 +164,10 @@ test "the latest adoption to have started decides, and an older one doesn't come
 
     expect spill.int_at("number") == 2
     expect verdicts(tom, [9, 12, 13, 14]) == ["open", "not_approved", "not_approved", "lapsed"]
-    expect [9, 12, 14].map(day => on_may(tom, day).int_at("adoption.number")) == [1, 2, 2]
+    expect [9, 12, 14].map(day => status_on_may(tom, day).int_at("adoption.number")) == [1, 2, 2]
 
     again = send_adoption(olga, AdoptionBody { ..two_days, starts: "2026-05-12" })
-    expect again.int_at("number") == 3 and verdict(on_may(tom, 12)) == "open"
+    expect again.int_at("number") == 3 and verdict(status_on_may(tom, 12)) == "open"
     expect tom.get(bay_adoptions).json_at("adoptions") == "[{first},{spill.body},{again.body}]"
 
     // This starts before the others do, and takes over their days too.
@@ -174,31 +180,27 @@ test "the latest adoption to have started decides, and an older one doesn't come
 
 test "an approved area needs no readings, and a late result closes it" {
   with_server(() => {
-    olga = set_up_bay()
-    expect olga.put("/areas/bay/rules/two-days", rule_body(25, 2)).status() == 201
-    for day in [1, 7, 8] {
-      expect send_sample(olga, "s{day}", may(day), [0, 0, 0]).status() == 201
-    }
-
+    olga = set_up(Bay { ..passes_outright, rain: [] })
     expect send_adoption(olga, two_days).status() == 409
     adopted = send_adoption(olga, approved)
     expect adopted.status() == 201 and adopted.int_at("number") == 1
     expect verdicts(olga, [20, 31]) == ["open", "open"]
     expect send_sample(olga, "s4", may(4), [5, 5, 5]).status() == 201
-    expect verdict(on_may(olga, 20)) == "fails_limits"
+    expect verdict(status_on_may(olga, 20)) == "fails_limits"
   })
 }
 
 test "an area reopens once a lost reading is behind it, and still shows the gap" {
   with_server(() => {
-    (_, tom) = set_up_adopted_bay_with_gap()
+    _ = set_up(adopted_with_gap)
+    tom = hire("tom", :technician)
     expect verdicts(tom, [8, 9, 10, 11, 14])
       == ["open", "rainfall_missing", "rainfall_missing", "open", "open"]
     expect_gaps(tom, [8], "[]")
     expect_gaps(tom, [9, 10, 11, 14], only_the_ninth)
-    for day in [9, 10] { expect on_may(tom, day).json_at("stations") == "[]" }
+    for day in [9, 10] { expect status_on_may(tom, day).json_at("stations") == "[]" }
     for day in [11, 14] {
-      status = on_may(tom, day)
+      status = status_on_may(tom, day)
       expect status.int_at("stations.0.counted") == 3
       expect column(status, "stations.0.excluded", "collected_on") == ["2026-05-04"]
       expect column(status, "stations.0.excluded", "reason") == ["closed_after_rain"]
@@ -208,7 +210,7 @@ test "an area reopens once a lost reading is behind it, and still shows the gap"
 
 test "a lost reading closes an area for longer under a rule that adds up several days" {
   with_server(() => {
-    (olga, tom) = set_up_bay_with_gap()
+    (olga, tom) = (set_up(Bay { ..adopted_with_gap, adoption: none }), hire("tom", :technician))
     expect olga.put("/areas/bay/rules/soak", soak).status() == 201
     expect send_adoption(olga, AdoptionBody { ..two_days, rule: "soak" }).status() == 201
     expect verdicts(tom, [11, 12]) == ["rainfall_missing", "open"]
@@ -217,11 +219,12 @@ test "a lost reading closes an area for longer under a rule that adds up several
 
 test "past a gap, a storm closes an area as usual" {
   with_server(() => {
-    (_, tom) = set_up_adopted_bay_with_gap()
+    _ = set_up(adopted_with_gap)
+    tom = hire("tom", :technician)
     expect send_rain(tom, may(15), [25, 0, 0]).status() == 204
     expect verdicts(tom, [15, 16, 17]) == ["closed_after_rain", "closed_after_rain", "open"]
     for day in [15, 16] {
-      expect on_may(tom, day).text_at("earliest_reopening") == "2026-05-17"
+      expect status_on_may(tom, day).text_at("earliest_reopening") == "2026-05-17"
     }
 
     expect_gaps(tom, [15, 16, 17], only_the_ninth)
@@ -230,7 +233,7 @@ test "past a gap, a storm closes an area as usual" {
 
 test "an area reopens after a second, longer gap, and shows both while it's conditional" {
   with_server(() => {
-    (olga, tom) = set_up_adopted_bay_with_gap()
+    (olga, tom) = (set_up(adopted_with_gap), hire("tom", :technician))
     expect send_rain(tom, may(18), [0, 0]).status() == 204
     expect verdicts(tom, [18, 19]) == ["rainfall_missing", "open"]
     expect_gaps(
@@ -248,11 +251,12 @@ test "an area reopens after a second, longer gap, and shows both while it's cond
 
 test "past a gap, a dirty sample closes an area as usual" {
   with_server(() => {
-    (_, tom) = set_up_adopted_bay_with_gap()
+    _ = set_up(adopted_with_gap)
+    tom = hire("tom", :technician)
     expect send_sample(tom, "s13", may(13), [5, 5, 5]).status() == 201
     expect verdicts(tom, [12, 13, 14]) == ["open", "fails_limits", "fails_limits"]
     for day in [13, 14] {
-      expect on_may(tom, day).json_at("stations.0.failures") == `["too_many_high"]`
+      expect status_on_may(tom, day).json_at("stations.0.failures") == `["too_many_high"]`
     }
 
     expect_gaps(tom, [13, 14], only_the_ninth)
@@ -261,10 +265,11 @@ test "past a gap, a dirty sample closes an area as usual" {
 
 test "a reading that turns up late is used like any other" {
   with_server(() => {
-    (_, tom) = set_up_adopted_bay_with_gap()
+    _ = set_up(adopted_with_gap)
+    tom = hire("tom", :technician)
     expect send_rain(tom, may(9), [30]).status() == 204
     expect verdicts(tom, [10, 11]) == ["closed_after_rain", "open"]
-    expect on_may(tom, 10).text_at("earliest_reopening") == "2026-05-11"
+    expect status_on_may(tom, 10).text_at("earliest_reopening") == "2026-05-11"
     expect_gaps(tom, [10, 11], "[]")
   })
 }
@@ -272,9 +277,9 @@ test "a reading that turns up late is used like any other" {
 test "a gap doesn't excuse a dirty sample, unless its reading turns out to be a storm" {
   (mm, expected) = each((Mm(0), "fails_limits"), (Mm(30), "open"))
   with_server(() => {
-    (olga, tom) = set_up_adopted_bay_with_gap()
+    (olga, tom) = (set_up(adopted_with_gap), hire("tom", :technician))
     expect send_sample(tom, "s10", may(10), [5, 5, 5]).status() == 201
-    status = on_may(tom, 11)
+    status = status_on_may(tom, 11)
     expect verdict(status) == "fails_limits" and status.int_at("stations.0.counted") == 4
     expect status.json_at("stations.0.failures") == `["too_many_high"]`
     expect_conflict(
@@ -283,30 +288,30 @@ test "a gap doesn't excuse a dirty sample, unless its reading turns out to be a 
     )
 
     expect send_rain(tom, may(9), [mm]).status() == 204
-    expect verdict(on_may(tom, 11)) == expected
+    expect verdict(status_on_may(tom, 11)) == expected
   })
 }
 
 test "a recorded storm excuses a dirty sample, even beside a gap" {
   with_server(() => {
-    (olga, tom) = set_up_adopted_bay_with_gap()
+    (olga, tom) = (set_up(adopted_with_gap), hire("tom", :technician))
     expect send_rain(olga, may(10), [25], correct: true).status() == 204
     expect send_sample(tom, "s10", may(10), [5, 5, 5]).status() == 201
     expect verdicts(tom, [10, 11, 12]) == ["rainfall_missing", "closed_after_rain", "open"]
-    expect column(on_may(tom, 12), "stations.0.excluded", "reason")
+    expect column(status_on_may(tom, 12), "stations.0.excluded", "reason")
       == ["closed_after_rain", "closed_after_rain"]
   })
 }
 
 test "a gap isn't taken for a dry day, to give a station its last sample" {
   with_server(() => {
-    (olga, tom) = set_up_adopted_bay_with_gap()
+    (olga, tom) = (set_up(adopted_with_gap), hire("tom", :technician))
     expect send_sample(tom, "s9", may(9), [0, 0, 0]).status() == 201
-    spare = on_may(tom, 11)
+    spare = status_on_may(tom, 11)
     expect verdict(spare) == "open" and spare.int_at("stations.0.counted") == 4
 
     expect void_sample(olga, "s8", "thawed").status() == 200
-    needed = on_may(tom, 11)
+    needed = status_on_may(tom, 11)
     expect verdict(needed) == "fails_limits" and needed.int_at("stations.0.counted") == 2
     expect needed.json_at("stations.0.failures") == `["too_few_samples"]`
     expect column(needed, "stations.0.excluded", "reason")
@@ -317,7 +322,7 @@ test "a gap isn't taken for a dry day, to give a station its last sample" {
     )
 
     expect send_sample(tom, "s11", may(11), [0, 0, 0]).status() == 201
-    expect verdict(on_may(tom, 11)) == "open"
+    expect verdict(status_on_may(tom, 11)) == "open"
   })
 }
 
@@ -345,7 +350,7 @@ fn try_adoptions(
 }
 
 fn expect_status(olga: TestClient, area: Str, model: Model, adopted: [ModelAdoption], day: Int) {
-  status = olga.get("/areas/{area}/status?on={may(day)}")
+  status = status_on_may(olga, day, area)
   expected = model.verdict(adopted, day)
   expect status.text_at("on") == may(day) and verdict(status) == expected
   if ["not_adopted", "lapsed", "not_approved"].has(expected) {
