@@ -3,7 +3,7 @@ import json
 import server/access_test { Customer }
 import server/request_search
 import server/scenarios { Reply }
-import ./bays { set_up, unsampled }
+import ./bays { adopted_with_gap, set_up, unsampled }
 import ./helpers {
   AdoptionBody, column, hire, may, not_approved, retire, rule_body, send_adoption, send_rain,
   send_sample, usual_limits, void_sample, with_server,
@@ -36,6 +36,17 @@ test "a new code that isn't allowed gets 400, and is told what a code may be" {
     }
 
     expect olga.delete("/areas/bay/stations/Pier").status() == 404
+  })
+}
+
+test "a bad new code gets 400 even in an unknown area, and a path with no route gets 404 or 405" {
+  with_server(() => {
+    olga = set_up(adopted_with_gap)
+    expect_bad_code(olga.put("/areas/nowhere/stations/Pier", usual_limits), "station")
+    expect_bad_code(olga.put("/areas/nowhere/rules/R1", rule_body(25, 2)), "rule")
+    expect olga.put("/areas/bay/stations/a/b", usual_limits).status() == 404
+    expect olga.get("/areas/bay/statuss").status() == 404
+    expect olga.put("/areas/bay/rainfall", `{"from":"2026-05-15","mm":[0]}`).status() == 405
   })
 }
 

@@ -99,6 +99,36 @@ test "an old sheet replaces a recorded storm only if an officer asks for a corre
   })
 }
 
+test "an upload is refused for its earliest bad day, and none of it is saved" {
+  with_server(() => {
+    (olga, tom) = (set_up(adopted_with_gap), hire("tom", :technician))
+    into_the_future = List.filled(3_660, some(Mm(5)))
+    expect send_rain(tom, may(14), into_the_future).status() == 403
+    expect_conflict(send_rain(olga, may(14), into_the_future), "recorded")
+    expect send_rain(olga, may(14), into_the_future, correct: true).status() == 400
+    expect olga.post(bay_rain, `{"from":"2026-05-15","mm":[0],"correct":null}`).status() == 400
+    expect recorded(tom, 14, 15) == [0, none]
+  })
+}
+
+test "a refused correction says which reading is in the way" {
+  with_server(() => {
+    (olga, tom) = (set_up(adopted_with_gap), hire("tom", :technician))
+    for (day, mm, message) in [
+      ("2025-12-31", Mm(0.01), "2025-12-31 already has a reading of 0.01 mm"),
+      ("2026-01-05", Mm(10_000), "2026-01-05 already has a reading of 10000.00 mm"),
+    ] {
+      expect send_rain(olga, day, [mm]).status() == 204
+      refused = send_rain(olga, day, [1])
+      expect refused.status() == 409 and refused.text_at("message").starts_with(message)
+    }
+
+    forbidden = send_rain(tom, may(2), [0, 0])
+    expect forbidden.status() == 403 and forbidden.text_at("error") == "recorded"
+    expect forbidden.text_at("message").starts_with("mm[1]")
+  })
+}
+
 test "a technician records an afternoon storm, until its day has ended everywhere" {
   with_server_at("2026-05-15T14:00:00Z", () => {
     (olga, tom) = (set_up(adopted_with_gap), hire("tom", :technician))

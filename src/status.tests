@@ -136,6 +136,20 @@ test "a new station closes an area until it's retired, and so can a corrected re
   })
 }
 
+test "new limits apply under an old adoption" {
+  with_server(() => {
+    olga = set_up(adopted_with_gap)
+    expect send_sample(olga, "s13", may(13), [5, 5, 5]).status() == 201
+    expect verdict(status_on_may(olga, 13)) == "fails_limits"
+    for (percent, expected) in [("24.99", "fails_limits"), ("25", "open")] {
+      limits = usual_limits.replace(":10", ":{percent}")
+      expect olga.put("/areas/bay/stations/pier", limits).status() == 200
+      status = status_on_may(olga, 13)
+      expect verdict(status) == expected and status.int_at("adoption.number") == 1
+    }
+  })
+}
+
 test "the earliest reopening ignores later rain, and may be after the adoption ends" {
   until = each("2026-05-31", "2026-05-11")
   with_server(() => {
@@ -175,6 +189,28 @@ test "the latest adoption to have started decides, and an older one doesn't come
         .int_at("number")
       == 4
     expect verdicts(tom, [1, 2, 12]) == ["not_adopted", "not_approved", "not_approved"]
+  })
+}
+
+test "recording a past spill leaves the days after it lapsed, until an officer adopts again" {
+  with_server(() => {
+    olga = set_up(adopted_with_gap)
+    spill = AdoptionBody {
+      ..not_approved,
+      from: "2025-03-01",
+      starts: "2025-03-01",
+      until: "2025-03-05",
+    }
+
+    expect send_adoption(olga, spill).int_at("number") == 2
+    lapsed = status_on_may(olga, 13)
+    expect verdict(lapsed) == "lapsed" and lapsed.int_at("adoption.number") == 2
+    expect lapsed.json_at("stations") == "[]" and lapsed.json_at("missing_rainfall") == "[]"
+    expect lapsed.json_at("earliest_reopening") == "null"
+
+    again = send_adoption(olga, two_days)
+    expect again.status() == 201 and again.int_at("number") == 3
+    expect verdict(status_on_may(olga, 13)) == "open"
   })
 }
 
@@ -323,6 +359,54 @@ test "a gap isn't taken for a dry day, to give a station its last sample" {
 
     expect send_sample(tom, "s11", may(11), [0, 0, 0]).status() == 201
     expect verdict(status_on_may(tom, 11)) == "open"
+  })
+}
+
+test "each sample in doubt is doubted separately, so a station near a limit needs one more" {
+  with_server(() => {
+    olga = set_up(adopted_with_gap)
+    for day in [1, 2, 5, 6, 7, 9] {
+      expect send_sample(olga, "extra{day}", may(day), [0, 0, 0]).status() == 201
+    }
+
+    expect send_sample(olga, "s10", may(10), [5, 2, 0]).status() == 201
+    held = status_on_may(olga, 11)
+    expect verdict(held) == "fails_limits"
+    expect held.json_at("stations.0.failures") == `["too_many_high"]`
+    expect held.int_at("stations.0.counted") == 9 and held.int_at("stations.0.high") == 1
+    expect column(held, "stations.0.excluded", "collected_on") == [may(4), may(9)]
+    expect column(held, "stations.0.excluded", "reason")
+      == ["closed_after_rain", "rainfall_missing"]
+
+    expect send_sample(olga, "s11", may(11), [0, 0, 0]).status() == 201
+    reopened = status_on_may(olga, 11)
+    expect verdict(reopened) == "open" and reopened.int_at("stations.0.counted") == 11
+  })
+}
+
+test "late results from a retired station close an area while one of them is in doubt" {
+  with_server(() => {
+    (olga, tom) = (set_up(adopted_with_gap), hire("tom", :technician))
+    expect olga.put("/areas/bay/stations/old", usual_limits).status() == 201
+    expect retire(olga, "old", "never visited").status() == 200
+    left_out = status_on_may(tom, 14)
+    expect verdict(left_out) == "open"
+    expect column(left_out, "retired_stations", "station") == ["old"]
+
+    for day in [7, 8, 10] {
+      expect send_sample(tom, "s{day}", may(day), [0, 0, 0], station: "old").status() == 201
+    }
+
+    judged = status_on_may(tom, 14)
+    expect verdict(judged) == "fails_limits" and judged.json_at("retired_stations") == "[]"
+    expect judged.text_at("stations.0.station") == "old"
+    expect judged.json_at("stations.0.failures") == `["too_few_samples"]`
+    expect judged.int_at("stations.0.counted") == 2
+    expect column(judged, "stations.0.excluded", "collected_on") == [may(10)]
+    expect column(judged, "stations.0.excluded", "reason") == ["rainfall_missing"]
+
+    expect send_rain(tom, may(9), [0]).status() == 204
+    expect verdict(status_on_may(tom, 14)) == "open"
   })
 }
 
