@@ -6,10 +6,11 @@ import server/verbs { Verbs }
 import ./access { Officer, author }
 import ./assessment { Calendar }
 import ./closure { Rule }
+import ./codes { Code }
 import ./days { Day, Period, fit_a_period, has_begun }
 import ./legible { NewReason }
 import ./reports { Grade }
-import ./state { AdoptedRule, Adoption, Code, Standing, State, database }
+import ./state { AdoptedRule, Adoption, Standing, State, database }
 import ./surveys
 
 pub fn add_routes(edit router: http.Router<Text>) {

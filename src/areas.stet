@@ -4,9 +4,10 @@ import json { Json }
 import server/http { Request, Response, SignedIn }
 import server/verbs { Verbs }
 import ./access { Officer, author }
+import ./codes { Code, new_code }
 import ./legible { ReasonForm, is_legible }
 import ./standard { Limits }
-import ./state { Area, Code, Name, Retirement, Station, database, new_code }
+import ./state { Area, Name, Retirement, Station, database }
 
 pub fn add_routes(edit router: http.Router<Text>) {
   router.read("GET /areas", list_areas)

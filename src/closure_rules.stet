@@ -4,7 +4,8 @@ import server/http { Request, Response, SignedIn }
 import server/verbs { Verbs }
 import ./access { Officer }
 import ./closure { Rule }
-import ./state { Code, database, new_code }
+import ./codes { Code, new_code }
+import ./state { database }
 
 pub fn add_routes(edit router: http.Router<Text>) {
   router.read("GET /areas/:area/rules", list)

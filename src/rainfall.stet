@@ -6,8 +6,9 @@ import server/http { Request, Response, SignedIn }
 import server/verbs { Verbs }
 import ./access { Role }
 import ./closure { Depth }
+import ./codes { Code }
 import ./days { Day, Period, Span, has_begun, has_ended }
-import ./state { Code, State, database }
+import ./state { State, database }
 
 pub fn add_routes(edit router: http.Router<Text>) {
   router.write("POST /areas/:area/rainfall", record)

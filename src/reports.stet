@@ -8,11 +8,12 @@ import server/verbs { Verbs }
 import ./assessment { Calendar, Excluded, Reason, Sample, Station }
 import ./classification { Survey, Trial }
 import ./closure { Rule }
+import ./codes { Code }
 import ./days { Period, Span }
 import ./mpn { Per100Ml }
 import ./samples { ResultView, result_view }
 import ./standard { Failure, Limits }
-import ./state { Code, Retirement, State, database }
+import ./state { Retirement, State, database }
 import ./surveys
 
 // An area that fills its quotas takes up to 10 s, and its report can be 240 MB. Other requests are

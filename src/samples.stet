@@ -4,10 +4,11 @@ import json { Json }
 import server/http { Request, Response, SignedIn }
 import server/verbs { Verbs }
 import ./access { Officer, author }
+import ./codes { Code }
 import ./days { Day, has_begun }
 import ./legible { ReasonForm }
 import ./mpn { Density, Estimate, Mark, Series }
-import ./state { Code, Sample, Voiding, database }
+import ./state { Sample, Voiding, database }
 
 pub fn add_routes(edit router: http.Router<Text>) {
   router.write("POST /areas/:area/stations/:station/samples", submit)

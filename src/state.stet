@@ -2,35 +2,14 @@
 import error
 import json { Json }
 import time { Date }
-import server/http
 import server/saved_state { Tx }
 import server/store
 import ./access { Role }
 import ./closure { Depth, Rule }
+import ./codes { Code }
 import ./days { Day, Span, fit_a_period, has_ended }
 import ./mpn { Estimate, Series }
 import ./standard { Limits }
-
-const code_characters = ascii_set_where(c => c is 'a'..='z' | '0'..='9' | '-' | '_' | '.')
-
-// What the laboratory calls an area, a station, a sample or a closure rule. It goes in paths, and
-// has no capitals so that one thing can't be entered under two spellings.
-pub type Code = Text
-  where is_code(it), "must be 1 to 64 of a-z, 0-9, '-', '_' and '.', and not begin with '.'"
-
-fn is_code(text: Str) -> Bool {
-  1 <= text.size <= 64 and text.skip(0, code_characters) == text.size and not text.starts_with(".")
-}
-
-// Reads a code that a path is entering. A parameter that's a Code would get 404 if it didn't fit,
-// which only suits one that's being looked up. The route says `:name*`, so that N/A gets here too.
-pub fn new_code(field: Str, sent: http.WithSlashes) -> Code {
-  error.check_field(
-    field,
-    Code.of(sent.text),
-    "must be 1 to 64 of a-z, 0-9, '-', '_' and '.', and not begin with '.'",
-  )
-}
 
 pub type Name = Text where not it.is_blank() and it.size <= 200, "must have 1 to 200 bytes of text"
 

@@ -63,15 +63,6 @@ fn refusal(role: Role, make_edit: fn(edit State)) -> Text? {
 
 fn is_allowed(role: Role, make_edit: fn(edit State)) -> Bool { refusal(role, make_edit) is none }
 
-test is_code {
-  "bay-2.north_a" => true
-  ""              => false
-  "Bay"           => false
-  "a b"           => false
-  "a/b"           => false
-  ".."            => false
-}
-
 test "only an officer can change an area" {
   role = each(Role.all)
   code = each("bay", "cove")

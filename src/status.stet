@@ -8,9 +8,10 @@ import server/verbs { Verbs }
 import ./adoptions { AdoptionView }
 import ./assessment
 import ./classification { Survey }
+import ./codes { Code }
 import ./days { Day, Period, Span, has_begun }
 import ./reports { RetiredReport, StationReport }
-import ./state { Adoption, Code, State, database }
+import ./state { Adoption, State, database }
 import ./surveys
 
 pub fn add_routes(edit router: http.Router<Text>) {
