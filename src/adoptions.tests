@@ -176,7 +176,7 @@ test "an area lists its 1,000 adoptions in order, and one more gets 409" {
 
 fn spill_from(day: Str) -> AdoptionBody { AdoptionBody { ..not_approved, from: day, starts: day } }
 
-test "an old adoption doesn't undo a spill closure, though one that starts with it does" {
+test "an old adoption doesn't undo a spill's not_approved, though one that starts with it does" {
   with_server(() => {
     (olga, tom) = (set_up(adopted_with_gap), hire("tom", :technician))
     expect send_adoption(olga, spill_from("2026-05-12")).int_at("number") == 2
@@ -195,7 +195,7 @@ test "an old adoption doesn't undo a spill closure, though one that starts with 
   })
 }
 
-test "a spill closure can be backdated, even to before another" {
+test "a spill's not_approved can be backdated, even to before another" {
   with_server(() => {
     (olga, tom) = (set_up(adopted_with_gap), hire("tom", :technician))
     for day in ["2026-05-07", "2026-05-06"] {
@@ -207,7 +207,7 @@ test "a spill closure can be backdated, even to before another" {
   })
 }
 
-test "an old adoption doesn't undo a spill closure that has lapsed, or been lifted" {
+test "an old adoption doesn't undo a spill's not_approved that has lapsed, or been lifted" {
   with_server(() => {
     (olga, tom) = (set_up(adopted_with_gap), hire("tom", :technician))
     expect send_adoption(olga, AdoptionBody { ..spill_from("2026-05-12"), until: "2026-05-13" })
@@ -249,7 +249,7 @@ test "when an old adoption is sent again as a spill is recorded, the area ends u
 }
 
 // This has little to set up, so that it's run in many orders.
-test "when an approval races a later closure, it's never saved after the closure" {
+test "when an approval races a later not_approved, it's never saved after that one" {
   with_server(() => {
     olga = set_up(passes_outright)
     spill = AdoptionBody { ..not_approved, starts: "2026-05-12" }

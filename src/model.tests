@@ -422,11 +422,11 @@ fn Model.supports(self, adoption: ModelAdoption) -> Bool {
 
 // Returns those that are adopted, if they're tried in this order.
 pub fn Model.adopted(self, tried: [ModelAdoption]) -> List<ModelAdoption> {
-  var adopted = List<ModelAdoption>(), latest_closure = 0
+  var adopted = List<ModelAdoption>(), latest_not_approved = 0
   for adoption in tried {
     if adoption.classification == "not_approved" {
-      latest_closure = max(latest_closure, adoption.starts)
-    } else if adoption.starts < latest_closure {
+      latest_not_approved = max(latest_not_approved, adoption.starts)
+    } else if adoption.starts < latest_not_approved {
       continue
     }
 

@@ -63,7 +63,7 @@ fn save(edit state: State, area: Str, readings: Readings, is_officer: Bool, now:
       if not readings.correct { fail already_recorded(day, recorded) }
     }
 
-    state.set_rain(area, day, mm, readings.correct)
+    state.set_rain(area, day, mm, proof_only(readings.correct))
   }
 }
 

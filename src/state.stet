@@ -1,4 +1,6 @@
-// The stored data, and the rules that every change to it has to follow.
+// The stored data. This module's parts have the rules that every change to it has to follow.
+part quotas, state_rules
+
 import error
 import json { Json }
 import time { Date }
@@ -99,8 +101,17 @@ pub fn State.rain(self, area: Str, span: Span) -> List<Depth?> {
   span.from.through(span.to).map(day => @rainfall.get((area, day)))
 }
 
-// Other modules have no other way to change rainfall. `State.rules` says who may.
-pub fn State.set_rain(edit self, area: Str, day: Date, mm: Depth?, asks_to_correct: Bool) {
+// Other modules have no other way to change rainfall. `State.rules` says who may correct a reading,
+// but it can't see whether the request asked to, and the claim on `rainfall.save` binds only that
+// function. So every caller, including any that's added later, has to prove the `require` below.
+// That's all that `asks_to_correct` is for.
+pub fn State.set_rain(
+  edit self,
+  area: Str,
+  day: Date,
+  mm: Depth?,
+  asks_to_correct: ProofOnly<Bool>,
+) {
   // The harm: recorded rain is lost, though nobody meant to change it.
   proved require if @rainfall.row((area, day)) is some(recorded) and not asks_to_correct {
     mm is some(depth) and depth >= recorded
@@ -126,144 +137,4 @@ pub fn State.is_backdated(self, area: Str, added: Adoption) -> Bool {
   prove every row in rows { row.0.0 == area }
   prove every row in rows { @adoptions.row((area, row.0.1)) == row.1 }
   rows.any(((_, stored)) => stored.standing is :not_approved and stored.starts > added.starts)
-}
-
-pub State is saved_state.Stored {
-  keeps_members = true
-
-  // These run after every change, whichever route made it. If one is broken, nothing is saved.
-  fn rules(before: State, after: State, edit tx: Tx) {
-    // A new table won't compile until it's listed here.
-    State { areas, stations, samples, rainfall, closure_rules, adoptions } = after
-
-    is_officer = tx.role >= Role.officer.rank
-    keeps_setup = areas.all_changes(before.areas, (_, _, _) => false)
-      and stations.all_changes(before.stations, (_, _, _) => false)
-      and closure_rules.all_changes(before.closure_rules, (_, _, _) => false)
-    tx.guard_rule("only an officer can change the setup", keeps_setup or is_officer)
-
-    // A retired station can still be removed like any other, while it has no samples.
-    retirements_are_kept = stations.all_changes(before.stations, (_, old_station, new_station) => {
-      was = old_station else return true
-      now = new_station else return true
-      was.retired is none or now.retired == was.retired
-    })
-
-    kept_retirements = tx.keeps_rule("a station's retirement never changes", retirements_are_kept)
-    proved require kept_retirements
-
-    // This is about new samples alone, so that an old one can be voided if the method changes.
-    results_fit_tubes = samples.all_changes(before.samples, (_, old_sample, new_sample) => {
-      added = new_sample else return true
-      old_sample is not none or added.estimate == mpn.estimate(added.dilutions)
-    })
-
-    kept_results = tx.keeps_rule("a new sample's result is that of its tubes", results_fit_tubes)
-    proved require kept_results
-
-    samples_are_kept = samples.all_changes(before.samples, (_, old_sample, new_sample) => {
-      was = old_sample else return true
-      now = new_sample else return false
-      was.voided is none and now == Sample { ..was, voided: now.voided }
-    })
-
-    kept_samples =
-      tx.keeps_rule("a sample never changes, except to be voided once", samples_are_kept)
-    proved require kept_samples
-
-    voids_nothing = samples.all_changes(before.samples, (_, _, sample) => sample?.voided is none)
-    tx.guard_rule("only an officer can void a sample", voids_nothing or is_officer)
-
-    // A classification finds samples through their stations, and would miss one that had none.
-    samples_have_stations = samples.all_changes(
-      before.samples,
-      ((area, station, _), _, _) => stations.has((area, station)),
-    )
-      and stations.all_changes(
-        before.stations,
-        (key, _, station) => station is not none or samples.count_under(key) == 0,
-      )
-    kept_stations = tx.keeps_rule("every sample has its station", samples_have_stations)
-    proved require kept_stations
-
-    only_adds_rain = rainfall.all_changes(before.rainfall, ((_, day), old_mm, new_mm) => {
-      was = old_mm else return true
-      now = new_mm else return false
-      now == was or (now > was and not has_ended(day, tx.now))
-    })
-
-    kept_rain = tx.keeps_rule("only an officer can correct rainfall", only_adds_rain or is_officer)
-    proved require kept_rain
-
-    adopts_nothing = adoptions.all_changes(before.adoptions, (_, _, _) => false)
-    tx.guard_rule("only an officer can adopt", adopts_nothing or is_officer)
-
-    adoptions_are_kept = adoptions.all_old_rows(before.adoptions, _ => false)
-    kept_adoptions = tx.keeps_rule("an adoption is never changed or removed", adoptions_are_kept)
-    proved require kept_adoptions
-
-    closures_are_kept = adoptions.all_changes(before.adoptions, ((area, _), _, adoption) => {
-      added = adoption else return true
-      not before.is_backdated(area, added)
-    })
-
-    kept_closures =
-      tx.keeps_rule("no adoption undoes a closure that starts later", closures_are_kept)
-    proved require kept_closures
-
-    guard_quotas(before, after, edit tx)
-  }
-}
-
-// A request may go over one of these, and then gets 409 with the message.
-fn guard_quotas(before: State, after: State, edit tx: Tx) {
-  tx.guard_rule(
-    "the quota of areas",
-    after.areas.size() <= 10_000,
-    message: "There can be at most 10,000 areas.",
-  )
-
-  tx.guard_rule(
-    "the quota of stations",
-    after.stations.all_changes(
-      before.stations,
-      ((area, _), _, _) => after.stations.count_under(area) <= 500,
-    ),
-    message: "An area can have at most 500 stations.",
-  )
-
-  tx.guard_rule(
-    "the quota of samples",
-    after.samples.all_changes(before.samples, ((area, station, _), _, _) => {
-      after.samples.count_under((area, station)) <= 10_000
-        and after.samples.count_under(area) <= 100_000
-    }),
-    message: "A station can have at most 10,000 samples, and an area 100,000.",
-  )
-
-  tx.guard_rule(
-    "the quota of rainfall",
-    after.rainfall.all_changes(
-      before.rainfall,
-      ((area, _), _, _) => after.rainfall.count_under(area) <= 50_000,
-    ),
-    message: "An area can have at most 50,000 days of rainfall.",
-  )
-
-  tx.guard_rule(
-    "the quota of closure rules",
-    after.closure_rules.all_changes(before.closure_rules, ((area, _), _, _) => {
-      after.closure_rules.count_under(area) <= 50
-    }),
-    message: "An area can have at most 50 closure rules.",
-  )
-
-  tx.guard_rule(
-    "the quota of adoptions",
-    after.adoptions.all_changes(
-      before.adoptions,
-      ((area, _), _, _) => after.adoptions.count_under(area) <= 1_000,
-    ),
-    message: "An area can have at most 1,000 adoptions.",
-  )
 }

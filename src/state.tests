@@ -178,11 +178,11 @@ test "nobody can change or remove an adoption" {
   expect refusal(:admin, state => state.adoptions.remove(("bay", 1))) == never_changed
 }
 
-test "only a closure can start before one of its own area's closures" {
+test "only a not_approved adoption can start before one of its own area's not_approved ones" {
   early = Adoption { ..adoption, starts: Date { year: 2026, month: 5, day: 7 } }
   for opening in [early, Adoption { ..early, standing: :approved }] {
     expect refusal(:admin, state => state.adoptions.put(("bay-2", 3), opening))
-      == "no adoption undoes a closure that starts later"
+      == "no adoption undoes a not_approved one that starts later"
     expect is_allowed(:officer, state => state.adoptions.put(("bay", 2), opening))
   }
 

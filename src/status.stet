@@ -201,23 +201,24 @@ fn adoption_on(state: State, area: Str, on: Day) -> (Int, Adoption)? {
   (number, adoption)
 }
 
-// The harm: a new adoption reopens an area, though a closure starts later than it does. If
-// `State.rules` lets it in, each day is then `not_approved` or has the adoption that it had before.
+// The harm: a new adoption reopens an area, though a `not_approved` one starts later than it does.
+// If `State.rules` lets it in, each day is then `not_approved` or has the adoption that it had
+// before.
 pub proof fn earlier_adoption_opens_nothing(
   before: State,
   after: State,
   area: Str,
   number: Int,
-  closure_number: Int,
+  later_number: Int,
   on: Day,
 ) {
   require before.adoptions.row((area, number)) is none
   require after.adoptions.differs_only_at(before.adoptions, (area, number))
   require after.adoptions.row((area, number)) is some(added)
     and not before.is_backdated(area, added)
-    and before.adoptions.row((area, closure_number)) is some(closure)
-    and closure.standing is :not_approved
-    and closure.starts > added.starts
+    and before.adoptions.row((area, later_number)) is some(later)
+    and later.standing is :not_approved
+    and later.starts > added.starts
   claim if adoption_on(after, area, on) is some((deciding, adoption)) {
     adoption.standing is :not_approved or is_latest_on(before, area, deciding, on)
   }
