@@ -8,7 +8,7 @@ import ./assessment { Calendar }
 import ./closure { Rule }
 import ./codes { Code }
 import ./days { Day, Period, fit_a_period, has_begun }
-import ./legible { NewReason }
+import ./legible { NewJustification }
 import ./reports { Grade }
 import ./state { AdoptedRule, Adoption, Standing, State, database }
 import ./surveys
@@ -60,7 +60,7 @@ pub fn view(number: Int, adoption: Adoption) -> AdoptionView {
 data AdoptionForm is Json {
   classification: Grade,
   rule: Code?,
-  reason: NewReason,
+  reason: NewJustification,
   from: Day,
   starts: Day,
   until: Day,

@@ -5,7 +5,7 @@ import server/http { Request, Response, SignedIn }
 import server/verbs { Verbs }
 import ./access { Officer, author }
 import ./codes { Code, new_code }
-import ./legible { ReasonForm, is_legible }
+import ./legible { JustificationForm, is_legible }
 import ./standard { Limits }
 import ./state { Area, Name, Retirement, Station, database }
 
@@ -94,7 +94,7 @@ fn retire_station(
   request: Request,
   area: Code,
   station: Code,
-  form: ReasonForm,
+  form: JustificationForm,
 ) -> Response {
   database.write(request, officer.caller, (state, tx) => {
     var row = state.station(area, station)

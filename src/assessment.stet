@@ -6,8 +6,20 @@ import ./mpn { Estimate }
 import ./standard { Failure, Limits }
 import ./state { Retirement }
 
-pub data Sample { code: Text, collected_on: Day, estimate: Estimate, void_reason: Text? = none }
-pub data Station { code: Text, limits: Limits, samples: List<Sample>, retired: Retirement? = none }
+// What a survey takes from a stored Sample or Station, which is just what it needs to judge them.
+pub data SurveyedSample {
+  code: Text,
+  collected_on: Day,
+  estimate: Estimate,
+  void_reason: Text? = none,
+}
+
+pub data SurveyedStation {
+  code: Text,
+  limits: Limits,
+  samples: List<SurveyedSample>,
+  retired: Retirement? = none,
+}
 
 // For each day of a period, whether the area is known to be closed, and whether a rainfall reading
 // that could close it is missing.
@@ -28,12 +40,17 @@ fn Calendar.lacks_reading_on(self, day: Day) -> Bool {
   @lacks_reading.get(time.days_between(@period.from, day)) == true
 }
 
-pub type Reason = voided | outside_period | closed_after_rain | rainfall_missing
-pub Reason is Json
+pub type ExclusionReason = voided | outside_period | closed_after_rain | rainfall_missing
+pub ExclusionReason is Json
 
 // Returns why a sample doesn't count, or none if it does. Its result plays no part in that, unless
 // its station has a `risk`, as `hidden_risk` finds.
-pub fn exclusion(sample: Sample, calendar: Calendar, limits: Limits, risk: Failure?) -> Reason? {
+pub fn exclusion(
+  sample: SurveyedSample,
+  calendar: Calendar,
+  limits: Limits,
+  risk: Failure?,
+) -> ExclusionReason? {
   spec day = sample.collected_on.day_number()
   spec first = calendar.period.from.day_number()
   spec is_valid = sample.void_reason is none
@@ -60,7 +77,7 @@ pub fn exclusion(sample: Sample, calendar: Calendar, limits: Limits, risk: Failu
 // A sample is in doubt if a missing reading may have closed its day, and a station mustn't pass
 // because of one. If it passes with them all, this returns the first failure that it would have
 // without some. The worst case for each limit is to lose just those that help to meet it.
-pub fn hidden_risk(station: Station, calendar: Calendar) -> Failure? {
+pub fn hidden_risk(station: SurveyedStation, calendar: Calendar) -> Failure? {
   spec results = results_of(station.samples, calendar, station.limits, none)
   claim if not calendar.lacks_reading.has(true) { result is none }
   claim if result is some(failure) { not clears_worst_case(station, calendar, failure) }
@@ -94,12 +111,17 @@ pub fn hidden_risk(station: Station, calendar: Calendar) -> Failure? {
   if standard.failures(with_them_all, station.limits).is_empty() { risk } else { none }
 }
 
-spec fn clears_worst_case(station: Station, calendar: Calendar, failure: Failure) -> Bool {
+spec fn clears_worst_case(station: SurveyedStation, calendar: Calendar, failure: Failure) -> Bool {
   worst = results_of(station.samples, calendar, station.limits, failure)
   standard.avoids(worst, station.limits, failure)
 }
 
-proof fn no_doubt_no_risk(samples: [Sample], calendar: Calendar, limits: Limits, risk: Failure) {
+proof fn no_doubt_no_risk(
+  samples: [SurveyedSample],
+  calendar: Calendar,
+  limits: Limits,
+  risk: Failure,
+) {
   require every sample in samples { not calendar.lacks_reading_on(sample.collected_on) }
   claim results_of(samples, calendar, limits, risk) == results_of(samples, calendar, limits, none)
 
@@ -110,7 +132,7 @@ proof fn no_doubt_no_risk(samples: [Sample], calendar: Calendar, limits: Limits,
 
 // Whether a station is retired and has nothing to judge. This takes no calendar, since a closure
 // mustn't excuse a station by excluding its samples.
-pub fn is_left_out(station: Station, period: Period) -> Bool {
+pub fn is_left_out(station: SurveyedStation, period: Period) -> Bool {
   spec first = period.from.day_number()
   spec last = period.to.day_number()
   claim result
@@ -124,11 +146,11 @@ pub fn is_left_out(station: Station, period: Period) -> Bool {
     )
 }
 
-pub data Excluded { sample: Sample, reason: Reason }
+pub data Excluded { sample: SurveyedSample, reason: ExclusionReason }
 
 pub data Assessment { counted: List<Estimate>, excluded: List<Excluded>, failures: List<Failure> }
 
-pub fn assess(station: Station, calendar: Calendar) -> Assessment {
+pub fn assess(station: SurveyedStation, calendar: Calendar) -> Assessment {
   spec hidden = hidden_risk(station, calendar)
   claim result.counted == counted(station, calendar)
   claim result.failures == standard.failures(result.counted, station.limits)
@@ -161,7 +183,7 @@ pub fn assess(station: Station, calendar: Calendar) -> Assessment {
   Assessment { counted: results, excluded, failures: standard.failures(results, station.limits) }
 }
 
-pub fn counted(station: Station, calendar: Calendar) -> List<Estimate> {
+pub fn counted(station: SurveyedStation, calendar: Calendar) -> List<Estimate> {
   claim if not calendar.lacks_reading.has(true) {
     result == results_of(station.samples, calendar, station.limits, none)
   }
@@ -169,7 +191,7 @@ pub fn counted(station: Station, calendar: Calendar) -> List<Estimate> {
   counted_at_risk(station, calendar, hidden_risk(station, calendar))
 }
 
-fn counted_at_risk(station: Station, calendar: Calendar, risk: Failure?) -> List<Estimate> {
+fn counted_at_risk(station: SurveyedStation, calendar: Calendar, risk: Failure?) -> List<Estimate> {
   claim result == results_of(station.samples, calendar, station.limits, risk)
 
   station.samples.filter_map(sample => {
@@ -179,7 +201,7 @@ fn counted_at_risk(station: Station, calendar: Calendar, risk: Failure?) -> List
 }
 
 spec fn results_of(
-  samples: [Sample],
+  samples: [SurveyedSample],
   calendar: Calendar,
   limits: Limits,
   risk: Failure?,
@@ -190,12 +212,12 @@ spec fn results_of(
 }
 
 // An area with no stations has nothing to show that it's clean.
-pub spec fn all_meet(stations: [Station], calendar: Calendar) -> Bool {
+pub spec fn all_meet(stations: [SurveyedStation], calendar: Calendar) -> Bool {
   stations.size > 0
     and every station in stations { standard.meets(counted(station, calendar), station.limits) }
 }
 
-pub fn passes(stations: [Station], calendar: Calendar) -> Bool {
+pub fn passes(stations: [SurveyedStation], calendar: Calendar) -> Bool {
   claim result == all_meet(stations, calendar)
 
   not stations.is_empty()
@@ -211,7 +233,7 @@ pub spec fn Calendar.could_be(self, actual: Calendar) -> Bool {
   }
 }
 
-pub proof fn doubt_never_helps(station: Station, known: Calendar, actual: Calendar) {
+pub proof fn doubt_never_helps(station: SurveyedStation, known: Calendar, actual: Calendar) {
   require known.could_be(actual)
   require standard.meets(counted(station, known), station.limits)
   claim standard.meets(counted(station, actual), station.limits)
@@ -232,7 +254,7 @@ pub proof fn doubt_never_helps(station: Station, known: Calendar, actual: Calend
 }
 
 proof fn worst_case_is_worst(
-  samples: [Sample],
+  samples: [SurveyedSample],
   limits: Limits,
   known: Calendar,
   actual: Calendar,

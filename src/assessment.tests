@@ -7,7 +7,7 @@ const closed_on_the_third = Calendar {
 }
 
 test "a period includes both of its ends, and each other sample has its reason" {
-  thawed = Sample { ..sampled(3, 2), void_reason: "thawed" }
+  thawed = SurveyedSample { ..sampled(3, 2), void_reason: "thawed" }
   station = station_with([
     sampled(5, 920),
     sampled(4, 2),
@@ -45,7 +45,7 @@ const with_gaps = Calendar {
 }
 
 // Returns the station's failures, and the day and reason of each excluded sample.
-fn judged_with_gaps(samples: [Sample]) -> (List<Failure>, List<(Int, Reason)>) {
+fn judged_with_gaps(samples: [SurveyedSample]) -> (List<Failure>, List<(Int, ExclusionReason)>) {
   found = assess(station_with(samples), with_gaps)
   expect passes([station_with(samples)], with_gaps) == found.failures.is_empty()
   (found.failures, found.excluded.map(each => (Int(each.sample.collected_on.day), each.reason)))

@@ -1,6 +1,6 @@
 // Classifying an area, and finding the closure rule that lets it pass with the fewest closed days.
 import time { Date }
-import ./assessment { Calendar, Station, all_meet, passes }
+import ./assessment { Calendar, SurveyedStation, all_meet, passes }
 import ./closure { Depth, Rule, max_lead_days }
 import ./days { Period, Span }
 import ./standard
@@ -10,8 +10,8 @@ import ./standard
 // for a day with no record.
 pub data Survey {
   period: Period,
-  stations: List<Station>,
-  left_out: List<Station>,
+  stations: List<SurveyedStation>,
+  left_out: List<SurveyedStation>,
   rain: List<Depth?>,
 } where rain.size == max_lead_days + period.days()
 

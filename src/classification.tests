@@ -1,8 +1,8 @@
-import ./assessment { Sample }
+import ./assessment { SurveyedSample }
 import ./fixtures { period_in_may, sampled, station_with }
 
 // May, with 30 mm on the 10th and 15 mm on the 20th, and no other rain.
-fn survey_of(samples: [Sample]) -> Survey {
+fn survey_of(samples: [SurveyedSample]) -> Survey {
   var rain = List.filled(max_lead_days + 31, some(Depth(0)))
   rain[max_lead_days + 9] = 30
   rain[max_lead_days + 19] = 15

@@ -1,6 +1,6 @@
 // Stations and samples for the tests that don't run the server.
 import time
-import ./assessment { Sample, Station }
+import ./assessment { SurveyedSample, SurveyedStation }
 import ./days { Day, Period }
 import ./mpn { Density, Estimate }
 import ./standard { Limits }
@@ -11,15 +11,15 @@ pub fn period_in_may(from: Int, to: Int) -> Period {
   Period { from: day_in_may(from), to: day_in_may(to) }
 }
 
-pub fn sampled(day: Int, density: Density) -> Sample {
-  Sample {
+pub fn sampled(day: Int, density: Density) -> SurveyedSample {
+  SurveyedSample {
     code: "s{day}",
     collected_on: day_in_may(day),
     estimate: Estimate { mark: :in_range, density },
   }
 }
 
-pub fn station_with(samples: [Sample]) -> Station {
+pub fn station_with(samples: [SurveyedSample]) -> SurveyedStation {
   limits = Limits { min_samples: 2, max_geometric_mean: 14, high_above: 43, max_high_percent: 10 }
-  Station { code: "pier", limits, samples: copy samples }
+  SurveyedStation { code: "pier", limits, samples: copy samples }
 }

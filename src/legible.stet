@@ -2,14 +2,14 @@
 // can't keep a stored row from loading.
 import json { Json }
 import unicode
-import ./state { Reason }
+import ./state { Justification }
 
-// Why an officer voids a sample, retires a station or adopts a classification.
-pub type NewReason = Reason
+// A Justification as a request has to give it.
+pub type NewJustification = Justification
   where is_legible(it), "must have a letter or a digit, and no control codes"
 
 // The body of a request to void a sample or to retire a station.
-pub data ReasonForm is Json { reason: NewReason }
+pub data JustificationForm is Json { reason: NewJustification }
 
 pub fn is_legible(text: Str) -> Bool {
   chars = text.char_list()

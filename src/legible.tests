@@ -1,7 +1,7 @@
 import unicode
 
 fn is_accepted(reason: Str) -> Bool {
-  json.try_decode<ReasonForm>(json.object().put("reason", reason).finish()) is not none
+  json.try_decode<JustificationForm>(json.object().put("reason", reason).finish()) is not none
 }
 
 // This has every script that's in everyday use, and the invisible tags and variation selectors.

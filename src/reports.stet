@@ -5,7 +5,7 @@ import json { Json }
 import time { Date }
 import server/http { Request, SignedIn }
 import server/verbs { Verbs }
-import ./assessment { Calendar, Excluded, Reason, Sample, Station }
+import ./assessment { Calendar, Excluded, ExclusionReason, SurveyedSample, SurveyedStation }
 import ./classification { Survey, Trial }
 import ./closure { Rule }
 import ./codes { Code }
@@ -306,7 +306,7 @@ pub fn station_reports(survey: Survey, calendar: Calendar) -> List<StationReport
   survey.stations.map(station => station_report(station, calendar))
 }
 
-fn station_report(station: Station, calendar: Calendar) -> StationReport {
+fn station_report(station: SurveyedStation, calendar: Calendar) -> StationReport {
   spec counted = assessment.counted(station, calendar)
   claim result.station == station.code and result.limits == station.limits
   claim result.passes == standard.meets(counted, station.limits)
@@ -365,7 +365,7 @@ pub fn retired_reports(survey: Survey) -> List<RetiredReport> {
   survey.left_out.map(station => retired_report(station, open))
 }
 
-fn retired_report(station: Station, calendar: Calendar) -> RetiredReport {
+fn retired_report(station: SurveyedStation, calendar: Calendar) -> RetiredReport {
   claim result.station == station.code and result.retired == station.retired
   claim lists_exclusions(result.excluded, station, calendar)
   claim if assessment.is_left_out(station, calendar.period) {
@@ -384,11 +384,11 @@ pub data ExcludedView is Json {
   sample: Text,
   collected_on: Date,
   result: ResultView,
-  reason: Reason,
+  reason: ExclusionReason,
   note: Text?,
 }
 
-spec fn ExcludedView.shows(self, sample: Sample) -> Bool {
+spec fn ExcludedView.shows(self, sample: SurveyedSample) -> Bool {
   @sample == sample.code
     and @collected_on == sample.collected_on
     and @result.mark == sample.estimate.mark
@@ -397,7 +397,11 @@ spec fn ExcludedView.shows(self, sample: Sample) -> Bool {
 }
 
 // Whether this has just the station's excluded samples, each with its reason.
-spec fn lists_exclusions(excluded: [ExcludedView], station: Station, calendar: Calendar) -> Bool {
+spec fn lists_exclusions(
+  excluded: [ExcludedView],
+  station: SurveyedStation,
+  calendar: Calendar,
+) -> Bool {
   risk = assessment.hidden_risk(station, calendar)
   every sample in station.samples {
     if assessment.exclusion(sample, calendar, station.limits, risk) is some(reason) {

@@ -6,7 +6,7 @@ import server/verbs { Verbs }
 import ./access { Officer, author }
 import ./codes { Code }
 import ./days { Day, has_begun }
-import ./legible { ReasonForm }
+import ./legible { JustificationForm }
 import ./mpn { Density, Estimate, Mark, Series }
 import ./state { Sample, Voiding, database }
 
@@ -108,7 +108,7 @@ fn void(
   area: Code,
   station: Code,
   sample: Code,
-  form: ReasonForm,
+  form: JustificationForm,
 ) -> Response {
   database.write(request, officer.caller, (state, tx) => {
     _ = state.station(area, station)

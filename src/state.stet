@@ -18,12 +18,13 @@ pub type Name = Text where not it.is_blank() and it.size <= 200, "must have 1 to
 pub data Area { name: Name }
 pub data Station { limits: Limits, retired: Retirement? = none }
 
-pub type Reason = Text
+// An officer's own words on why they voided, retired or adopted.
+pub type Justification = Text
   where not it.is_blank() and it.size <= 500, "must have 1 to 500 bytes of text"
 
 // `by` is a member's name, as `submitted_by` is below.
-pub data Voiding is Json { reason: Reason, by: Text, at: Moment }
-pub data Retirement is Json { reason: Reason, by: Text, at: Moment }
+pub data Voiding is Json { reason: Justification, by: Text, at: Moment }
+pub data Retirement is Json { reason: Justification, by: Text, at: Moment }
 
 // The estimate is stored, so that a result which has been reported never changes.
 pub data Sample {
@@ -48,7 +49,7 @@ pub fn Standing.terms(self) -> Rule? {
 // What an officer decided for the days from `starts` to `until`. Samples count from `from` on.
 pub data Adoption {
   standing: Standing,
-  reason: Reason,
+  reason: Justification,
   from: Day,
   starts: Day,
   until: Day,

@@ -13,11 +13,11 @@ const sample = Sample {
   submitted_at: Moment.epoch(),
 }
 
-fn voided(reason: Reason) -> Sample {
+fn voided(reason: Justification) -> Sample {
   Sample { ..sample, voided: Voiding { reason, by: "olga", at: Moment.epoch() } }
 }
 
-fn retired(reason: Reason) -> Station {
+fn retired(reason: Justification) -> Station {
   Station { ..station, retired: Retirement { reason, by: "olga", at: Moment.epoch() } }
 }
 

@@ -19,7 +19,7 @@ pub fn add_routes(edit router: http.Router<Text>) {
 }
 
 // An area is closed for the first of these that applies.
-type Reason =
+type ClosedReason =
   | not_adopted
   | lapsed
   | not_approved
@@ -30,7 +30,7 @@ type Reason =
 data Status {
   on: Day,
   open: Bool,
-  reason: Reason?,
+  reason: ClosedReason?,
   adoption: AdoptionView?,
   stations: List<StationReport> = [],
   retired_stations: List<RetiredReport> = [],
@@ -224,7 +224,7 @@ pub proof fn earlier_adoption_opens_nothing(
   }
 }
 
-fn unjudged(on: Day, reason: Reason, adoption: AdoptionView?) -> Status {
+fn unjudged(on: Day, reason: ClosedReason, adoption: AdoptionView?) -> Status {
   claim not result.open
     and result.on == on
     and result.reason == reason
@@ -270,7 +270,7 @@ fn judge(survey: Survey, adoption: AdoptionView) -> Status {
   calendar = survey.calendar_under(adoption.terms)
     else return Status { ..unjudged(on, :rainfall_missing, adoption), missing_rainfall }
 
-  reason: Reason? = if not assessment.passes(survey.stations, calendar) {
+  reason: ClosedReason? = if not assessment.passes(survey.stations, calendar) {
     :fails_limits
   } else if calendar.closed[calendar.closed.size - 1] {
     :closed_after_rain

@@ -1,7 +1,7 @@
 // Gathering an area's stored rows for its classification. The claims say of each list that its
 // items are the area's own rows, that no row is left out, and by its size that none comes twice.
 import time { Date }
-import ./assessment { Sample, Station, is_left_out }
+import ./assessment { SurveyedSample, SurveyedStation, is_left_out }
 import ./classification { Survey }
 import ./closure { Depth, Rule, max_lead_days }
 import ./days { Period, Span }
@@ -29,7 +29,10 @@ pub fn read(state: State, area: Str, period: Period) -> Survey {
 }
 
 // Returns the stations to be judged, and those that are left out.
-fn split(take stations: List<Station>, period: Period) -> (List<Station>, List<Station>) {
+fn split(
+  take stations: List<SurveyedStation>,
+  period: Period,
+) -> (List<SurveyedStation>, List<SurveyedStation>) {
   claim result.0.size + result.1.size == (old stations).size
   claim every station in result.0 {
     (old stations).has(station) and not is_left_out(station, period)
@@ -38,7 +41,7 @@ fn split(take stations: List<Station>, period: Period) -> (List<Station>, List<S
   claim every station in result.1 { (old stations).has(station) and is_left_out(station, period) }
   claim every station in old stations { result.0.has(station) or result.1.has(station) }
 
-  var judged = List<Station>(), left_out = List<Station>()
+  var judged = List<SurveyedStation>(), left_out = List<SurveyedStation>()
   for station in take stations {
     if is_left_out(station, period) { left_out.push(station) } else { judged.push(station) }
   }
@@ -46,7 +49,12 @@ fn split(take stations: List<Station>, period: Period) -> (List<Station>, List<S
   (judged, left_out)
 }
 
-proof fn left_out_fits_stored_rows(station: Station, state: State, area: Str, period: Period) {
+proof fn left_out_fits_stored_rows(
+  station: SurveyedStation,
+  state: State,
+  area: Str,
+  period: Period,
+) {
   require is_stored_station(station, state, area)
   claim is_left_out(station, period) == not must_be_judged(state, area, station.code, period)
 }
@@ -184,7 +192,7 @@ pub spec fn has_stations_of(survey: Survey, state: State, area: Str) -> Bool {
     }
 }
 
-spec fn are_stations_of(stations: [Station], state: State, area: Str) -> Bool {
+spec fn are_stations_of(stations: [SurveyedStation], state: State, area: Str) -> Bool {
   stations.size == state.stations.count_in(:under(area))
     and every station in stations { is_stored_station(station, state, area) }
     and every code: Text {
@@ -194,17 +202,17 @@ spec fn are_stations_of(stations: [Station], state: State, area: Str) -> Bool {
     }
 }
 
-spec fn is_stored_station(station: Station, state: State, area: Str) -> Bool {
+spec fn is_stored_station(station: SurveyedStation, state: State, area: Str) -> Bool {
   state.stations.row((area, station.code)) is some(stored)
     and station.limits == stored.limits
     and station.retired == stored.retired
     and are_samples_of(station.samples, state, area, station.code)
 }
 
-fn read_stations(state: State, area: Str) -> List<Station> {
+fn read_stations(state: State, area: Str) -> List<SurveyedStation> {
   claim are_stations_of(result, state, area)
 
-  var found = List<Station>()
+  var found = List<SurveyedStation>()
   for row in state.stations.all().under(area) {
     invariant found.size + _rest.rows_left().size() == state.stations.count_in(:under(area))
     invariant every station in found { is_stored_station(station, state, area) }
@@ -216,7 +224,7 @@ fn read_stations(state: State, area: Str) -> List<Station> {
     }
 
     (_, code) = row.key()
-    found.push(Station {
+    found.push(SurveyedStation {
       code,
       limits: row.value().limits,
       samples: read_samples(state, area, code),
@@ -227,7 +235,7 @@ fn read_stations(state: State, area: Str) -> List<Station> {
   found
 }
 
-spec fn are_samples_of(samples: [Sample], state: State, area: Str, station: Str) -> Bool {
+spec fn are_samples_of(samples: [SurveyedSample], state: State, area: Str, station: Str) -> Bool {
   samples.size == state.samples.count_in(:under((area, station)))
     and every sample in samples { is_stored_sample(sample, state, area, station) }
     and every code: Text {
@@ -237,17 +245,17 @@ spec fn are_samples_of(samples: [Sample], state: State, area: Str, station: Str)
     }
 }
 
-spec fn is_stored_sample(sample: Sample, state: State, area: Str, station: Str) -> Bool {
+spec fn is_stored_sample(sample: SurveyedSample, state: State, area: Str, station: Str) -> Bool {
   state.samples.row((area, station, sample.code)) is some(stored)
     and sample.collected_on == stored.collected_on
     and sample.estimate == stored.estimate
     and sample.void_reason == stored.voided?.reason
 }
 
-fn read_samples(state: State, area: Str, station: Str) -> List<Sample> {
+fn read_samples(state: State, area: Str, station: Str) -> List<SurveyedSample> {
   claim are_samples_of(result, state, area, station)
 
-  var found = List<Sample>()
+  var found = List<SurveyedSample>()
   for row in state.samples.all().under((area, station)) {
     invariant found.size + _rest.rows_left().size()
       == state.samples.count_in(:under((area, station)))
@@ -260,7 +268,7 @@ fn read_samples(state: State, area: Str, station: Str) -> List<Sample> {
     }
 
     ((_, _, code), sample) = (row.key(), row.value())
-    found.push(Sample {
+    found.push(SurveyedSample {
       code,
       collected_on: sample.collected_on,
       estimate: sample.estimate,

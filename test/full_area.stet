@@ -54,12 +54,12 @@ fn date(year: Int, days_later: Int) -> Date {
 }
 
 data Dilution is Json { ml: F64, tubes: Int, positive: Int }
-data Sample is Json { sample: Text, collected_on: Date, dilutions: List<Dilution> }
+data NewSample is Json { sample: Text, collected_on: Date, dilutions: List<Dilution> }
 
 // So little water gives the largest results, and so the longest products.
 fn submit(api: web.Client, station: Int, number: Int, collected_on: Date, positive: Int) {
   dilutions = List.filled(10, Dilution { ml: 0.000001, tubes: 100, positive })
-  sample = Sample { sample: number.zero_pad(64), collected_on, dilutions }
+  sample = NewSample { sample: number.zero_pad(64), collected_on, dilutions }
   send(api, "POST", "/areas/bay/stations/{station.zero_pad(3)}/samples", json.encode(sample))
 }
 
@@ -104,7 +104,7 @@ pub fn fill(api: web.Client) {
 
 pub fn check_area_is_full(api: web.Client) {
   dilutions: List<Dilution> = [Dilution { ml: 1.0, tubes: 5, positive: 1 }]
-  body = json.encode(Sample { sample: "one-more", collected_on: date(2000, 0), dilutions })
+  body = json.encode(NewSample { sample: "one-more", collected_on: date(2000, 0), dilutions })
   request = web.Request { method: "POST", body: :bytes("application/json", body) }
   :response(reply) = api.send("/areas/bay/stations/100/samples", request) else panic("no reply")
   if reply.status != 409 { panic("a sample over the quota got {reply.status}") }
@@ -140,14 +140,19 @@ pub fn retire_every_station(api: web.Client) {
 }
 
 pub data Excluded is Json { reason: Text }
-pub data Station is Json { counted: Int, excluded: List<Excluded> }
-pub data Retired is Json { excluded: List<Excluded> }
-pub data Closure is Json { rule: Text, stations: List<Station>, retired_stations: List<Retired> }
+pub data StationReport is Json { counted: Int, excluded: List<Excluded> }
+pub data RetiredReport is Json { excluded: List<Excluded> }
+
+pub data Closure is Json {
+  rule: Text,
+  stations: List<StationReport>,
+  retired_stations: List<RetiredReport>,
+}
 
 pub data Report is Json {
   classification: Text,
-  stations: List<Station>,
-  retired_stations: List<Retired>,
+  stations: List<StationReport>,
+  retired_stations: List<RetiredReport>,
   closure: Closure?,
 }
 
@@ -207,8 +212,8 @@ pub data Gap is Json { from: Text, to: Text }
 
 pub data Status is Json {
   open: Bool,
-  stations: List<Station>,
-  retired_stations: List<Retired>,
+  stations: List<StationReport>,
+  retired_stations: List<RetiredReport>,
   missing_rainfall: List<Gap>,
   earliest_reopening: Text?,
 }
@@ -221,7 +226,7 @@ pub fn status(api: web.Client, on: Str) -> Status {
   json.decode<Status>(reply.body)
 }
 
-pub fn check_every_sample_is_there(stations: [Station], retired: [Retired]) {
+pub fn check_every_sample_is_there(stations: [StationReport], retired: [RetiredReport]) {
   at_judged = stations.sum(station => station.counted + station.excluded.size)
   if at_judged + retired.sum(station => station.excluded.size) != 100_000 {
     panic("a sample is lost")
