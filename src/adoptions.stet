@@ -8,9 +8,9 @@ import ./assessment { Calendar }
 import ./closure { Rule }
 import ./codes { Code }
 import ./days { Day, Period, fit_a_period, has_begun }
+import ./grades { AdoptedRule, Grade, Standing }
 import ./legible { NewJustification }
-import ./reports { Grade }
-import ./state { AdoptedRule, Adoption, Standing, State, database }
+import ./state { Adoption, State, database }
 import ./surveys
 
 pub fn add_routes(edit router: http.Router<Text>) {
@@ -41,11 +41,7 @@ pub fn view(number: Int, adoption: Adoption) -> AdoptionView {
 
   AdoptionView {
     number,
-    classification: match adoption.standing {
-      :approved => :approved
-      :conditional(_) => :conditional
-      :not_approved => :not_approved
-    },
+    classification: adoption.standing.grade(),
     rule: if adoption.standing is :conditional(rule) { some(rule.code) } else { none },
     terms: adoption.standing.terms(),
     reason: adoption.reason,

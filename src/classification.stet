@@ -3,6 +3,7 @@ import time { Date }
 import ./assessment { Calendar, SurveyedStation, all_meet, passes }
 import ./closure { Depth, Rule, max_lead_days }
 import ./days { Period, Span }
+import ./grades { Grade }
 import ./standard
 
 // All that's known about an area. `stations` are those to be judged, and `left_out` are the retired
@@ -155,11 +156,9 @@ pub fn Survey.try_rule(self, rule: Rule) -> Trial? {
   Trial { passes: passes(@stations, calendar), closed_days: calendar.closed_count() }
 }
 
-// A conditional area passes only if it's closed under a rule, whose position this has.
-pub type Class = approved | conditional(Int) | not_approved
-
-// There is a trial for each rule, in their order.
-pub data Classification { class: Class, trials: List<Trial?> }
+// `chosen_rule` is the position of the rule that a conditional area has to be closed under. There
+// is a trial for each rule, in their order.
+pub data Classification { grade: Grade, chosen_rule: Int?, trials: List<Trial?> }
 
 pub spec fn Survey.passes_under(self, rule: Rule) -> Bool {
   @calendar(rule) is some(calendar) and all_meet(@stations, calendar)
@@ -182,13 +181,14 @@ pub spec fn Survey.days_closed_by(self, rule: Rule) -> Int {
 }
 
 pub fn classify(survey: Survey, rules: [Rule]) -> Classification {
-  claim (result.class is :approved)
+  claim (result.grade is :approved)
     == all_meet(survey.stations, Calendar.always_open(survey.period))
-  claim if result.class is :not_approved {
+  claim (result.grade is :conditional) == (result.chosen_rule is not none)
+  claim if result.grade is :not_approved {
     every rule in rules { not survey.passes_under(rule) }
   }
 
-  claim if result.class is :conditional(best) {
+  claim if result.chosen_rule is some(best) {
     0 <= best < rules.size and survey.passes_under(rules[best]) and every rule in rules {
       if survey.passes_under(rule) {
         survey.days_closed_by(rules[best]) <= survey.days_closed_by(rule)
@@ -197,7 +197,7 @@ pub fn classify(survey: Survey, rules: [Rule]) -> Classification {
   }
 
   // Of the passing rules that tie, it's the first.
-  claim if result.class is :conditional(best) {
+  claim if result.chosen_rule is some(best) {
     every rule in rules[..best] {
       if survey.passes_under(rule) {
         survey.days_closed_by(rules[best]) < survey.days_closed_by(rule)
@@ -209,21 +209,19 @@ pub fn classify(survey: Survey, rules: [Rule]) -> Classification {
 
   // The harm: whatever is excluded, an area can't qualify with a station that was never sampled
   // enough, or with no station at all.
-  claim if result.class is not :not_approved {
+  claim if result.grade is not :not_approved {
     survey.stations.size > 0
       and every station in survey.stations { station.samples.size >= station.limits.min_samples }
   }
 
   trials = rules.map(rule => survey.try_rule(rule))
-  class: Class = if passes(survey.stations, Calendar.always_open(survey.period)) {
-    :approved
-  } else if cheapest_pass(trials) is some(best) {
-    :conditional(best)
-  } else {
-    :not_approved
+  if passes(survey.stations, Calendar.always_open(survey.period)) {
+    return Classification { grade: :approved, chosen_rule: none, trials }
   }
 
-  Classification { class, trials }
+  chosen_rule = cheapest_pass(trials)
+  grade: Grade = if chosen_rule is none { :not_approved } else { :conditional }
+  Classification { grade, chosen_rule, trials }
 }
 
 // Returns the position of the passing trial with the fewest closed days, or the first if several

@@ -18,20 +18,20 @@ fn dirty_after_the_storm() -> Survey {
 }
 
 test "a clean area needs no rule" {
-  expect classify(survey_of([sampled(1, 2), sampled(31, 2)]), [rule(25, 3)]).class == :approved
+  expect classify(survey_of([sampled(1, 2), sampled(31, 2)]), [rule(25, 3)]).grade == :approved
 }
 
 test "the passing rule with the fewest closed days is chosen, and the first of a tie" {
   rules = [rule(25, 7), rule(25, 2), rule(10, 3), rule(25, 3), rule(30, 3), rule(31, 3)]
   found = classify(dirty_after_the_storm(), rules)
-  expect found.class == :conditional(3)
+  expect found.grade == :conditional and found.chosen_rule == 3
   expect found.trials.map(trial => trial?.closed_days) == [7, 2, 6, 3, 3, 0]
   expect found.trials.map(trial => trial?.passes) == [true, false, false, true, true, false]
 }
 
 test "an area that no rule saves isn't approved" {
-  expect classify(dirty_after_the_storm(), []).class == :not_approved
-  expect classify(dirty_after_the_storm(), [rule(25, 2)]).class == :not_approved
+  expect classify(dirty_after_the_storm(), []).grade == :not_approved
+  expect classify(dirty_after_the_storm(), [rule(25, 2)]).grade == :not_approved
 }
 
 test "a rule that closes the whole period leaves no samples, and doesn't pass" {
@@ -46,5 +46,6 @@ test "a rule isn't tried without each reading that it needs" {
   survey.rain[max_lead_days + day] = none
   found = classify(survey, [rule(25, 3)])
   expect (found.trials[0] is none) == (day >= -2)
-  expect found.class == if day >= -2 { :not_approved } else { :conditional(0) }
+  expect found.grade == if day >= -2 { :not_approved } else { :conditional }
+  expect found.chosen_rule == if day >= -2 { none } else { some(0) }
 }

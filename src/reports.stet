@@ -10,6 +10,7 @@ import ./classification { Survey, Trial }
 import ./closure { Rule }
 import ./codes { Code }
 import ./days { Period, Span }
+import ./grades { Grade }
 import ./mpn { Per100Ml }
 import ./samples { ResultView, result_view }
 import ./standard { Failure, Limits }
@@ -26,9 +27,6 @@ pub fn add_routes(edit router: http.Router<Text>) {
     group.read("GET /areas/:area/rules/:rule/trial", try_rule)
   })
 }
-
-pub type Grade = approved | conditional | not_approved
-pub Grade is Json
 
 // `stations` is with the area always open. `closure` is the rule that a conditional area needs.
 data AreaReport {
@@ -156,14 +154,10 @@ fn area_report(area: Str, survey: Survey, rules: [(Text, Rule)]) -> AreaReport {
   AreaReport {
     area,
     period: Span { from: survey.period.from, to: survey.period.to },
-    classification: match found.class {
-      :approved => :approved
-      :conditional(_) => :conditional
-      :not_approved => :not_approved
-    },
+    classification: found.grade,
     stations: station_reports(survey, Calendar.always_open(survey.period)),
     retired_stations: retired_reports(survey),
-    closure: if found.class is :conditional(best) {
+    closure: if found.chosen_rule is some(best) {
       rule_report(survey, rules[best].0, rules[best].1)
     } else {
       none

@@ -8,8 +8,8 @@ import server/saved_state { Tx }
 import server/store
 import ./access { Role }
 import ./closure { Depth, Rule }
-import ./codes { Code }
 import ./days { Day, Span, fit_a_period, has_ended }
+import ./grades { Standing }
 import ./mpn { Estimate, Series }
 import ./standard { Limits }
 
@@ -34,16 +34,6 @@ pub data Sample {
   submitted_by: Text,
   submitted_at: Moment,
   voided: Voiding? = none,
-}
-
-// The terms are a copy, so they stay in effect if the rule is changed or deleted.
-pub data AdoptedRule { code: Code, terms: Rule }
-pub type Standing = approved | conditional(AdoptedRule) | not_approved
-
-pub fn Standing.terms(self) -> Rule? {
-  claim if self is :conditional(rule) { result == rule.terms } else { result is none }
-
-  if self is :conditional(rule) { rule.terms } else { none }
 }
 
 // What an officer decided for the days from `starts` to `until`. Samples count from `from` on.

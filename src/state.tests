@@ -1,5 +1,6 @@
 // These tests break each rule in `State.rules` on purpose. The routes never do, so nothing else
 // would notice if a rule were weakened or removed.
+import ./grades { AdoptedRule }
 
 const station = Station {
   limits: Limits { min_samples: 3, max_geometric_mean: 14, high_above: 43, max_high_percent: 10 },
