@@ -40,16 +40,21 @@ fn Calendar.lacks_reading_on(self, day: Day) -> Bool {
   @lacks_reading.get(time.days_between(@period.from, day)) == true
 }
 
+// A sample is in doubt if a missing reading may have closed its day. This says which of those count
+// at a station. The worst case for a limit is to lose just the ones that help to meet it, which is
+// `exclude_helpful` with that limit's failure.
+pub type DoubtPolicy = count_all | exclude_helpful(Failure)
+
 pub type ExclusionReason = voided | outside_period | closed_after_rain | rainfall_missing
 pub ExclusionReason is Json
 
 // Returns why a sample doesn't count, or none if it does. Its result plays no part in that, unless
-// its station has a `risk`, as `hidden_risk` finds.
+// it's in doubt.
 pub fn exclusion(
   sample: SurveyedSample,
   calendar: Calendar,
   limits: Limits,
-  risk: Failure?,
+  policy: DoubtPolicy,
 ) -> ExclusionReason? {
   spec day = sample.collected_on.day_number()
   spec first = calendar.period.from.day_number()
@@ -63,70 +68,79 @@ pub fn exclusion(
       and is_inside
       and not calendar.closed[day - first]
       and calendar.lacks_reading[day - first]
-      and risk is some(failure)
+      and policy is :exclude_helpful(failure)
       and standard.helps_avoid(sample.estimate, limits, failure))
 
   if sample.void_reason is not none { return :voided }
   offset = time.days_between(calendar.period.from, sample.collected_on)
   is_closed = calendar.closed.get(offset) else return :outside_period
   if is_closed { return :closed_after_rain }
-  if not calendar.lacks_reading[offset] { return none }
-  if standard.helps_avoid(sample.estimate, limits, try risk) { :rainfall_missing } else { none }
+  is_in_doubt = calendar.lacks_reading[offset]
+  if not is_in_doubt { return none }
+  match policy {
+    :count_all => none
+    :exclude_helpful(failure) => if standard.helps_avoid(sample.estimate, limits, failure) {
+      :rainfall_missing
+    } else {
+      none
+    }
+  }
 }
 
-// A sample is in doubt if a missing reading may have closed its day, and a station mustn't pass
-// because of one. If it passes with them all, this returns the first failure that it would have
-// without some. The worst case for each limit is to lose just those that help to meet it.
-pub fn hidden_risk(station: SurveyedStation, calendar: Calendar) -> Failure? {
-  spec results = results_of(station.samples, calendar, station.limits, none)
-  claim if not calendar.lacks_reading.has(true) { result is none }
-  claim if result is some(failure) { not clears_worst_case(station, calendar, failure) }
+// A station mustn't pass because of a sample in doubt. So they all count, unless it passes with
+// them all but would miss a limit without some. The policy is then the worst case for the first
+// such limit, and the station fails.
+pub fn doubt_policy(station: SurveyedStation, calendar: Calendar) -> DoubtPolicy {
+  spec results = results_of(station.samples, calendar, station.limits, :count_all)
+  claim if not calendar.lacks_reading.has(true) { result is :count_all }
+  claim if result is :exclude_helpful(failure) { not clears_worst_case(station, calendar, failure) }
   claim if standard.meets(results, station.limits) {
-    if result is none {
+    if result is :count_all {
       every failure: Failure { clears_worst_case(station, calendar, failure) }
     }
   } else {
-    result is none
+    result is :count_all
   }
 
   if not station.samples.any(sample => calendar.lacks_reading_on(sample.collected_on)) {
     prove every failure: Failure {
-      results_of(station.samples, calendar, station.limits, failure) == results
+      results_of(station.samples, calendar, station.limits, :exclude_helpful(failure)) == results
     } by {
-      no_doubt_no_risk(station.samples, calendar, station.limits, failure)
+      policies_agree_without_doubt(station.samples, calendar, station.limits, failure)
     }
 
-    return none
+    return :count_all
   }
 
-  risk = try Failure.all.first_where(
-    failure => standard.has_failure(
-      counted_at_risk(station, calendar, failure),
-      station.limits,
-      failure,
-    )
-  )
+  first_missed = Failure.all.first_where(failure => fails_worst_case(station, calendar, failure))
+    else return :count_all
+  with_them_all = counted_with(station, calendar, :count_all)
+  passes_with_them_all = standard.failures(with_them_all, station.limits).is_empty()
+  if passes_with_them_all { :exclude_helpful(first_missed) } else { :count_all }
+}
 
-  with_them_all = counted_at_risk(station, calendar, none)
-  if standard.failures(with_them_all, station.limits).is_empty() { risk } else { none }
+fn fails_worst_case(station: SurveyedStation, calendar: Calendar, failure: Failure) -> Bool {
+  worst = counted_with(station, calendar, :exclude_helpful(failure))
+  standard.has_failure(worst, station.limits, failure)
 }
 
 spec fn clears_worst_case(station: SurveyedStation, calendar: Calendar, failure: Failure) -> Bool {
-  worst = results_of(station.samples, calendar, station.limits, failure)
+  worst = results_of(station.samples, calendar, station.limits, :exclude_helpful(failure))
   standard.avoids(worst, station.limits, failure)
 }
 
-proof fn no_doubt_no_risk(
+proof fn policies_agree_without_doubt(
   samples: [SurveyedSample],
   calendar: Calendar,
   limits: Limits,
-  risk: Failure,
+  failure: Failure,
 ) {
   require every sample in samples { not calendar.lacks_reading_on(sample.collected_on) }
-  claim results_of(samples, calendar, limits, risk) == results_of(samples, calendar, limits, none)
+  claim results_of(samples, calendar, limits, :exclude_helpful(failure))
+    == results_of(samples, calendar, limits, :count_all)
 
   if samples.size > 0 {
-    no_doubt_no_risk(samples[..samples.size - 1], calendar, limits, risk)
+    policies_agree_without_doubt(samples[..samples.size - 1], calendar, limits, failure)
   }
 }
 
@@ -151,7 +165,7 @@ pub data Excluded { sample: SurveyedSample, reason: ExclusionReason }
 pub data Assessment { counted: List<Estimate>, excluded: List<Excluded>, failures: List<Failure> }
 
 pub fn assess(station: SurveyedStation, calendar: Calendar) -> Assessment {
-  spec hidden = hidden_risk(station, calendar)
+  spec its_policy = doubt_policy(station, calendar)
   claim result.counted == counted(station, calendar)
   claim result.failures == standard.failures(result.counted, station.limits)
   claim result.failures.is_empty() == standard.meets(result.counted, station.limits)
@@ -159,25 +173,25 @@ pub fn assess(station: SurveyedStation, calendar: Calendar) -> Assessment {
   // No sample is dropped without a word.
   claim result.counted.size + result.excluded.size == station.samples.size
   claim every sample in station.samples {
-    if exclusion(sample, calendar, station.limits, hidden) is some(reason) {
+    if exclusion(sample, calendar, station.limits, its_policy) is some(reason) {
       result.excluded.has(Excluded { sample, reason })
     }
   }
 
   claim every each in result.excluded {
     station.samples.has(each.sample)
-      and exclusion(each.sample, calendar, station.limits, hidden) == each.reason
+      and exclusion(each.sample, calendar, station.limits, its_policy) == each.reason
   }
 
-  risk = hidden_risk(station, calendar)
-  results = counted_at_risk(station, calendar, risk)
+  policy = doubt_policy(station, calendar)
+  results = counted_with(station, calendar, policy)
   excluded = station.samples.filter_map(sample => Excluded {
     sample,
-    reason: try exclusion(sample, calendar, station.limits, risk),
+    reason: try exclusion(sample, calendar, station.limits, policy),
   })
 
   spec kept =
-    station.samples.count(sample => exclusion(sample, calendar, station.limits, risk) is none)
+    station.samples.count(sample => exclusion(sample, calendar, station.limits, policy) is none)
   prove results.size == kept
   prove excluded.size == station.samples.size - kept
   Assessment { counted: results, excluded, failures: standard.failures(results, station.limits) }
@@ -185,17 +199,21 @@ pub fn assess(station: SurveyedStation, calendar: Calendar) -> Assessment {
 
 pub fn counted(station: SurveyedStation, calendar: Calendar) -> List<Estimate> {
   claim if not calendar.lacks_reading.has(true) {
-    result == results_of(station.samples, calendar, station.limits, none)
+    result == results_of(station.samples, calendar, station.limits, :count_all)
   }
 
-  counted_at_risk(station, calendar, hidden_risk(station, calendar))
+  counted_with(station, calendar, doubt_policy(station, calendar))
 }
 
-fn counted_at_risk(station: SurveyedStation, calendar: Calendar, risk: Failure?) -> List<Estimate> {
-  claim result == results_of(station.samples, calendar, station.limits, risk)
+fn counted_with(
+  station: SurveyedStation,
+  calendar: Calendar,
+  policy: DoubtPolicy,
+) -> List<Estimate> {
+  claim result == results_of(station.samples, calendar, station.limits, policy)
 
   station.samples.filter_map(sample => {
-    reason = exclusion(sample, calendar, station.limits, risk)
+    reason = exclusion(sample, calendar, station.limits, policy)
     if reason is none { some(sample.estimate) } else { none }
   })
 }
@@ -204,10 +222,10 @@ spec fn results_of(
   samples: [SurveyedSample],
   calendar: Calendar,
   limits: Limits,
-  risk: Failure?,
+  policy: DoubtPolicy,
 ) -> [Estimate] {
   samples
-    .filter(sample => exclusion(sample, calendar, limits, risk) is none)
+    .filter(sample => exclusion(sample, calendar, limits, policy) is none)
     .map(sample => sample.estimate)
 }
 
@@ -238,15 +256,15 @@ pub proof fn doubt_never_helps(station: SurveyedStation, known: Calendar, actual
   require standard.meets(counted(station, known), station.limits)
   claim standard.meets(counted(station, actual), station.limits)
 
-  prove hidden_risk(station, known) is none
+  prove doubt_policy(station, known) is :count_all
 
   (samples, limits) = (station.samples, station.limits)
-  results = results_of(samples, actual, limits, none)
+  results = results_of(samples, actual, limits, :count_all)
   prove every failure: Failure { standard.avoids(results, limits, failure) } by {
     worst_case_is_worst(samples, limits, known, actual, failure)
     standard.no_worse_passes_too(
       results,
-      results_of(samples, known, limits, failure),
+      results_of(samples, known, limits, :exclude_helpful(failure)),
       limits,
       failure,
     )
@@ -262,8 +280,8 @@ proof fn worst_case_is_worst(
 ) {
   require known.could_be(actual)
   claim standard.is_no_worse(
-    results_of(samples, actual, limits, none),
-    results_of(samples, known, limits, failure),
+    results_of(samples, actual, limits, :count_all),
+    results_of(samples, known, limits, :exclude_helpful(failure)),
     limits,
     failure,
   )
@@ -272,8 +290,8 @@ proof fn worst_case_is_worst(
   earlier = samples[..samples.size - 1]
   worst_case_is_worst(earlier, limits, known, actual, failure)
   standard.stays_no_worse(
-    results_of(earlier, actual, limits, none),
-    results_of(earlier, known, limits, failure),
+    results_of(earlier, actual, limits, :count_all),
+    results_of(earlier, known, limits, :exclude_helpful(failure)),
     last.estimate,
     limits,
     failure,

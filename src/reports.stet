@@ -396,16 +396,16 @@ spec fn lists_exclusions(
   station: SurveyedStation,
   calendar: Calendar,
 ) -> Bool {
-  risk = assessment.hidden_risk(station, calendar)
+  policy = assessment.doubt_policy(station, calendar)
   every sample in station.samples {
-    if assessment.exclusion(sample, calendar, station.limits, risk) is some(reason) {
+    if assessment.exclusion(sample, calendar, station.limits, policy) is some(reason) {
       any listed in excluded { listed.shows(sample) and listed.reason == reason }
     }
   }
     and every listed in excluded {
       any sample in station.samples {
         listed.shows(sample)
-          and assessment.exclusion(sample, calendar, station.limits, risk) == listed.reason
+          and assessment.exclusion(sample, calendar, station.limits, policy) == listed.reason
       }
     }
 }
