@@ -10,12 +10,15 @@ import ./assessment
 import ./classification { Survey }
 import ./codes { Code }
 import ./days { Day, Period, Span, has_begun }
-import ./reports { RetiredReport, StationReport }
+import ./reports
 import ./state { Adoption, State, database }
+import ./station_reports {
+  RetiredReport, StationReport, report_limits, retired_reports, station_reports,
+}
 import ./surveys
 
 pub fn add_routes(edit router: http.Router<Text>) {
-  router.with(reports.route_limits, group => group.read("GET /areas/:area/status", show))
+  router.with(report_limits, group => group.read("GET /areas/:area/status", show))
 }
 
 // An area is closed for the first of these that applies.
@@ -244,8 +247,8 @@ fn judge(survey: Survey, adoption: AdoptionView) -> Status {
     result.open == (area_passes and not is_closed)
       and (result.reason == :fails_limits) == not area_passes
       and (result.reason == :closed_after_rain) == (area_passes and is_closed)
-      and result.stations == reports.station_reports(survey, calendar)
-      and result.retired_stations == reports.retired_reports(survey)
+      and result.stations == station_reports(survey, calendar)
+      and result.retired_stations == retired_reports(survey)
   } else {
     result.reason == :rainfall_missing
   }
@@ -283,8 +286,8 @@ fn judge(survey: Survey, adoption: AdoptionView) -> Status {
     open: reason is none,
     reason,
     adoption,
-    stations: reports.station_reports(survey, calendar),
-    retired_stations: reports.retired_reports(survey),
+    stations: station_reports(survey, calendar),
+    retired_stations: retired_reports(survey),
     missing_rainfall,
     earliest_reopening: if reason == :closed_after_rain and adoption.terms is some(terms) {
       survey.earliest_reopening(terms)
