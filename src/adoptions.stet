@@ -4,6 +4,7 @@ import json { Json }
 import server/http { Request, Response, SignedIn }
 import server/verbs { Verbs }
 import ./access { Officer, author }
+import ./adopted_terms { calendar_allowing_old_gaps }
 import ./assessment { Calendar }
 import ./closure { Rule }
 import ./codes { Code }
@@ -112,7 +113,7 @@ fn check_support(state: State, area: Str, adoption: Adoption) {
       )
       :conditional(rule) => {
         survey = surveys.read(state, area, period)
-        survey.calendar_under(rule.terms) is some(calendar)
+        calendar_allowing_old_gaps(survey, rule.terms) is some(calendar)
           and assessment.all_meet(survey.stations, calendar)
       }
       :not_approved => true
@@ -121,7 +122,7 @@ fn check_support(state: State, area: Str, adoption: Adoption) {
 
   if adoption.standing is :not_approved { return }
   survey = surveys.read(state, area, Period { from: adoption.from, to: adoption.starts })
-  calendar = survey.calendar_under(adoption.standing.terms()) else fail error.conflict(
+  calendar = calendar_allowing_old_gaps(survey, adoption.standing.terms()) else fail error.conflict(
     "this rule can't be tried for those days, since a rainfall reading is missing",
     code: "rainfall_missing",
   )

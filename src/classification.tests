@@ -1,4 +1,5 @@
 import ./assessment { SurveyedSample }
+import ./closure { Depth, max_lead_days }
 import ./fixtures { period_in_may, sampled, station_with }
 
 // May, with 30 mm on the 10th and 15 mm on the 20th, and no other rain.
@@ -37,7 +38,7 @@ test "an area that no rule saves isn't approved" {
 test "a rule that closes the whole period leaves no samples, and doesn't pass" {
   var survey = dirty_after_the_storm()
   survey.rain[max_lead_days - 1] = 30
-  expect survey.try_rule(rule(25, 365)) == Trial { passes: false, closed_days: 31 }
+  expect try_rule(survey, rule(25, 365)) == Trial { passes: false, closed_days: 31 }
 }
 
 test "a rule isn't tried without each reading that it needs" {

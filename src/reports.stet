@@ -5,7 +5,7 @@ import json { Json }
 import server/http { Request, SignedIn }
 import server/verbs { Verbs }
 import ./assessment { Calendar }
-import ./classification { Survey, Trial }
+import ./classification { Trial, calendar_refusing_any_gap, days_closed_by, passes_under }
 import ./closure { Rule }
 import ./codes { Code }
 import ./days { Period, Span }
@@ -14,7 +14,8 @@ import ./state { State, database }
 import ./station_reports {
   RetiredReport, StationReport, report_limits, retired_reports, station_reports,
 }
-import ./surveys
+import ./stored_rain
+import ./surveys { Survey }
 
 pub fn add_routes(edit router: http.Router<Text>) {
   router.with(report_limits, group => {
@@ -80,7 +81,7 @@ fn classify_stored(state: State, area: Str, period: Period) -> AreaReport {
 
   // Or it qualifies as if a day with no reading had been dry.
   claim if succeeds and result.closure is some(chosen) {
-    surveys.is_rain_recorded(state, area, period, chosen.terms)
+    stored_rain.is_rain_recorded(state, area, period, chosen.terms)
   }
 
   area_report(area, surveys.read(state, area, period), surveys.read_rules(state, area))
@@ -105,7 +106,7 @@ fn area_report(area: Str, survey: Survey, rules: [(Text, Rule)]) -> AreaReport {
   claim (result.classification == :approved) == assessment.all_meet(survey.stations, open)
   claim (result.classification == :conditional) == (result.closure is not none)
   claim if result.classification == :not_approved {
-    every (_, terms) in rules { not survey.passes_under(terms) }
+    every (_, terms) in rules { not passes_under(survey, terms) }
   }
 
   claim if result.closure is some(chosen) {
@@ -116,9 +117,9 @@ fn area_report(area: Str, survey: Survey, rules: [(Text, Rule)]) -> AreaReport {
 
   claim if result.closure is some(chosen) {
     every (code, terms) in rules {
-      if survey.passes_under(terms) {
-        chosen.closed_days < survey.days_closed_by(terms)
-          or (chosen.closed_days == survey.days_closed_by(terms) and chosen.rule <= code)
+      if passes_under(survey, terms) {
+        chosen.closed_days < days_closed_by(survey, terms)
+          or (chosen.closed_days == days_closed_by(survey, terms) and chosen.rule <= code)
       }
     }
   }
@@ -141,7 +142,7 @@ fn area_report(area: Str, survey: Survey, rules: [(Text, Rule)]) -> AreaReport {
 
   claim result.rules.size == rules.size
   claim every at, (code, terms) in rules {
-    result.rules[at] == rule_summary(code, terms, survey.try_rule(terms))
+    result.rules[at] == rule_summary(code, terms, classification.try_rule(survey, terms))
   }
 
   all_terms = rules.map(((_, terms)) => terms)
@@ -161,7 +162,7 @@ fn area_report(area: Str, survey: Survey, rules: [(Text, Rule)]) -> AreaReport {
       rules.size,
       at => rule_summary(rules[at].0, rules[at].1, found.trials[at]),
     ),
-    missing_rainfall: missing_rainfall(survey, all_terms),
+    missing_rainfall: survey.missing_rainfall(all_terms),
   }
 }
 
@@ -188,22 +189,15 @@ fn try_stored_rule(state: State, area: Str, rule: Str, period: Period) -> RuleRe
   }
 
   // The harm: a rule is judged as if a day with no reading had been dry.
-  claim if succeeds { surveys.is_rain_recorded(state, area, period, result.terms) }
+  claim if succeeds {
+    stored_rain.is_rain_recorded(state, area, period, result.terms)
+  }
 
   terms = state.closure_rule(area, rule)
   rule_report(surveys.read(state, area, period), rule, terms) else fail error.conflict(
     "this rule needs the rain on each day of the period, and on the {terms.lead_days()} before it",
     code: "rainfall_missing",
   )
-}
-
-// The days that any of these rules needs, and that have no reading.
-pub fn missing_rainfall(survey: Survey, rules: [Rule]) -> List<Span> {
-  claim if rules is [rule] { survey.has_gaps(result, rule) }
-
-  longest = rules.max_by(rule => rule.lead_days()) else return []
-  first = days.shifted(survey.period.from, -longest.lead_days())
-  days.spans(first, survey.rain_for(longest).map(mm => mm is none))
 }
 
 type Outcome = passes | fails_limits | rainfall_missing
@@ -236,8 +230,8 @@ data RuleReport is Json {
 
 // Returns none if a rainfall reading is missing.
 fn rule_report(survey: Survey, rule: Str, terms: Rule) -> RuleReport? {
-  claim (result is none) == (survey.calendar(terms) is none)
-  claim if result is some(report) and survey.calendar(terms) is some(calendar) {
+  claim (result is none) == (calendar_refusing_any_gap(survey, terms) is none)
+  claim if result is some(report) and calendar_refusing_any_gap(survey, terms) is some(calendar) {
     report.rule == rule
       and report.terms == terms
       and report.passes == assessment.all_meet(survey.stations, calendar)
@@ -246,7 +240,7 @@ fn rule_report(survey: Survey, rule: Str, terms: Rule) -> RuleReport? {
       and report.retired_stations == retired_reports(survey)
   }
 
-  calendar = try survey.calendar(terms)
+  calendar = try calendar_refusing_any_gap(survey, terms)
   RuleReport {
     rule,
     terms,

@@ -3,11 +3,11 @@ import json { Json }
 import time { Date }
 import server/http
 import ./assessment { Calendar, Excluded, ExclusionReason, SurveyedSample, SurveyedStation }
-import ./classification { Survey }
 import ./mpn { Per100Ml }
 import ./samples { ResultView, result_view }
 import ./standard { Failure, Limits }
 import ./state { Retirement }
+import ./surveys { Survey }
 
 // The limits of a route whose reply has these reports. An area that fills its quotas takes up to
 // 10 s, and its reply can be 240 MB. Other requests are served in the meantime.

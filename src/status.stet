@@ -5,17 +5,17 @@ import json { Json }
 import time { Date }
 import server/http { Request, SignedIn }
 import server/verbs { Verbs }
+import ./adopted_terms { calendar_allowing_old_gaps, earliest_reopening, leaves_last_day_open }
 import ./adoptions { AdoptionView }
 import ./assessment
-import ./classification { Survey }
 import ./codes { Code }
 import ./days { Day, Period, Span, has_begun }
-import ./reports
 import ./state { Adoption, State, database }
 import ./station_reports {
   RetiredReport, StationReport, report_limits, retired_reports, station_reports,
 }
-import ./surveys
+import ./stored_rain
+import ./surveys { Survey }
 
 pub fn add_routes(edit router: http.Router<Text>) {
   router.with(report_limits, group => group.read("GET /areas/:area/status", show))
@@ -96,8 +96,8 @@ fn stored_status(state: State, area: Str, on: Day) -> Status {
       and result.open
       and result.adoption is some(shown)
       and shown.terms is some(terms) {
-    surveys.is_rain_recorded(state, area, Period { from: on, to: on }, terms)
-      and not surveys.is_closed_by_stored_rain(state, area, on, terms)
+    stored_rain.is_rain_recorded(state, area, Period { from: on, to: on }, terms)
+      and not stored_rain.is_closed_by_stored_rain(state, area, on, terms)
   }
 
   // Or a gap in the readings is hidden, while a conditional adoption is in effect.
@@ -106,7 +106,7 @@ fn stored_status(state: State, area: Str, on: Day) -> Status {
         and on <= adoption.until
         and adoption.standing is :conditional(rule) {
       period = Period { from: adoption.from, to: on }
-      surveys.are_stored_gaps(result.missing_rainfall, state, area, period, rule.terms)
+      stored_rain.are_stored_gaps(result.missing_rainfall, state, area, period, rule.terms)
     } else {
       result.missing_rainfall.is_empty()
     }
@@ -121,8 +121,8 @@ fn stored_status(state: State, area: Str, on: Day) -> Status {
   survey = surveys.read(state, area, Period { from: adoption.from, to: on })
   status = judge(survey, shown)
   proof survey_has_every_station(status, survey, state, area)
-  proof surveys.open_day_fits_stored_rain(survey, state, area, shown.terms)
-  proof surveys.gaps_fit_stored_rain(status.missing_rainfall, survey, state, area, shown.terms)
+  proof stored_rain.open_day_fits_stored_rain(survey, state, area, shown.terms)
+  proof stored_rain.gaps_fit_stored_rain(status.missing_rainfall, survey, state, area, shown.terms)
   status
 }
 
@@ -241,7 +241,7 @@ fn unjudged(on: Day, reason: ClosedReason, adoption: AdoptionView?) -> Status {
 fn judge(survey: Survey, adoption: AdoptionView) -> Status {
   claim result.on == survey.period.to and result.adoption == adoption
   claim result.open == (result.reason is none)
-  claim if survey.calendar_under(adoption.terms) is some(calendar) {
+  claim if calendar_allowing_old_gaps(survey, adoption.terms) is some(calendar) {
     area_passes = assessment.all_meet(survey.stations, calendar)
     is_closed = calendar.closed[survey.period.days() - 1]
     result.open == (area_passes and not is_closed)
@@ -254,7 +254,7 @@ fn judge(survey: Survey, adoption: AdoptionView) -> Status {
   }
 
   claim if result.open { result.clears_survey(survey) }
-  claim if result.open and adoption.terms is some(terms) { survey.leaves_last_day_open(terms) }
+  claim if result.open and adoption.terms is some(terms) { leaves_last_day_open(survey, terms) }
 
   claim if adoption.terms is some(terms) {
     survey.has_gaps(result.missing_rainfall, terms)
@@ -263,14 +263,14 @@ fn judge(survey: Survey, adoption: AdoptionView) -> Status {
   }
 
   claim if result.reason == :closed_after_rain {
-    adoption.terms is some(terms) and result.earliest_reopening == survey.earliest_reopening(terms)
+    adoption.terms is some(terms) and result.earliest_reopening == earliest_reopening(survey, terms)
   } else {
     result.earliest_reopening is none
   }
 
   on = survey.period.to
-  missing_rainfall = adoption.terms.map(terms => reports.missing_rainfall(survey, [terms])) else []
-  calendar = survey.calendar_under(adoption.terms)
+  missing_rainfall = adoption.terms.map(terms => survey.missing_rainfall([terms])) else []
+  calendar = calendar_allowing_old_gaps(survey, adoption.terms)
     else return Status { ..unjudged(on, :rainfall_missing, adoption), missing_rainfall }
 
   reason: ClosedReason? = if not assessment.passes(survey.stations, calendar) {
@@ -290,7 +290,7 @@ fn judge(survey: Survey, adoption: AdoptionView) -> Status {
     retired_stations: retired_reports(survey),
     missing_rainfall,
     earliest_reopening: if reason == :closed_after_rain and adoption.terms is some(terms) {
-      survey.earliest_reopening(terms)
+      earliest_reopening(survey, terms)
     } else {
       none
     },

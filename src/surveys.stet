@@ -1,12 +1,47 @@
-// Gathering an area's stored rows for its classification. The claims say of each list that its
-// items are the area's own rows, that no row is left out, and by its size that none comes twice.
+// A survey has all that's stored about an area for a period. A classification, a trial, an adoption
+// and a status are each worked out from one.
 import time { Date }
 import ./assessment { SurveyedSample, SurveyedStation, is_left_out }
-import ./classification { Survey }
 import ./closure { Depth, Rule, max_lead_days }
 import ./days { Period, Span }
 import ./state { State }
 
+// All that's known about an area. `stations` are those to be judged, and `left_out` are the retired
+// ones that have nothing to judge. `rain` begins `max_lead_days` before the period, and has none
+// for a day with no record.
+pub data Survey {
+  period: Period,
+  stations: List<SurveyedStation>,
+  left_out: List<SurveyedStation>,
+  rain: List<Depth?>,
+} where rain.size == max_lead_days + period.days()
+
+// The days whose rain could close a day of the period under this rule.
+pub fn Survey.rain_for(self, rule: Rule) -> [Depth?] {
+  claim result == @rain[@rain.size - @period.days() - rule.lead_days()..]
+
+  @rain[max_lead_days - rule.lead_days()..]
+}
+
+// The days that any of these rules needs, and that have no reading.
+pub fn Survey.missing_rainfall(self, rules: [Rule]) -> List<Span> {
+  claim if rules is [rule] { @has_gaps(result, rule) }
+
+  longest = rules.max_by(rule => rule.lead_days()) else return []
+  first = days.shifted(@period.from, -longest.lead_days())
+  days.spans(first, @rain_for(longest).map(mm => mm is none))
+}
+
+// Whether these are just the days that the rule needs, and that have no reading.
+pub spec fn Survey.has_gaps(self, gaps: [Span], rule: Rule) -> Bool {
+  (needed, first) = (@rain_for(rule), @period.from.day_number() - rule.lead_days())
+  every day: Int {
+    days.covers(gaps, day) == (0 <= day - first < needed.size and needed[day - first] is none)
+  }
+}
+
+// The claims from here on say of each list that its items are the area's own rows, that no row is
+// left out, and by its size that none comes twice.
 pub fn read(state: State, area: Str, period: Period) -> Survey {
   claim succeeds == (state.areas.row(area) is not none)
   claim if succeeds {
@@ -73,98 +108,7 @@ pub spec fn must_be_judged(state: State, area: Str, station: Str, period: Period
     and (stored.retired is none or has_result(state, area, station, period))
 }
 
-// Whether there is a reading for each day whose rain could close a day of the period.
-pub spec fn is_rain_recorded(state: State, area: Str, period: Period, rule: Rule) -> Bool {
-  first = period.from.day_number() - (rule.close_days - 1) - (rule.over_days - 1)
-  every day: Date {
-    if first <= day.day_number() <= period.to.day_number() {
-      state.rainfall.row((area, day)) is not none
-    }
-  }
-}
-
-// Whether these are just those of the same days that have no reading.
-pub spec fn are_stored_gaps(
-  gaps: [Span],
-  state: State,
-  area: Str,
-  period: Period,
-  rule: Rule,
-) -> Bool {
-  first = period.from.day_number() - (rule.close_days - 1) - (rule.over_days - 1)
-  every day: Date {
-    days.covers(gaps, day.day_number())
-      == (first <= day.day_number() <= period.to.day_number()
-        and state.rainfall.row((area, day)) is none)
-  }
-}
-
-pub proof fn gaps_fit_stored_rain(
-  gaps: [Span],
-  survey: Survey,
-  state: State,
-  area: Str,
-  terms: Rule?,
-) {
-  require has_rain_of(survey, state, area)
-  claim if terms is some(rule) and survey.has_gaps(gaps, rule) {
-    are_stored_gaps(gaps, state, area, survey.period, rule)
-  }
-}
-
-// The stored rain on the days with these numbers, from `first` to `last`, in a Depth's units.
-spec fn stored_rain(state: State, area: Str, first: Int, last: Int) -> Int {
-  decreases last - first + 1
-
-  if last < first { return 0 }
-  stored_rain(state, area, first, last - 1) + reading_on(state, area, last)
-}
-
-spec fn reading_on(state: State, area: Str, day: Int) -> Int {
-  number = time.DayNumber.of(day) else return 0
-  state.rainfall.row((area, Date.from_day_number(number)))?.units else 0
-}
-
-pub spec fn is_closed_by_stored_rain(state: State, area: Str, day: Date, rule: Rule) -> Bool {
-  any start in day.day_number() + 1 - rule.close_days..day.day_number() + 1 {
-    stored_rain(state, area, start + 1 - rule.over_days, start) >= rule.rain_mm.units
-  }
-}
-
-pub proof fn open_day_fits_stored_rain(survey: Survey, state: State, area: Str, terms: Rule?) {
-  require has_rain_of(survey, state, area)
-  claim if terms is some(rule) and survey.leaves_last_day_open(rule) {
-    is_rain_recorded(state, area, Period { from: survey.period.to, to: survey.period.to }, rule)
-      and not is_closed_by_stored_rain(state, area, survey.period.to, rule)
-  }
-
-  rule = terms else return
-  if not survey.leaves_last_day_open(rule) { return }
-  spec rain = survey.least_rain(rule)
-  spec first = survey.period.from.day_number() - rule.lead_days()
-  spec last = survey.period.to.day_number()
-
-  // Each position in `rain` is a stored day, so the rule's sums are sums of stored readings.
-  prove every at in 0..rain.size { rain[at].units == reading_on(state, area, first + at) }
-  prove not closure.is_closed(rule, rain, rain.size - 1)
-  prove every start in last + 1 - rule.close_days..last + 1 {
-    stored_rain(state, area, start + 1 - rule.over_days, start) < rule.rain_mm.units
-  } by {
-    prove not closure.is_triggered(rule, rain, start - first)
-    sums_agree(state, area, rain, first, start - first + 1 - rule.over_days, start - first + 1)
-  }
-}
-
-// `rain` begins on the day with the number `first`.
-proof fn sums_agree(state: State, area: Str, rain: [Depth], first: Int, from: Int, to: Int) {
-  require 0 <= from <= to <= rain.size
-  require every at in 0..rain.size { rain[at].units == reading_on(state, area, first + at) }
-  claim rain[from..to].sum(mm => mm.units) == stored_rain(state, area, first + from, first + to - 1)
-
-  if from < to { sums_agree(state, area, rain, first, from, to - 1) }
-}
-
-spec fn has_rain_of(survey: Survey, state: State, area: Str) -> Bool {
+pub spec fn has_rain_of(survey: Survey, state: State, area: Str) -> Bool {
   first = survey.period.from.day_number() - max_lead_days
   every day: Date {
     if first <= day.day_number() <= survey.period.to.day_number() {
