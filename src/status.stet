@@ -112,6 +112,11 @@ fn stored_status(state: State, area: Str, on: Day) -> Status {
     }
   }
 
+  // Or harvesters are given a day for reopening, when it isn't rain that has closed the area.
+  claim if succeeds {
+    (result.earliest_reopening is not none) == (result.reason == :closed_after_rain)
+  }
+
   _ = state.area(area)
   (number, adoption) = adoption_on(state, area, on) else return unjudged(on, :not_adopted, none)
   shown = adoptions.view(number, adoption)
@@ -233,6 +238,7 @@ fn unjudged(on: Day, reason: ClosedReason, adoption: AdoptionView?) -> Status {
     and result.reason == reason
     and result.adoption == adoption
     and result.missing_rainfall.is_empty()
+    and result.earliest_reopening is none
 
   Status { on, open: false, reason, adoption }
 }
