@@ -1,7 +1,6 @@
-// A plain model of the service, and random small areas for reports.tests and status.tests to
-// compare it with the server on. The model is written from the README, and calls none of the
-// server's code. Its days are those of May 2026. The tests here check that those areas have the
-// hard cases.
+// A plain model of the service, and random small areas. reports.tests and status.tests compare the
+// server with it, and the tests here check that those areas have the hard cases. The model is
+// written from the README, and calls none of the server's code. Its days are those of May 2026.
 import json { Json }
 import random
 import server/scenarios { Reply, TestClient }
